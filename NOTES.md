@@ -1,0 +1,14 @@
+# Notes
+
+## Open questions about the spec
+- **Does the table of sounds apply to refrains too?** Here it doesn't. The spelling is consistent, so a word is known by its spelling, and the table only decides what rhymes. So *sadā* and *ṣadā* rhyme but stay two words, and a refrain that's spelled differently in one line is flagged there.
+- **Which uses of a word are gathered?** Its uses as a rhyming word, under every refrain in the collection. A use in the middle of a line, or in a flagged line, isn't.
+- **How many lines may break a pattern before it's no longer the poem's?** Here more than half of the lines that should rhyme have to keep it.
+
+## Rules that must always hold
+1. Every line is shown exactly as it was written, flagged or not.
+2. A line that should rhyme is flagged if it breaks its poem's pattern, and only then. No other line is flagged.
+3. A refrain is whole words, and the rhyme is the end of the word just before it.
+4. A poem's pattern is one that most of its rhyming lines keep, so a stray line can't rob it of its refrain.
+5. No poem is lost: each is in the index, with or without a refrain, or else loading stops and says where the trouble is.
+6. Opening a word shows every couplet that rhymes on it, once, under the right poet.
