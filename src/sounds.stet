@@ -1,0 +1,100 @@
+// The editor's table of equivalent sounds, and how it divides a word into sounds.
+import unicode
+import ./source { Problem, Refused }
+
+// A sound is known by the first spelling on its row. A letter on no row is a sound by itself.
+pub type Sound = Text
+
+// The keys are spellings. One that begins with a hyphen only counts at the end of a word.
+pub type Table { sounds: Map<Text, Sound> = Map(), most_letters: Size = 1 }
+
+pub data Reading {
+  // Two words are the same word if this is equal. It leaves out the capitals that mean nothing.
+  spelling: Text,
+  sounds: List<Sound>,
+}
+
+pub fn is_letter(char: Char) -> Bool {
+  unicode.is_letter(char)
+    or unicode.is_digit(char)
+    or unicode.category(char) is :nonspacing_mark | :spacing_mark | :enclosing_mark
+}
+
+// These stand inside a word, as in du'ā and ko.ī. They're silent, unless the table lists them.
+pub fn is_joiner(char: Char) -> Bool { char is '\'' | '’' | '‘' | '.' }
+
+// Accents can be typed in two ways, and apostrophes in three.
+fn normalized(written: Str) -> Text { unicode.nfc(written).replace("’", "'").replace("‘", "'") }
+
+pub fn is_vowel(sound: Str) -> Bool {
+  letter = unicode.nfd(sound).chars.first_where(is_letter) else return false
+  letter.lower_ascii() is 'a' | 'e' | 'i' | 'o' | 'u'
+}
+
+// Reads a file with a row for each sound, such as `ā aa -a`.
+pub fn Table.parse(file: Str) -> Table {
+  var parsed = Table {}, problems = List<Problem>()
+  for line in source.lines(file) {
+    row = unicode.split_where(line.text, char => char.is_space() or char is '=' | ',')
+    spellings = row.filter(written => not written.is_empty()).map(normalized)
+    for spelling in spellings {
+      if parsed.add(spelling, spellings[0]) is some(message) {
+        problems.push(Problem { line_number: line.number, message })
+      }
+    }
+  }
+
+  if not problems.is_empty() { fail Refused { problems } }
+  parsed
+}
+
+// Returns the reason if the spelling can't be added.
+fn Table.add(edit self, spelling: Str, sound: Str) -> Text? {
+  letters = spelling.trim_prefix("-")
+  if letters.is_empty() or not letters.chars.all(char => is_letter(char) or is_joiner(char)) {
+    return "\"{spelling}\" can't be part of a word"
+  }
+
+  if @sounds.get(spelling) is some(earlier) and earlier != sound {
+    return "\"{spelling}\" is already a spelling of \"{earlier}\""
+  }
+
+  @sounds[spelling] = sound
+  @most_letters = max(@most_letters, unicode.grapheme_count(letters))
+  none
+}
+
+// Divides a word into sounds from the left, taking the longest spelling that fits each time.
+pub fn Table.read_word(self, written: Str) -> Reading {
+  word = normalized(written)
+  var reading = Reading { spelling: "", sounds: [] }, rest: Str = word
+  while not rest.is_empty() {
+    (size, spelling, sound) = @first_sound(rest)
+    reading.spelling.add(spelling)
+    if sound is some(heard) { reading.sounds.push(heard) }
+    rest = rest[size..]
+  }
+
+  reading
+}
+
+// Returns how many bytes of `rest` the first sound takes, how it's spelled, and the sound.
+fn Table.first_sound(self, rest: Str) -> (Size, Text, Sound?) {
+  for count in reverse 1..=@most_letters {
+    letters = unicode.first_graphemes(rest, count)
+    is_last = letters.size == rest.size
+    if @look_up(letters, is_last) is some(sound) { return (letters.size, letters, sound) }
+
+    small = unicode.lower(letters)
+    if @look_up(small, is_last) is some(sound) { return (letters.size, small, sound) }
+  }
+
+  letter = unicode.first_graphemes(rest, 1)
+  small = unicode.lower(letter)
+  (letter.size, small, if letter.chars.all(is_joiner) { none } else { small })
+}
+
+fn Table.look_up(self, spelling: Str, is_last: Bool) -> Sound? {
+  if is_last and @sounds.get("-{spelling}") is some(sound) { return sound }
+  @sounds.get(spelling)
+}

@@ -1,0 +1,65 @@
+const rows = """
+  # Vowels
+  ā aa -a
+  ai
+
+  z = ż, ẓ
+  kh
+  chh
+  ṭ T
+  ñ .n
+  """
+
+fn heard(word: Str) -> Text { Table.parse(rows).read_word(word).sounds.join(" ") }
+
+fn spelled(word: Str) -> Text { Table.parse(rows).read_word(word).spelling }
+
+test "the longest spelling wins, and a letter on no row is its own sound" {
+  expect heard("khaai") == "kh ā i"
+  expect heard("achchhaa") == "a c h chh ā"
+  expect heard("hai") == "h ai"
+}
+
+test "equivalent spellings sound the same, but make different words" {
+  expect heard("naẓar") == heard("nażar") and spelled("naẓar") != spelled("nażar")
+}
+
+test "a spelling with a hyphen only counts at the end of a word" {
+  expect heard("zamāna") == "z a m ā n ā"
+}
+
+test "a capital counts as a small letter, unless the table lists it" {
+  expect heard("KHuDAA") == "kh u d ā" and spelled("KHuDAA") == "khudaa"
+  expect heard("Taal") == "ṭ ā l" and spelled("Taal") == "Taal"
+}
+
+test "an apostrophe or a dot keeps sounds apart, and is silent unless the table lists it" {
+  expect heard(each("ga'i", "ga’i", "ga.i")) == "g a i"
+  expect heard("me.n") == "m e ñ"
+  expect spelled("du’ā") == "du'ā"
+}
+
+test "it doesn't matter how an accent was typed, and an accent stays with its letter" {
+  expect spelled("ya\u{304}r") == "yār" and heard("ya\u{304}r") == "y ā r"
+  expect heard("kh\u{324}") == "k h\u{324}"
+}
+
+test "a vowel is a sound whose first letter is a, e, i, o or u, with any accent" {
+  expect is_vowel(each("a", "ā", "ī", "ai", "U", "-e", "o"))
+  expect not is_vowel(each("y", "ñ", "kh", "'", ""))
+}
+
+test "every mistake in a table is reported with its line" {
+  expect Table.parse("s ṣ\n\nz ṣ\nk? -") fails Refused {
+    problems: [
+      Problem { line_number: 3, message: "\"ṣ\" is already a spelling of \"s\"" },
+      Problem { line_number: 4, message: "\"k?\" can't be part of a word" },
+      Problem { line_number: 4, message: "\"-\" can't be part of a word" },
+    ],
+  }
+}
+
+test "any table that's accepted can read any word" (file: Text, word: Text) {
+  parsed = Table.parse(file) catch _ { Table {} }
+  expect parsed.read_word(word).spelling.is_empty() == word.is_empty()
+}
