@@ -1,0 +1,33 @@
+// Finds the words in a line of verse.
+import unicode
+import ./sounds { Sound, Table, is_joiner, is_letter }
+
+// `start` and `end` are the word's byte offsets in the line as it was written.
+pub data Word { spelling: Text, sounds: List<Sound>, start: Size, end: Size }
+
+// A word is a run of letters, which may have an apostrophe or a dot between two of them. All else
+// comes between words, even a hyphen, so that "kū-e-yār" ends in the word "yār".
+pub fn split(line: Str, sound_table: Table) -> List<Word> {
+  spans(line).map(((start, end)) => {
+    reading = sound_table.read_word(line[start..end])
+    Word { spelling: reading.spelling, sounds: reading.sounds, start, end }
+  })
+}
+
+fn spans(line: Str) -> List<(Size, Size)> {
+  var found = List<(Size, Size)>()
+  for (at, char) in unicode.char_indices(line) {
+    if not is_letter(char) { continue }
+    end = at + char.utf8_size()
+    if edit found.last() is some(span) and stays_in_word(line[span.1..at]) {
+      span.1 = end
+    } else {
+      found.push((at, end))
+    }
+  }
+
+  found
+}
+
+// `gap` is what stands between two letters.
+fn stays_in_word(gap: Str) -> Bool { gap.char_count() <= 1 and gap.chars.all(is_joiner) }

@@ -1,0 +1,28 @@
+fn spellings(line: Str) -> List<Text> { split(line, Table.parse("")).map(word => word.spelling) }
+
+test "spaces, hyphens and punctuation come between words" {
+  expect spellings("  Dil-e-nādāñ,\ttujhe huā\u{a0}kyā hai?! ")
+    == ["dil", "e", "nādāñ", "tujhe", "huā", "kyā", "hai"]
+}
+
+test "an apostrophe or a dot belongs to a word only between two letters" {
+  expect spellings("'Ġhālib' du’ā ko.ī hai...kyā.") == ["ġhālib", "du'ā", "ko.ī", "hai", "kyā"]
+}
+
+test "a line may have no words" { expect spellings(each("", " … ", "'", "--")).is_empty() }
+
+test "a word knows where it was written" {
+  line = "“Ya\u{304}r” hai"
+  expect split(line, Table.parse("")).map(word => line[word.start..word.end])
+    == ["Ya\u{304}r", "hai"]
+}
+
+test "words are in order, and every letter is in one" (line: Text) {
+  var done = 0
+  for word in split(line, Table.parse("")) {
+    expect done <= word.start < word.end and not line[done..word.start].chars.any(is_letter)
+    done = word.end
+  }
+
+  expect not line[done..].chars.any(is_letter)
+}
