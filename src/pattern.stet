@@ -1,0 +1,37 @@
+// A ghazal's pattern: its refrain (radīf) and its rhyme (qāfiya), and whether a line keeps them.
+import ./sounds { Sound }
+import ./words { Word }
+
+pub data Pattern {
+  refrain: List<Text>,  // The spellings of its words. It's empty if the poem has no refrain.
+  rhyme: List<Sound>,   // It's empty if no rhyme was found.
+}
+
+pub table Fault   | message: Str {
+  refrain_missing | "doesn't end with the refrain"
+  word_missing    | "has no word to carry the rhyme"
+  rhyme_differs   | "doesn't rhyme"
+  no_rhyme_found  | "no rhyme was found in this poem"
+}
+
+// `keeps` holds the position of the line's rhyming word.
+pub type Verdict = keeps(Size) | breaks(Fault)
+
+// Both opening lines should rhyme, and so should the second line of each later couplet.
+pub fn should_rhyme(position: Size) -> Bool { position == 0 or position % 2 == 1 }
+
+pub fn Pattern.judge(self, line: [Word]) -> Verdict {
+  if not ends_with_refrain(line, @refrain) { return :breaks(:refrain_missing) }
+  if @rhyme.is_empty() { return :breaks(:no_rhyme_found) }
+  at = Size.of(line.size - @refrain.size - 1) else return :breaks(:word_missing)
+  if line[at].sounds.ends_with(@rhyme) { :keeps(at) } else { :breaks(:rhyme_differs) }
+}
+
+fn ends_with_refrain(line: [Word], refrain: [Text]) -> Bool {
+  start = Size.of(line.size - refrain.size) else return false
+  for at, spelling in refrain {
+    if line[start + at].spelling != spelling { return false }
+  }
+
+  true
+}
