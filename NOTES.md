@@ -12,3 +12,10 @@
 4. A poem's pattern is one that most of its rhyming lines keep, so a stray line can't rob it of its refrain.
 5. No poem is lost: each is in the index, with or without a refrain, or else loading stops and says where the trouble is.
 6. Opening a word shows every couplet that rhymes on it, once, under the right poet.
+
+## Other rules
+- A word is a run of letters, with perhaps an apostrophe or a dot between two of them. A hyphen ends a word, so *kū-e-yār* rhymes on *yār*. Other punctuation is ignored.
+- A rhyme begins at a vowel, lies within one word, and has to be kept by at least two different words. A vowel is a sound whose first spelling begins with a, e, i, o or u, with any accent.
+- The rhyme is as long as the lines allow. A longer one that would flag more lines is taken only if both opening lines and three different words have it.
+- The refrain is any run of words that more than half of the rhyming lines end with, or none. If several have a rhyme before them, the one with the most different rhyming words wins, then one that both opening lines keep, and then the longest.
+- If no rhyme is found, the refrain is the longest such run, and all of the poem's rhyming lines are flagged.

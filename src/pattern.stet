@@ -27,6 +27,12 @@ pub fn Pattern.judge(self, line: [Word]) -> Verdict {
   if line[at].sounds.ends_with(@rhyme) { :keeps(at) } else { :breaks(:rhyme_differs) }
 }
 
+// Returns the sounds of the word just before the refrain, or no sounds if there's no such word.
+pub fn sounds_before(line: [Word], refrain: [Text]) -> List<Sound> {
+  at = Size.of(line.size - refrain.size - 1) else return []
+  if ends_with_refrain(line, refrain) { line[at].sounds } else { [] }
+}
+
 fn ends_with_refrain(line: [Word], refrain: [Text]) -> Bool {
   start = Size.of(line.size - refrain.size) else return false
   for at, spelling in refrain {

@@ -1,0 +1,92 @@
+// Works out a poem's pattern from the lines that should rhyme.
+import ./pattern { Pattern }
+import ./sounds { is_vowel }
+import ./words { Word }
+
+// Two words may share more than the rhyme by chance, as "zarā" and "bharā" do. Three seldom do.
+const words_to_rule_out_chance = 3
+
+// `lines` holds just the lines that should rhyme, so the first two are the opening couplet.
+pub fn find_pattern(lines: [List<Word>]) -> Pattern {
+  repeated = common_ending(lines.map(line => line.map(word => word.spelling)))
+
+  // A poet may use one rhyming word in most lines, and then it looks like part of the refrain. So
+  // each shorter refrain is tried too. The longest wins a tie.
+  var best: Pattern? = none
+  for start in 0..=repeated.size {
+    candidate = find_rhyme(lines, repeated[start..]) else continue
+    if best is some(longer) and evidence(candidate, lines) <= evidence(longer, lines) { continue }
+    best = candidate
+  }
+
+  best else Pattern { refrain: repeated, rhyme: [] }
+}
+
+// The rhyme is where the words vary most, and then where the opening couplet puts it.
+fn evidence(candidate: Pattern, lines: [List<Word>]) -> (Int, Bool) {
+  (count_words(candidate, lines), opens_with(candidate, lines))
+}
+
+fn find_rhyme(lines: [List<Word>], refrain: [Text]) -> Pattern? {
+  ending = common_ending(lines.map(line => pattern.sounds_before(line, refrain)))
+  var best: Pattern? = none
+  for start in reverse 0..ending.size {
+    // A rhyme begins at a vowel, so "ghar" doesn't rhyme with "yār".
+    if not is_vowel(ending[start]) { continue }
+    candidate = Pattern { refrain, rhyme: ending[start..] }
+    if not is_established(candidate, lines) { continue }
+    if best is some(shorter) and not is_better(candidate, shorter, lines) { continue }
+    best = candidate
+  }
+
+  best
+}
+
+// Most lines have to keep it, and one word that's repeated isn't a rhyme.
+fn is_established(candidate: Pattern, lines: [List<Word>]) -> Bool {
+  is_most(count_keeping(candidate, lines), lines.size) and count_words(candidate, lines) >= 2
+}
+
+// A longer rhyme is better, unless it would flag more lines. Then it needs more evidence.
+fn is_better(longer: Pattern, shorter: Pattern, lines: [List<Word>]) -> Bool {
+  if count_keeping(longer, lines) == count_keeping(shorter, lines) { return true }
+  opens_with(longer, lines) and count_words(longer, lines) >= words_to_rule_out_chance
+}
+
+fn opens_with(candidate: Pattern, lines: [List<Word>]) -> Bool {
+  count_keeping(candidate, lines.first_items(2)) == 2
+}
+
+fn count_keeping(candidate: Pattern, lines: [List<Word>]) -> Int {
+  lines.count(line => candidate.judge(line) is :keeps(_))
+}
+
+// Counts the different rhyming words.
+fn count_words(candidate: Pattern, lines: [List<Word>]) -> Int {
+  var seen = Set<Text>()
+  for line in lines {
+    if candidate.judge(line) is :keeps(at) { seen.add(line[at].spelling) }
+  }
+
+  seen.size
+}
+
+fn is_most(count: Int, total: Size) -> Bool { count > total / 2 }
+
+// Returns the longest ending that more than half of the sequences have.
+fn common_ending(sequences: [List<Text>]) -> List<Text> {
+  var ending = List<Text>(), sharing = sequences.map(sequence => sequence[..])
+  loop {
+    var tally = Map<Text, Int>()
+    for rest in sharing {
+      if rest.last() is some(item) { tally.increment(item) }
+    }
+
+    next = tally.entry_list().first_where(entry => is_most(entry.value, sequences.size)) else break
+    sharing.retain(rest => rest.last() == next.key)
+    for edit rest in sharing { rest = rest[..rest.size - 1] }
+    ending.push(next.key)
+  }
+
+  ending.reversed()
+}
