@@ -1,0 +1,66 @@
+// Reads a file of poems. Each begins with a line such as "poet: Mīr", and its couplets follow.
+import unicode
+import ./source { Line, Problem, Refused }
+
+pub data Poem {
+  poet: Text,
+  file: Text,
+  lines: List<Verse>,  // Two for each couplet.
+}
+
+// `text` is the line exactly as it's written, and `number` is where it is in the file.
+pub data Verse { text: Text, number: Int }
+
+const heading = "poet:"
+
+// `file` is the name by which the editor knows the file.
+pub fn parse(file: Str, contents: Str) -> List<Poem> {
+  lines = source.lines(contents)
+  var found = List<Poem>(), problems = List<Problem>()
+  first = next_heading(lines, 0)
+  if lines[..first].first_where(line => not is_blank(line)) is some(stray) {
+    problems.push(problem(stray, "a poem has to begin with \"{heading} NAME\""))
+  }
+
+  var start = first
+  while start < lines.size {
+    end = next_heading(lines, start + 1)
+    found.push(parse_poem(file, lines[start], lines[start + 1..end], edit problems))
+    start = end
+  }
+
+  if not problems.is_empty() { fail Refused { problems } }
+  found
+}
+
+fn parse_poem(file: Str, top: Line, body: [Line], edit problems: List<Problem>) -> Poem {
+  poet = poet_named(top) else panic("a poem begins at a heading")
+  if poet.is_empty() { problems.push(problem(top, "the poet's name is missing")) }
+  if body.all(is_blank) { problems.push(problem(top, "this poem has no couplets")) }
+
+  // A line that's missing would pair up all of the later ones wrongly, so it isn't guessed at.
+  for stanza in body.split_where(is_blank) {
+    if stanza.size % 2 == 1 {
+      problems.push(problem(stanza[stanza.size - 1], "this line has no partner in its couplet"))
+    }
+  }
+
+  verses = body.filter(line => not is_blank(line))
+  Poem { poet, file, lines: verses.map(line => Verse { text: line.text, number: line.number }) }
+}
+
+// Returns the position of the first heading from `start` on, or else the end.
+fn next_heading(lines: [Line], start: Size) -> Size {
+  offset = lines[start..].find_where(line => poet_named(line) is not none) else return lines.size
+  start + offset
+}
+
+fn poet_named(line: Line) -> Str? {
+  text = unicode.trim(line.text)
+  if not text.first_bytes(heading.size).equals_no_case_ascii(heading) { return none }
+  unicode.trim(text[heading.size..])
+}
+
+fn is_blank(line: Line) -> Bool { unicode.trim(line.text).is_empty() }
+
+fn problem(line: Line, message: Str) -> Problem { Problem { line_number: line.number, message } }
