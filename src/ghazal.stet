@@ -1,0 +1,54 @@
+// A poem with its pattern worked out, and what that makes of each line.
+import ./detect
+import ./pattern { Fault, Pattern, should_rhyme }
+import ./poems { Poem, Verse }
+import ./sounds { Table }
+import ./words { Word }
+
+pub data Ghazal { poet: Text, file: Text, pattern: Pattern, lines: List<Line> }
+
+// `text` is the line exactly as it's written, and `number` is where it is in the file.
+pub data Line { text: Text, number: Int, role: Role }
+
+pub type Role =
+  | free  // The first line of a later couplet may end in any way.
+  | rhymes(RhymingWord)
+  | flagged(Fault)
+
+// `start` and `end` are byte offsets in the line.
+pub data RhymingWord { spelling: Text, start: Size, end: Size }
+
+pub fn Ghazal.of(poem: Poem, sound_table: Table) -> Ghazal {
+  split = poem.lines.map(verse => words.split(verse.text, sound_table))
+  var rhyming = List<List<Word>>()
+  for position, line in split {
+    if should_rhyme(position) { rhyming.push(line) }
+  }
+
+  found = detect.find_pattern(rhyming)
+  var lines = List<Line>()
+  for position, verse in poem.lines {
+    role = role_of(position, split[position], found)
+    lines.push(Line { text: verse.text, number: verse.number, role })
+  }
+
+  Ghazal { poet: poem.poet, file: poem.file, pattern: found, lines }
+}
+
+fn role_of(position: Size, line: [Word], found: Pattern) -> Role {
+  if not should_rhyme(position) { return :free }
+  match found.judge(line) {
+    :keeps(at) => {
+      word = line[at]
+      :rhymes(RhymingWord { spelling: word.spelling, start: word.start, end: word.end })
+    }
+    :breaks(fault) => :flagged(fault)
+  }
+}
+
+// Divides the line into what comes before the rhyming word, that word, and what follows, which is
+// the refrain. A line with no rhyming word is all in the first part.
+pub fn Line.parts(self) -> (Str, Str, Str) {
+  :rhymes(word) = @role else return (@text, "", "")
+  (@text[..word.start], @text[word.start..word.end], @text[word.end..])
+}

@@ -1,0 +1,44 @@
+import ./samples
+
+test "real ghazals get the refrains and rhymes that a reader would give them" {
+  found = samples.read(samples.poems_file).map(poem => {
+    "{poem.pattern.rhyme.join("")}|{poem.pattern.refrain.join(" ")}"
+  })
+
+  expect found == [
+    "ā|kyā hai", "ā|kare ko'ī", "ū|kyā hai", "ār|hotā", "āz|", "ā|kar chale", "āb|kī sī hai",
+    "ā|nahīñ hotā", "ār|meñ", "ār|kiyā", "ā|kyā hai", "āhī|", "ar|nahīñ ātī",
+  ]
+}
+
+test "only the miscopied lines of the samples are flagged" {
+  lines = samples.read(samples.poems_file).flat_map(poem => poem.lines)
+  expect lines.filter(line => line.role is :flagged(_)).map(line => (line.text, line.role)) == [
+    ("nīñd kyūñ sārī rāt nahīñ ātī", :flagged(:rhyme_differs)),
+    ("kuchh hamārī ḳhabar nahīñ aati", :flagged(:refrain_missing)),
+  ]
+}
+
+test "the first line of a later couplet is free, even if it keeps the pattern" {
+  [poem] = samples.read("poet: A\nyār hai\npār hai\ndār hai\nbār hai") else panic("one poem")
+  expect poem.lines.map(line => line.role is :free) == [false, false, true, false]
+}
+
+test "a line divides at its rhyming word" {
+  [poem] = samples.read("poet: A\n kū-e-Yār, hai!\npār hai\nek\ndo") else panic("one poem")
+  expect poem.lines[0].parts() == (" kū-e-", "Yār", ", hai!")
+  expect poem.lines[3].parts() == ("do", "", "")
+}
+
+test "any lines come through as they were written" (texts: List<Text>, ending: Text) {
+  var verses = List<Verse>()
+  for number, text in texts {
+    verses.push(Verse { text: "{text} {number}ār {ending}", number })
+  }
+
+  poem = Ghazal.of(Poem { poet: "A", file: "a.txt", lines: verses }, Table.parse(""))
+  expect poem.lines.map(line => {
+    (before, word, after) = line.parts()
+    Verse { text: "{before}{word}{after}", number: line.number }
+  }) == verses
+}
