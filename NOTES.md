@@ -19,3 +19,4 @@
 - The rhyme is as long as the lines allow. A longer one that would flag more lines is taken only if both opening lines and three different words have it.
 - The refrain is any run of words that more than half of the rhyming lines end with, or none. If several have a rhyme before them, the one with the most different rhyming words wins, then one that both opening lines keep, and then the longest.
 - If no rhyme is found, the refrain is the longest such run, and all of the poem's rhyming lines are flagged.
+- Lists are alphabetical, ignoring accents and capitals, with "no refrain" and "no rhyme" last. Poems that share a rhyme are in order of poet, and then as they were loaded.

@@ -10,3 +10,27 @@ pub fn read(contents: Str) -> List<Ghazal> {
   sound_table = Table.parse(sounds_file)
   poems.parse("ghazals.txt", contents).map(poem => Ghazal.of(poem, sound_table))
 }
+
+// A poem to generate. With so few choices, poets often share refrains, rhymes and words.
+pub data Draft { poet: Poet, refrain: Refrain, opening: (End, End), later: List<(End, End)> }
+
+pub type Poet = mir | dard | dagh
+pub type End = yaar | paar | daar | davaa | vafaa | dil
+
+pub table Refrain | words: Str {
+  absent          | ""
+  short           | "hai"
+  long            | "kyā hai"
+}
+
+pub fn write(drafts: [Draft]) -> Text {
+  var file = ""
+  for draft in drafts {
+    file.add("poet: {draft.poet.name}\n")
+    for (first, second) in [draft.opening] + draft.later {
+      for end in [first, second] { file.add("{end.name} {draft.refrain.words}\n") }
+    }
+  }
+
+  file
+}

@@ -1,0 +1,95 @@
+// Lists the poems by refrain, then rhyme, then rhyming word.
+import unicode
+import ./ghazal { Ghazal, Line }
+import ./sounds { Sound, is_vowel }
+
+// A line of a poem, by their positions in the index.
+pub data Place { poem: Size, line: Size }
+
+// A refrain with its rhymes below it, a rhyme with its words, or a word.
+pub data Heading {
+  name: Text,  // It's empty for the poems that have no refrain, no rhyme or no rhyming word.
+  poems: List<Place>,  // One for each poem: its first line, or under a word, the word's first use.
+  below: List<Heading>,
+}
+
+pub type Index {
+  pub readonly ghazals: List<Ghazal>,  // In order of poet.
+  pub readonly refrains: List<Heading>,
+}
+
+pub fn Index.new(take ghazals: List<Ghazal>) -> Index {
+  keys = ghazals.map(poem => sort_key(unicode.name_key(poem.poet)))
+  sorted = keys.sorted_indexes((a, b) => a < b).map(at => ghazals[at])
+  openings = List.filled_by(sorted.size, poem => Place { poem, line: 0 })
+  refrains = refrain_headings(sorted, openings)
+  Index { ghazals: sorted, refrains }
+}
+
+pub fn Index.line(self, place: Place) -> read Line { @ghazals[place.poem].lines[place.line] }
+
+fn refrain_headings(ghazals: [Ghazal], poems: [Place]) -> List<Heading> {
+  groups = poems.group_by(place => ghazals[place.poem].pattern.refrain.join(" "))
+  in_order(groups.map((name, sharing) => {
+    below = rhyme_headings(ghazals, sharing)
+    Heading { name, poems: below.flat_map(rhyme => rhyme.poems), below }
+  }))
+}
+
+fn rhyme_headings(ghazals: [Ghazal], poems: [Place]) -> List<Heading> {
+  groups = poems.group_by(place => rhyme_name(ghazals[place.poem].pattern.rhyme))
+  in_order(groups.map((name, sharing) => {
+    Heading { name, poems: sharing, below: word_headings(ghazals, sharing) }
+  }))
+}
+
+fn word_headings(ghazals: [Ghazal], poems: [Place]) -> List<Heading> {
+  var groups = Map<Text, List<Place>>()
+  for opening in poems {
+    lines = ghazals[opening.poem].lines
+    if not lines.any(line => line.role is :rhymes(_)) { groups.get_or_insert("", []).push(opening) }
+    for at, line in lines {
+      :rhymes(word) = line.role else continue
+      edit users = groups.get_or_insert(word.spelling, [])
+      if users.last()?.poem != opening.poem { users.push(Place { poem: opening.poem, line: at }) }
+    }
+  }
+
+  in_order(groups.map((name, users) => Heading { name, poems: users, below: [] }))
+}
+
+// Spells a rhyme out, as in "-ār". A dot goes between two vowels, so that a.i doesn't read as ai.
+pub fn rhyme_name(rhyme: [Sound]) -> Text {
+  var name = ""
+  for at, sound in rhyme {
+    if at == 0 {
+      name.add("-")
+    } else if is_vowel(rhyme[at - 1]) and is_vowel(sound) {
+      name.add(".")
+    }
+
+    name.add(sound.trim_prefix("-"))
+  }
+
+  name
+}
+
+// A heading with no name goes last.
+fn in_order(take headings: List<Heading>) -> List<Heading> {
+  keys = headings.map(heading => (heading.name.is_empty(), sort_key(heading.name)))
+  keys.sorted_indexes((a, b) => a < b).map(at => headings[at])
+}
+
+fn sort_key(name: Str) -> (Text, Text) { (plain(name), name) }
+
+// Leaves out accents, capitals and punctuation, as a reader does when looking something up.
+pub fn plain(name: Str) -> Text {
+  var letters = ""
+  for char in unicode.nfd(name).chars {
+    if unicode.is_letter(char) or unicode.is_digit(char) or char == ' ' {
+      letters.push_char(unicode.lower_char(char))
+    }
+  }
+
+  letters
+}

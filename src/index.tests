@@ -1,0 +1,80 @@
+import ./samples
+
+fn sample_index() -> Index { Index.new(samples.read(samples.poems_file)) }
+
+fn names(headings: [Heading]) -> List<Text> { headings.map(heading => heading.name) }
+
+fn poets(index: Index, places: [Place]) -> List<Text> {
+  places.map(place => index.ghazals[place.poem].poet)
+}
+
+test "refrains are in alphabetical order, and the poems with none come last" {
+  expect names(sample_index().refrains) == [
+    "hotā", "kar chale", "kare ko'ī", "kī sī hai", "kiyā", "kyā hai", "meñ", "nahīñ ātī",
+    "nahīñ hotā", "",
+  ]
+}
+
+test "a refrain has its rhymes below it, and a rhyme its words" {
+  index = sample_index()
+  refrain = index.refrains[5]
+  expect names(refrain.below) == ["-ā", "-ū"]
+  expect poets(index, refrain.poems) == ["Ġhālib", "Iqbāl", "Ġhālib"]
+  expect names(refrain.below[0].below)
+    == ["burā", "davā", "du'ā", "huā", "ibtidā", "intihā", "mājrā", "razā", "vafā"]
+  expect refrain.below[0].below[1].poems.map(place => index.line(place).text)
+    == ["āḳhir is dard kī davā kyā hai"]
+}
+
+test "a poem with no refrain is indexed by its rhyme" {
+  refrain = sample_index().refrains[9]
+  expect names(refrain.below) == ["-āhī", "-āz"]
+  expect names(refrain.below[1].below) == ["āvāz", "darāz", "gudāz", "sāz"]
+}
+
+test "a poem with no pattern at all is still listed" {
+  word = Heading { name: "", poems: [Place { poem: 0, line: 0 }], below: [] }
+  expect Index.new(samples.read("poet: A\ndil\nghar")).refrains
+    == [Heading { ..word, below: [Heading { ..word, below: [word] }] }]
+}
+
+test "a rhyme's name keeps its vowels apart" {
+  expect rhyme_name(["a", "i"]) == "-a.i" and rhyme_name(["ai"]) == "-ai"
+  expect rhyme_name(["ā", "n", "-a"]) == "-āna"
+}
+
+test "each poem is under its own refrain, rhyme and words, and no others" (
+  drafts: List<samples.Draft>,
+) {
+  ghazals = samples.read(samples.write(drafts))
+  var expected = Set<(Int, Text, Text, Text)>()
+  for poem in ghazals {
+    var spellings = List<Text>()
+    for line in poem.lines {
+      if line.role is :rhymes(word) { spellings.push(word.spelling) }
+    }
+
+    if spellings.is_empty() { spellings.push("") }
+    (refrain, rhyme) = (poem.pattern.refrain.join(" "), rhyme_name(poem.pattern.rhyme))
+    for spelling in spellings {
+      expected.add((poem.lines[0].number, refrain, rhyme, spelling))
+    }
+  }
+
+  index = Index.new(ghazals)
+  var listed = List<(Int, Text, Text, Text)>()
+  for refrain in index.refrains {
+    for rhyme in refrain.below {
+      for word in rhyme.below {
+        for place in word.poems {
+          opening = Place { poem: place.poem, line: 0 }
+          expect refrain.poems.has(opening) and rhyme.poems.has(opening)
+          listed.push((index.line(opening).number, refrain.name, rhyme.name, word.name))
+        }
+      }
+    }
+  }
+
+  expect listed.sorted() == expected.keys().sorted()
+  expect index.refrains.sum(refrain => refrain.poems.size) == drafts.size
+}
