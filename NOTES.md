@@ -20,3 +20,4 @@
 - The refrain is any run of words that more than half of the rhyming lines end with, or none. If several have a rhyme before them, the one with the most different rhyming words wins, then one that both opening lines keep, and then the longest.
 - If no rhyme is found, the refrain is the longest such run, and all of the poem's rhyming lines are flagged.
 - Lists are alphabetical, ignoring accents and capitals, with "no refrain" and "no rhyme" last. Poems that share a rhyme are in order of poet, and then as they were loaded.
+- If any file can't be read or has a mistake, nothing is shown. Every mistake is printed with its file and line, and the exit code is 1.

@@ -1,0 +1,32 @@
+// Draws lines of verse. They wrap and are never cut short, so all that was written can be read.
+import extra/term_ui as ui
+import extra/tui { Run, Style }
+import ./ghazal { Line }
+import ./index { Index, Place }
+
+// Each of these can be told from the others without its color.
+pub const word_style = Style { color: :yellow, bold: true }
+pub const refrain_style = Style { color: :cyan, italic: true }
+pub const flag_style = Style { color: :red }
+
+// Draws the couplet that this line is in.
+pub fn couplet(index: Index, place: Place) {
+  first = place.line - place.line % 2
+  for at in first..=first + 1 { line(index.line(Place { ..place, line: at })) }
+}
+
+// A flag goes in the margin and its reason below, so that the line itself is left alone.
+pub fn line(shown: Line) {
+  (before, word, after) = shown.parts()
+  ui.row(() => {
+    ui.label(if shown.role is :flagged(_) { "!" } else { "" }, style: flag_style, width: :fixed(2))
+    ui.column(width: :fill, () => {
+      ui.styled_text([
+        Run { text: before },
+        Run { text: word, style: word_style },
+        Run { text: after, style: refrain_style },
+      ])
+      if shown.role is :flagged(fault) { ui.text("└ {fault.message}", style: flag_style) }
+    })
+  })
+}
