@@ -2,7 +2,7 @@
 
 ## Open questions about the spec
 - **Does the table of sounds apply to refrains too?** Here it doesn't. The spelling is consistent, so a word is known by its spelling, and the table only decides what rhymes. So *sadā* and *ṣadā* rhyme but stay two words, and a refrain that's spelled differently in one line is flagged there.
-- **Which uses of a word are gathered?** Its uses as a rhyming word, under every refrain in the collection. A use in the middle of a line, or in a flagged line, isn't.
+- **Which uses of a word are gathered?** Its uses as a rhyming word, under every refrain in the collection. A use in the middle of a line, in a flagged line or in the first line of a later couplet isn't.
 - **How many lines may break a pattern before it's no longer the poem's?** Here more than half of the lines that should rhyme have to keep it.
 
 ## Rules that must always hold
@@ -21,3 +21,4 @@
 - If no rhyme is found, the refrain is the longest such run, and all of the poem's rhyming lines are flagged.
 - Lists are alphabetical, ignoring accents and capitals, with "no refrain" and "no rhyme" last. Poems that share a rhyme are in order of poet, and then as they were loaded.
 - If any file can't be read or has a mistake, nothing is shown. Every mistake is printed with its file and line, and the exit code is 1.
+- Poets' names that differ only in capitals or spacing are one poet's.

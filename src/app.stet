@@ -4,12 +4,19 @@ import ./index { Heading, Index }
 // Each of these is a column of the index.
 pub type Level = refrain | rhyme | word
 
+// What a page shows. A word is known by its spelling.
+pub type Subject = word(Text)
+
+pub data Page { subject: Subject, chosen: Size = 0 }
+
 pub type App {
   pub readonly level: Level = :refrain,
   // Whether the keys go to the list of poems under that level's heading.
   pub readonly is_in_poems: Bool = false,
   pub readonly chosen_poem: Size = 0,
   chosen_headings: [Size; 3] = [0; 3],
+  // The pages that have been opened from the index. The last one is on the screen.
+  pub readonly pages: List<Page> = [],
 }
 
 pub fn App.new() -> App { App {} }
@@ -55,5 +62,23 @@ fn App.go_to(edit self, level: Level) {
   @level = level
   @is_in_poems = false
 }
+
+// Acts on what's selected in the index.
+pub fn App.enter(edit self, index: Index) {
+  if @level is not :word { return @go_right() }
+  word = @heading(index, :word).name
+  if not word.is_empty() { @open(:word(word)) }
+}
+
+pub fn App.open(edit self, take subject: Subject, chosen: Size = 0) {
+  @pages.push(Page { subject, chosen })
+}
+
+pub fn App.choose_on_page(edit self, position: Size) {
+  edit page = @pages.last() else panic("a page is open")
+  page.chosen = position
+}
+
+pub fn App.close_page(edit self) { _ = @pages.pop() }
 
 pub fn App.toggle_poems(edit self) { @is_in_poems = not @is_in_poems }

@@ -1,11 +1,18 @@
 // A poem with its pattern worked out, and what that makes of each line.
+import unicode
 import ./detect
 import ./pattern { Fault, Pattern, should_rhyme }
 import ./poems { Poem, Verse }
 import ./sounds { Table }
 import ./words { Word }
 
-pub data Ghazal { poet: Text, file: Text, pattern: Pattern, lines: List<Line> }
+pub data Ghazal {
+  poet: Text,
+  poet_key: Text,  // Names that differ only in their capitals or spacing are one poet's.
+  file: Text,
+  pattern: Pattern,
+  lines: List<Line>,
+}
 
 // `text` is the line exactly as it's written, and `number` is where it is in the file.
 pub data Line { text: Text, number: Int, role: Role }
@@ -32,7 +39,8 @@ pub fn Ghazal.of(poem: Poem, sound_table: Table) -> Ghazal {
     lines.push(Line { text: verse.text, number: verse.number, role })
   }
 
-  Ghazal { poet: poem.poet, file: poem.file, pattern: found, lines }
+  poet_key = unicode.name_key(unicode.words(poem.poet).join(" "))
+  Ghazal { poet: poem.poet, poet_key, file: poem.file, pattern: found, lines }
 }
 
 fn role_of(position: Size, line: [Word], found: Pattern) -> Role {

@@ -13,20 +13,51 @@ pub data Heading {
   below: List<Heading>,
 }
 
+// Every couplet that rhymes on one word, in order of poet.
+pub data Gathering { couplets: List<Place> = [], poet_count: Int = 0 }
+
 pub type Index {
   pub readonly ghazals: List<Ghazal>,  // In order of poet.
   pub readonly refrains: List<Heading>,
+  pub readonly gatherings: Map<Text, Gathering>,  // The keys are the rhyming words' spellings.
 }
 
 pub fn Index.new(take ghazals: List<Ghazal>) -> Index {
-  keys = ghazals.map(poem => sort_key(unicode.name_key(poem.poet)))
+  keys = ghazals.map(poem => sort_key(poem.poet_key))
   sorted = keys.sorted_indexes((a, b) => a < b).map(at => ghazals[at])
   openings = List.filled_by(sorted.size, poem => Place { poem, line: 0 })
   refrains = refrain_headings(sorted, openings)
-  Index { ghazals: sorted, refrains }
+  gatherings = gather(sorted)
+  Index { ghazals: sorted, refrains, gatherings }
 }
 
 pub fn Index.line(self, place: Place) -> read Line { @ghazals[place.poem].lines[place.line] }
+
+fn gather(ghazals: [Ghazal]) -> Map<Text, Gathering> {
+  var gatherings = Map<Text, Gathering>()
+  for poem, current in ghazals {
+    for at, line in current.lines {
+      :rhymes(word) = line.role else continue
+      edit gathering = gatherings.get_or_insert(word.spelling, Gathering {})
+      gathering.add(Place { poem, line: at }, ghazals)
+    }
+  }
+
+  gatherings
+}
+
+// Uses have to be added in the index's order.
+fn Gathering.add(edit self, use: Place, ghazals: [Ghazal]) {
+  if @couplets.last() is some(last) {
+    // Both opening lines may have the same word.
+    if last.poem == use.poem and last.line / 2 == use.line / 2 { return }
+    if ghazals[last.poem].poet_key != ghazals[use.poem].poet_key { @poet_count += 1 }
+  } else {
+    @poet_count = 1
+  }
+
+  @couplets.push(use)
+}
 
 fn refrain_headings(ghazals: [Ghazal], poems: [Place]) -> List<Heading> {
   groups = poems.group_by(place => ghazals[place.poem].pattern.refrain.join(" "))

@@ -78,3 +78,45 @@ test "each poem is under its own refrain, rhyme and words, and no others" (
   expect listed.sorted() == expected.keys().sorted()
   expect index.refrains.sum(refrain => refrain.poems.size) == drafts.size
 }
+
+fn gathered(index: Index, word: Str) -> Gathering { index.gatherings.get(word) else Gathering {} }
+
+test "a word gathers its couplets from every poet, whatever their refrains" {
+  index = sample_index()
+  expect poets(index, gathered(index, "ḳhudā").couplets) == ["Ġhālib", "Mīr", "Momin"]
+  expect poets(index, gathered(index, "burā").couplets) == ["Ġhālib", "Ġhālib"]
+  expect gathered(index, "burā").poet_count == 1
+
+  // Dāġh also has it in the first line of a later couplet, which isn't a rhyming line.
+  expect poets(index, gathered(index, "e'tibār").couplets) == ["Dāġh", "Ġhālib"]
+}
+
+test "a poet's name may differ in its capitals and spaces" {
+  poems = ["Mīr Dard", "Mīr Taqī", "mīr  dard"].map(poet => "poet: {poet}\nyār\npār\n")
+  index = Index.new(samples.read(poems.join("")))
+  expect poets(index, gathered(index, "yār").couplets) == ["Mīr Dard", "mīr  dard", "Mīr Taqī"]
+  expect gathered(index, "yār").poet_count == 2
+}
+
+test "a word gathers each couplet that rhymes on it, once" (
+  drafts: List<samples.Draft>,
+  end: samples.End,
+) {
+  ghazals = samples.read(samples.write(drafts))
+  var expected = List<(Text, Int)>()
+  for poem in ghazals {
+    for couplet in poem.lines.chunks(2) {
+      if couplet.any(line => line.role is :rhymes(word) and word.spelling == end.name) {
+        expected.push((poem.poet, couplet[1].number))
+      }
+    }
+  }
+
+  index = Index.new(ghazals)
+  gathering = gathered(index, end.name)
+  expect gathering.couplets.map(place => {
+    (index.ghazals[place.poem].poet, index.line(Place { ..place, line: place.line | 1 }).number)
+  }) == expected.sorted()
+
+  expect gathering.poet_count == Set.of(expected.map(use => use.0)).size
+}

@@ -8,6 +8,8 @@ import ./index { Index, Place }
 pub const word_style = Style { color: :yellow, bold: true }
 pub const refrain_style = Style { color: :cyan, italic: true }
 pub const flag_style = Style { color: :red }
+pub const bold = Style { bold: true }
+pub const dim = Style { dim: true }
 
 // Draws the couplet that this line is in.
 pub fn couplet(index: Index, place: Place) {

@@ -3,10 +3,8 @@ import extra/term_ui as ui
 import extra/tui { Style }
 import ./app { App, Level }
 import ./index { Heading, Index }
-import ./verse
-
-const bold = Style { bold: true }
-const dim = Style { dim: true }
+import ./pages
+import ./verse { bold, dim }
 
 data Column { title: Str, no_name: Str, style: Style }
 
@@ -18,7 +16,12 @@ table column_of(level: Level) -> Column {
 
 // This runs again after every key, so change the state only inside a handler.
 pub fn show(index: Index, edit app: App) {
-  index_screen(index, edit app)
+  if app.pages.last() is some(page) {
+    pages.show(index, edit app, page)
+  } else {
+    index_screen(index, edit app)
+  }
+
   if ui.is_pressed(:char('q'), help: "quit") { ui.quit() }
   ui.key_help()
 }
@@ -30,6 +33,7 @@ fn index_screen(index: Index, edit app: App) {
 
   poem_list(index, edit app)
 
+  if ui.is_pressed(:enter, help: "open") { app.enter(index) }
   if ui.is_pressed(:left, help: "wider") { app.go_left() }
   if ui.is_pressed(:right, help: "narrower") { app.go_right() }
   if ui.is_pressed(:tab, help: if app.is_in_poems { "index" } else { "poems" }) {

@@ -6,6 +6,7 @@ const down = "\x1b[B"
 const right = "\x1b[C"
 const left = "\x1b[D"
 const end = "\x1b[F"
+const escape = "\x1b"
 
 // Selects the refrain "kyā hai" in the samples.
 const kya_hai = down.repeat(5)
@@ -55,4 +56,20 @@ test "a poem with no refrain is found by its rhyme" {
 test "Tab goes to the poems and back" {
   expect selected_after("{kya_hai}\t{down}").starts_with("Iqbāl ḳhirad-mandoñ")
   expect selected_after("{kya_hai}\t{down}\t") == "kyā hai 3"
+}
+
+// Selects the word "vafā", under "kyā hai".
+const vafa = "{kya_hai}\r\r{end}"
+
+test "opening a word gathers the couplets in which different poets rhyme on it" {
+  screen = screen_after("{vafa}\r")
+  expect screen.contains("vafā: 2 couplets by 2 poets")
+  expect selected_after("{vafa}\r")
+    == "Ġhālib ham ko un se vafā kī hai ummīd jo nahīñ jānte vafā kyā hai"
+  expect selected_after("{vafa}\r{down}")
+    == "Mīr jo tujh bin na jīne ko kahte the ham so is ahd ko ab vafā kar chale"
+}
+
+test "Esc and Left go back to where the reader was" {
+  expect selected_after("{vafa}\r{down}{each(escape, left)}") == "vafā 1"
 }
