@@ -1,11 +1,11 @@
 // Where the reader is in the index. This module knows nothing about the screen.
-import ./index { Heading, Index }
+import ./index { Heading, Index, Place }
 
 // Each of these is a column of the index.
 pub type Level = refrain | rhyme | word
 
-// What a page shows. A word is known by its spelling.
-pub type Subject = word(Text)
+// What a page shows. A word is known by its spelling, and a poem by its position in the index.
+pub type Subject = word(Text) | poem(Size)
 
 pub data Page { subject: Subject, chosen: Size = 0 }
 
@@ -65,10 +65,16 @@ fn App.go_to(edit self, level: Level) {
 
 // Acts on what's selected in the index.
 pub fn App.enter(edit self, index: Index) {
+  if @is_in_poems {
+    return @open_poem(@heading(index, @level).poems[@chosen_poem])
+  }
+
   if @level is not :word { return @go_right() }
   word = @heading(index, :word).name
-  if not word.is_empty() { @open(:word(word)) }
+  if word.is_empty() { @toggle_poems() } else { @open(:word(word)) }
 }
+
+pub fn App.open_poem(edit self, place: Place) { @open(:poem(place.poem), place.line) }
 
 pub fn App.open(edit self, take subject: Subject, chosen: Size = 0) {
   @pages.push(Page { subject, chosen })

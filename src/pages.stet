@@ -1,14 +1,17 @@
 // The pages that open from the index.
 import extra/term_ui as ui
+import extra/tui { Run }
 import ./app { App, Page }
-import ./index { Index }
-import ./verse { bold }
+import ./pattern { Pattern }
+import ./index { Index, Place, rhyme_name }
+import ./verse { bold, dim }
 
 pub fn show(index: Index, edit app: App, page: Page) {
   // Each page has a name of its own, so that it doesn't take over the last one's scrolling.
   name = "page {app.pages.size}"
   match page.subject {
     :word(spelling) => word_page(index, edit app, name, spelling, page.chosen)
+    :poem(poem) => poem_page(index, edit app, name, Place { poem, line: page.chosen })
   }
 
   if ui.is_pressed(:escape, help: "back") or ui.is_pressed(:left) { app.close_page() }
@@ -27,4 +30,38 @@ fn word_page(index: Index, edit app: App, name: Str, spelling: Str, chosen: Size
       ui.label("")
     }))
   })
+
+  if ui.is_pressed(:enter, help: "read the poem") { app.open_poem(couplets[chosen]) }
+}
+
+fn poem_page(index: Index, edit app: App, name: Str, chosen: Place) {
+  poem = index.ghazals[chosen.poem]
+  ui.panel(poem.poet, padding: (1, 0), () => {
+    pattern_line(poem.pattern)
+    ui.separator()
+    app.choose_on_page(ui.list(name, poem.lines.size, chosen.line, at => {
+      verse.line(poem.lines[at])
+      if at % 2 == 1 { ui.label("") }
+    }))
+
+    ui.label("{poem.file}:{index.line(chosen).number}", style: dim, align: :right)
+  })
+
+  if index.line(chosen).role is :rhymes(word)
+      and ui.is_pressed(:enter, help: "open {word.spelling}") {
+    app.open(:word(word.spelling))
+  }
+}
+
+fn pattern_line(found: Pattern) {
+  ui.styled_text([
+    Run { text: "Rhyme ", style: dim },
+    Run { text: or_none(rhyme_name(found.rhyme)), style: verse.word_style },
+    Run { text: "   Refrain ", style: dim },
+    Run { text: or_none(found.refrain.join(" ")), style: verse.refrain_style },
+  ])
+}
+
+fn or_none(name: Str) -> Text {
+  if name.is_empty() { "(none)" } else { name }
 }

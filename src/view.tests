@@ -73,3 +73,44 @@ test "opening a word gathers the couplets in which different poets rhyme on it" 
 test "Esc and Left go back to where the reader was" {
   expect selected_after("{vafa}\r{down}{each(escape, left)}") == "vafā 1"
 }
+
+test "a poem opens from the list, with its pattern and its place in the file" {
+  screen = screen_after("{kya_hai}\t{down}\r")
+  expect screen.contains("Iqbāl") and screen.contains("Rhyme -ā   Refrain kyā hai")
+  expect screen.contains("batā terī razā kyā hai") and screen.contains("ghazals.txt:113")
+  expect selected_after("{kya_hai}\t{down}\r{escape}").starts_with("Iqbāl ḳhirad-mandoñ")
+}
+
+test "a reader can go from a word to a poem, on to another word, and all the way back" {
+  there = "{vafa}\r{down}\r"
+  expect selected_after(there) == "so is ahd ko ab vafā kar chale"
+  expect screen_after("{there}{end}\r").contains("ḳhudā: 3 couplets by 3 poets")
+  expect selected_after("{there}{end}\r{escape}") == "nazar meñ sabhoñ kī ḳhudā kar chale"
+  expect selected_after("{there}{end}\r{escape}{escape}").starts_with("Mīr jo tujh bin")
+  expect selected_after("{there}{end}\r{escape}{escape}{escape}") == "vafā 1"
+}
+
+test "a line with no rhyming word has nothing to open" {
+  expect screen_after("\t\r{down}{down}\r") == screen_after("\t\r{down}{down}")
+}
+
+test "a line that breaks the pattern is flagged, and shown exactly as written" {
+  poem =
+    "poet: A\nYār,  hai!\npār hai\nek\n  'Ghar'   HAI… \ndo\ndār hai\ntīn\nbār thā\nchār\nhār hai"
+  screen = frame_after("\t\r", poem).text()
+  expect screen.contains("│   Yār,  hai! ")
+  expect screen.contains("│ !   'Ghar'   HAI… ") and screen.contains("└ doesn't rhyme")
+  expect screen.contains("│ ! bār thā ") and screen.contains("└ doesn't end with the refrain")
+  expect screen.count("│ !") == 2
+}
+
+test "a line that's too long for the screen wraps, and loses nothing" {
+  frame = frame_after("{kya_hai}\t{down}\r", size: (24, 24))
+  expect ui.highlighted_text(frame).words().list().join(" ")
+    == "ḳhirad-mandoñ se kyā pūchhūñ ki merī ibtidā kyā hai"
+}
+
+test "a poem with no pattern can be reached by Enter alone" {
+  screen = frame_after("\r\r\r\r", "poet: A\ndil\nghar").text()
+  expect screen.contains("Rhyme (none)   Refrain (none)") and screen.contains("no rhyme was found")
+}
