@@ -5,7 +5,7 @@ import ./index { Heading, Index, Place }
 pub type Level = refrain | rhyme | word
 
 // What a page shows. A word is known by its spelling, and a poem by its position in the index.
-pub type Subject = word(Text) | poem(Size)
+pub type Subject = word(Text) | poem(Size) | flagged
 
 pub data Page { subject: Subject, chosen: Size = 0 }
 

@@ -20,6 +20,7 @@ pub type Index {
   pub readonly ghazals: List<Ghazal>,  // In order of poet.
   pub readonly refrains: List<Heading>,
   pub readonly gatherings: Map<Text, Gathering>,  // The keys are the rhyming words' spellings.
+  pub readonly flagged: List<Place>,
 }
 
 pub fn Index.new(take ghazals: List<Ghazal>) -> Index {
@@ -28,10 +29,22 @@ pub fn Index.new(take ghazals: List<Ghazal>) -> Index {
   openings = List.filled_by(sorted.size, poem => Place { poem, line: 0 })
   refrains = refrain_headings(sorted, openings)
   gatherings = gather(sorted)
-  Index { ghazals: sorted, refrains, gatherings }
+  flagged = flagged_lines(sorted)
+  Index { ghazals: sorted, refrains, gatherings, flagged }
 }
 
 pub fn Index.line(self, place: Place) -> read Line { @ghazals[place.poem].lines[place.line] }
+
+fn flagged_lines(ghazals: [Ghazal]) -> List<Place> {
+  var found = List<Place>()
+  for poem, current in ghazals {
+    for at, line in current.lines {
+      if line.role is :flagged(_) { found.push(Place { poem, line: at }) }
+    }
+  }
+
+  found
+}
 
 fn gather(ghazals: [Ghazal]) -> Map<Text, Gathering> {
   var gatherings = Map<Text, Gathering>()

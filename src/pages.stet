@@ -12,6 +12,7 @@ pub fn show(index: Index, edit app: App, page: Page) {
   match page.subject {
     :word(spelling) => word_page(index, edit app, name, spelling, page.chosen)
     :poem(poem) => poem_page(index, edit app, name, Place { poem, line: page.chosen })
+    :flagged => flagged_page(index, edit app, name, page.chosen)
   }
 
   if ui.is_pressed(:escape, help: "back") or ui.is_pressed(:left) { app.close_page() }
@@ -44,13 +45,40 @@ fn poem_page(index: Index, edit app: App, name: Str, chosen: Place) {
       if at % 2 == 1 { ui.label("") }
     }))
 
-    ui.label("{poem.file}:{index.line(chosen).number}", style: dim, align: :right)
+    ui.label(source_of(index, chosen), style: dim, align: :right)
   })
 
   if index.line(chosen).role is :rhymes(word)
       and ui.is_pressed(:enter, help: "open {word.spelling}") {
     app.open(:word(word.spelling))
   }
+}
+
+fn flagged_page(index: Index, edit app: App, name: Str, chosen: Size) {
+  flagged = index.flagged
+  ui.panel(flagged.size.with_noun("flagged line", "flagged lines"), padding: (1, 0), () => {
+    if flagged.is_empty() { ui.text("Every poem keeps its pattern.") }
+    app.choose_on_page(ui.list(name, flagged.size, chosen, at => {
+      place = flagged[at]
+      poem = index.ghazals[place.poem]
+      ui.row(gap: 2, () => {
+        ui.label(poem.poet, style: bold)
+        ui.label(source_of(index, place), style: dim, align: :right, width: :fill)
+      })
+
+      pattern_line(poem.pattern)
+      verse.line(index.line(place))
+      ui.label("")
+    }))
+  })
+
+  if not flagged.is_empty() and ui.is_pressed(:enter, help: "read the poem") {
+    app.open_poem(flagged[chosen])
+  }
+}
+
+fn source_of(index: Index, place: Place) -> Text {
+  "{index.ghazals[place.poem].file}:{index.line(place).number}"
 }
 
 fn pattern_line(found: Pattern) {

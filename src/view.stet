@@ -40,6 +40,8 @@ fn index_screen(index: Index, edit app: App) {
     app.toggle_poems()
   }
 
+  if ui.is_pressed(:char('f'), help: "{index.flagged.size} flagged") { app.open(:flagged) }
+
   keep_focus_on(if app.is_in_poems { "poems" } else { app.level.name })
 }
 

@@ -114,3 +114,15 @@ test "a poem with no pattern can be reached by Enter alone" {
   screen = frame_after("\r\r\r\r", "poet: A\ndil\nghar").text()
   expect screen.contains("Rhyme (none)   Refrain (none)") and screen.contains("no rhyme was found")
 }
+
+test "f lists every flagged line with its place in the file, and Enter shows it in its poem" {
+  expect screen_after("").contains("f 2 flagged") and screen_after("f").contains("2 flagged lines")
+  expect selected_after("f")
+    == "Ġhālib ghazals.txt:135 Rhyme -ar Refrain nahīñ ātī ! nīñd kyūñ sārī rāt nahīñ ātī └ doesn't rhyme"
+  expect selected_after("f{down}\r")
+    == "! kuchh hamārī ḳhabar nahīñ aati └ doesn't end with the refrain"
+}
+
+test "it says so if nothing is flagged" {
+  expect frame_after("f\r", "poet: A\nyār\npār").text().contains("Every poem keeps its pattern.")
+}
