@@ -1,5 +1,5 @@
 // Where the reader is in the index. This module knows nothing about the screen.
-import ./index { Heading, Index, Place }
+import ./index { Heading, Index, Place, find }
 
 // Each of these is a column of the index.
 pub type Level = refrain | rhyme | word
@@ -15,6 +15,8 @@ pub type App {
   pub readonly is_in_poems: Bool = false,
   pub readonly chosen_poem: Size = 0,
   chosen_headings: [Size; 3] = [0; 3],
+  // What the reader is looking for in that level's column, while they type it.
+  pub readonly query: Text? = none,
   // The pages that have been opened from the index. The last one is on the screen.
   pub readonly pages: List<Page> = [],
 }
@@ -53,8 +55,9 @@ pub fn App.go_right(edit self) {
   @go_to(if @level is :refrain { :rhyme } else { :word })
 }
 
+// From the poems, this goes back to the heading that they're under.
 pub fn App.go_left(edit self) {
-  @go_to(if @level is :word { :rhyme } else { :refrain })
+  @go_to(if @is_in_poems { @level } else if @level is :word { :rhyme } else { :refrain })
 }
 
 fn App.go_to(edit self, level: Level) {
@@ -62,6 +65,19 @@ fn App.go_to(edit self, level: Level) {
   @level = level
   @is_in_poems = false
 }
+
+pub fn App.start_finding(edit self) {
+  @query = ""
+  @is_in_poems = false
+}
+
+// The selection stays where it is if nothing matches.
+pub fn App.look_for(edit self, index: Index, typed: Str) {
+  @query = typed
+  if find(@headings(index, @level), typed) is some(position) { @choose(@level, position) }
+}
+
+pub fn App.stop_finding(edit self) { @query = none }
 
 // Acts on what's selected in the index.
 pub fn App.enter(edit self, index: Index) {

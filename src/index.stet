@@ -124,10 +124,20 @@ fn in_order(take headings: List<Heading>) -> List<Heading> {
   keys.sorted_indexes((a, b) => a < b).map(at => headings[at])
 }
 
+// Returns the position of the first heading whose name begins with what a reader typed.
+pub fn find(headings: [Heading], typed: Str) -> Size? {
+  wanted = plain(typed)
+  at = headings.partition_point(heading => {
+    not heading.name.is_empty() and plain(heading.name) < wanted
+  })
+
+  if plain((try headings.get(at)).name).starts_with(wanted) { at } else { none }
+}
+
 fn sort_key(name: Str) -> (Text, Text) { (plain(name), name) }
 
 // Leaves out accents, capitals and punctuation, as a reader does when looking something up.
-pub fn plain(name: Str) -> Text {
+fn plain(name: Str) -> Text {
   var letters = ""
   for char in unicode.nfd(name).chars {
     if unicode.is_letter(char) or unicode.is_digit(char) or char == ' ' {

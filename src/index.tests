@@ -120,3 +120,10 @@ test "a word gathers each couplet that rhymes on it, once" (
 
   expect gathering.poet_count == Set.of(expected.map(use => use.0)).size
 }
+
+test "finding a heading agrees with reading down the list" (written: List<Text>, typed: Text) {
+  headings = in_order(written.map(name => Heading { name, poems: [], below: [] }))
+  wanted = each(typed, unicode.first_graphemes(written.first() else "", 2))
+  expect find(headings, wanted)
+    == headings.find_where(heading => plain(heading.name).starts_with(plain(wanted)))
+}

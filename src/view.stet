@@ -2,7 +2,7 @@
 import extra/term_ui as ui
 import extra/tui { Style }
 import ./app { App, Level }
-import ./index { Heading, Index }
+import ./index { Heading, Index, find }
 import ./pages
 import ./verse { bold, dim }
 
@@ -19,30 +19,45 @@ pub fn show(index: Index, edit app: App) {
   if app.pages.last() is some(page) {
     pages.show(index, edit app, page)
   } else {
-    index_screen(index, edit app)
+    ui.row(height: :percent(45), () => {
+      for level in Level.all { heading_list(index, edit app, level) }
+    })
+
+    poem_list(index, edit app)
+    if app.query is some(query) { return find_line(index, edit app, query) }
+    index_keys(index, edit app)
   }
 
   if ui.is_pressed(:char('q'), help: "quit") { ui.quit() }
   ui.key_help()
 }
 
-fn index_screen(index: Index, edit app: App) {
-  ui.row(height: :percent(45), () => {
-    for level in Level.all { heading_list(index, edit app, level) }
-  })
-
-  poem_list(index, edit app)
-
+fn index_keys(index: Index, edit app: App) {
   if ui.is_pressed(:enter, help: "open") { app.enter(index) }
-  if ui.is_pressed(:left, help: "wider") { app.go_left() }
-  if ui.is_pressed(:right, help: "narrower") { app.go_right() }
+  if ui.is_pressed(:left, help: "back") or ui.is_pressed(:escape) { app.go_left() }
+  if ui.is_pressed(:right) { app.go_right() }
   if ui.is_pressed(:tab, help: if app.is_in_poems { "index" } else { "poems" }) {
     app.toggle_poems()
   }
 
+  if ui.is_pressed(:char('/'), help: "find") { app.start_finding() }
   if ui.is_pressed(:char('f'), help: "{index.flagged.size} flagged") { app.open(:flagged) }
-
   keep_focus_on(if app.is_in_poems { "poems" } else { app.level.name })
+}
+
+fn find_line(index: Index, edit app: App, query: Str) {
+  var typed: Text = query, is_done = false
+  ui.row(gap: 1, () => {
+    ui.label("Find a {app.level.name}:", style: bold)
+    is_done = ui.text_input("find", edit typed, placeholder: "its first letters, then Enter")
+    if find(app.headings(index, app.level), typed) is none {
+      ui.label("no match", style: verse.flag_style)
+    }
+  })
+
+  keep_focus_on("find")
+  if typed != query { app.look_for(index, typed) }
+  if is_done or ui.is_pressed(:escape) { app.stop_finding() }
 }
 
 // The App says where the keys go, so that the reader comes back to the list that they left.

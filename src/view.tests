@@ -126,3 +126,57 @@ test "f lists every flagged line with its place in the file, and Enter shows it 
 test "it says so if nothing is flagged" {
   expect frame_after("f\r", "poet: A\nyār\npār").text().contains("Every poem keeps its pattern.")
 }
+
+test "/ finds a heading in the current column, with no need for accents or capitals" {
+  expect selected_after("/Nahin h\r") == "nahīñ hotā 1"
+  expect selected_after("/kya\r{right}/u{escape}") == "-ū 1"
+  expect screen_after("/kya\r\r\r/dua\r\r").contains("du'ā: 2 couplets by 2 poets")
+}
+
+test "q and f are only letters while finding, and a miss leaves the selection" {
+  screen = screen_after("/mqf")
+  expect screen.contains("Find a refrain: mqf") and screen.contains("no match")
+  expect selected_after("/mqf\r") == "meñ 1"
+}
+
+test "Left goes from the poems back to their heading" {
+  expect selected_after("{kya_hai}{right}\t{left}") == "-ā 2"
+}
+
+table Press | keys: Str {
+  up        | "\x1b[A"
+  down      | "\x1b[B"
+  right     | "\x1b[C"
+  left      | "\x1b[D"
+  end       | "\x1b[F"
+  page_down | "\x1b[6~"
+  back_tab  | "\x1b[Z"
+  enter     | "\r"
+  tab       | "\t"
+  escape    | "\x1b"
+  find      | "/"
+  flagged   | "f"
+  letter    | "d"
+}
+
+test "no keys can leave the reader lost, on a screen of any size" (
+  drafts: List<samples.Draft>,
+  presses: List<Press>,
+  size: (u8, u8),
+) {
+  index = Index.new(samples.read("poet: A\nyār\npār\n{samples.write(drafts)}"))
+  var app = App.new(), session = ui.Session.new((Int(size.0) % 100, Int(size.1) % 40))
+  for press in presses {
+    session.send_keys(press.keys, uses_alt: false)
+    _ = render(edit session, index, edit app)
+    expect app.chosen_poem < app.heading(index, app.level).poems.size
+  }
+
+  session.resize((80, 24))
+  for _ in 0..app.pages.size + 4 {
+    session.send_keys(escape, uses_alt: false)
+    _ = render(edit session, index, edit app)
+  }
+
+  expect session.focused_name() == "refrain"
+}
