@@ -40,11 +40,13 @@ fn poem_page(index: Index, edit app: App, name: Str, chosen: Place) {
   ui.panel(poem.poet, padding: (1, 0), () => {
     pattern_line(poem.pattern)
     ui.separator()
-    app.choose_on_page(ui.list(name, poem.lines.size, chosen.line, at => {
-      verse.line(poem.lines[at])
-      if at % 2 == 1 { ui.label("") }
-    }))
+    row = ui.list(name, row_of(poem.lines.size - 1) + 1, row_of(chosen.line), at => {
+      if is_gap(at) { ui.label("") } else { verse.line(poem.lines[line_at(at)]) }
+    })
 
+    // The selection steps over a gap, the way that it was going.
+    is_going_up = row < row_of(chosen.line)
+    app.choose_on_page(line_at(if is_gap(row) and is_going_up { row - 1 } else { row }))
     ui.label(source_of(index, chosen), style: dim, align: :right)
   })
 
@@ -53,6 +55,14 @@ fn poem_page(index: Index, edit app: App, name: Str, chosen: Place) {
     app.open(:word(word.spelling))
   }
 }
+
+// The gap after a couplet is a row of its own, so that it isn't highlighted with the line above.
+fn is_gap(row: Size) -> Bool { row % 3 == 2 }
+
+fn row_of(line: Size) -> Size { line + line / 2 }
+
+// For a gap, this is the line below it.
+fn line_at(row: Size) -> Size { row - row / 3 }
 
 fn flagged_page(index: Index, edit app: App, name: Str, chosen: Size) {
   flagged = index.flagged

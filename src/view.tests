@@ -2,6 +2,7 @@
 import extra/tui { Frame }
 import ./samples
 
+const up = "\x1b[A"
 const down = "\x1b[B"
 const right = "\x1b[C"
 const left = "\x1b[D"
@@ -88,6 +89,12 @@ test "a reader can go from a word to a poem, on to another word, and all the way
   expect selected_after("{there}{end}\r{escape}") == "nazar meñ sabhoñ kī ḳhudā kar chale"
   expect selected_after("{there}{end}\r{escape}{escape}").starts_with("Mīr jo tujh bin")
   expect selected_after("{there}{end}\r{escape}{escape}{escape}") == "vafā 1"
+}
+
+test "the selection in a poem is one line, and steps over the gaps between couplets" {
+  expect ui.highlighted_text(frame_after("\t\r{down}")).lines().size == 1
+  expect selected_after("\t\r{down}{down}") == "tire va'de par jiye ham to ye jān jhūṭ jānā"
+  expect selected_after("\t\r{down}{down}{up}") == "agar aur jīte rahte yahī intizār hotā"
 }
 
 test "a line with no rhyming word has nothing to open" {
