@@ -26,16 +26,21 @@ pub type Role =
 pub data RhymingWord { spelling: Text, start: Size, end: Size }
 
 pub fn Ghazal.of(poem: Poem, sound_table: Table) -> Ghazal {
-  split = poem.lines.map(verse => words.split(verse.text, sound_table))
+  // Splitting is most of the work of loading, so the free lines are left alone.
   var rhyming = List<List<Word>>()
-  for position, line in split {
-    if should_rhyme(position) { rhyming.push(line) }
+  for position, verse in poem.lines {
+    if should_rhyme(position) { rhyming.push(words.split(verse.text, sound_table)) }
   }
 
   found = detect.find_pattern(rhyming)
   var lines = List<Line>()
   for position, verse in poem.lines {
-    role = role_of(position, split[position], found)
+    role: Role = if should_rhyme(position) {
+      role_of(rhyming[(position + 1) / 2], found)
+    } else {
+      :free
+    }
+
     lines.push(Line { text: verse.text, number: verse.number, role })
   }
 
@@ -43,8 +48,7 @@ pub fn Ghazal.of(poem: Poem, sound_table: Table) -> Ghazal {
   Ghazal { poet: poem.poet, poet_key, file: poem.file, pattern: found, lines }
 }
 
-fn role_of(position: Size, line: [Word], found: Pattern) -> Role {
-  if not should_rhyme(position) { return :free }
+fn role_of(line: [Word], found: Pattern) -> Role {
   match found.judge(line) {
     :keeps(at) => {
       word = line[at]

@@ -24,8 +24,7 @@ pub type Index {
 }
 
 pub fn Index.new(take ghazals: List<Ghazal>) -> Index {
-  keys = ghazals.map(poem => sort_key(poem.poet_key))
-  sorted = keys.sorted_indexes((a, b) => a < b).map(at => ghazals[at])
+  sorted = by_poet(ghazals)
   openings = List.filled_by(sorted.size, poem => Place { poem, line: 0 })
   refrains = refrain_headings(sorted, openings)
   gatherings = gather(sorted)
@@ -34,6 +33,17 @@ pub fn Index.new(take ghazals: List<Ghazal>) -> Index {
 }
 
 pub fn Index.line(self, place: Place) -> read Line { @ghazals[place.poem].lines[place.line] }
+
+// This moves the poems, since a copy would double the memory that a collection takes.
+fn by_poet(take ghazals: List<Ghazal>) -> List<Ghazal> {
+  var groups = Map<Text, List<Ghazal>>(), sorted = List<Ghazal>()
+  for poem in take ghazals { groups.get_or_insert(poem.poet_key, []).push(poem) }
+  for poet in groups.keys().sorted_by(poet => sort_key(poet)) {
+    sorted.append(groups.swap_remove(poet) else panic("each poet has a group"))
+  }
+
+  sorted
+}
 
 fn flagged_lines(ghazals: [Ghazal]) -> List<Place> {
   var found = List<Place>()
