@@ -41,7 +41,10 @@ fn index_keys(index: Index, edit app: App) {
   }
 
   if ui.is_pressed(:char('/'), help: "find") { app.start_finding() }
-  if ui.is_pressed(:char('f'), help: "{index.flagged.size} flagged") { app.open(:flagged) }
+  if ui.is_pressed(:char('f'), help: "{index.flagged.size.with_commas()} flagged") {
+    app.open(:flagged)
+  }
+
   keep_focus_on(if app.is_in_poems { "poems" } else { app.level.name })
 }
 
@@ -74,7 +77,7 @@ fn heading_list(index: Index, edit app: App, level: Level) {
       ui.row(gap: 1, () => {
         style = if heading.name.is_empty() { dim } else { column.style }
         ui.label(heading_name(heading, level), style: style, width: :fill)
-        ui.label("{heading.poems.size}", style: dim)
+        ui.label(heading.poems.size.with_commas(), style: dim)
       })
     })
 

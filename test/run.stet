@@ -1,6 +1,7 @@
 // Types into the built program, PROGRAM, on a terminal of its own, and checks what it draws.
 //
-// Keep this to starting, a key or two and quitting. Test whole screens with a ui.Session.
+// This covers starting with a large collection, a few keys and quitting. src/view.tests has the
+// rest.
 import exec
 import io
 import net
@@ -11,10 +12,13 @@ import extra/tui
 const sounds_file: Str = embed "../samples/sounds.txt"
 const poems_file: Str = embed "../samples/ghazals.txt"
 
+// This makes 52,000 ghazals, as a large poetry site might have.
+const copies = 4000
+
 // Plays the program's output on `screen`, which is a terminal emulator, until that shows `text`.
 fn wait_for(terminal: net.Conn, edit screen: tui.Pane, text: Str) {
   while not screen.frame(0).text().contains(text) {
-    output = tasks.limit_waits(10s, () => terminal.next()) catch _ { none }
+    output = tasks.limit_waits(60s, () => terminal.next()) catch _ { none }
     _ = screen.push(output else panic("it didn't show {text}, but {screen.frame(0).text()}"))
   }
 }
@@ -30,14 +34,16 @@ fn main() {
   }
 
   io.save("sounds.txt", sounds_file)
-  io.save("ghazals.txt", poems_file)
+  io.save("ghazals.txt", poems_file.repeat(copies))
   :started(child) =
     exec.start("{program} sounds.txt ghazals.txt", options) else panic("it didn't start")
   terminal = Exec.stream(child, :input) else panic("it has no terminal")
   var screen = tui.Pane.new(80, 24, 0)
-  wait_for(terminal, edit screen, "1 poem: hotā")
-  terminal.add("\x1b[B".bytes)
-  wait_for(terminal, edit screen, "1 poem: kar chale")
+  wait_for(terminal, edit screen, "4,000 poems: hotā")
+  terminal.add("/kya\r\r\r/vafa\r\r".bytes)
+  wait_for(terminal, edit screen, "vafā: 8,000 couplets by 2 poets")
+  terminal.add("\x1b[Df".bytes)
+  wait_for(terminal, edit screen, "8,000 flagged lines")
   terminal.add("q".bytes)
 
   // Read to the end, since it can't end while the terminal's buffer is full.
