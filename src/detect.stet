@@ -1,13 +1,19 @@
 // Works out a poem's pattern from the lines that should rhyme.
-import ./pattern { Pattern }
+import ./pattern { Pattern, is_kept }
 import ./sounds { is_vowel }
 import ./words { Word }
 
 // Two words may share more than the rhyme by chance, as "zarā" and "bharā" do. Three seldom do.
 const words_to_rule_out_chance = 3
 
+spec fn is_kept_by_most(found: Pattern, lines: [List<Word>]) -> Bool {
+  2 * lines.count(line => is_kept(found, line)) > lines.size
+}
+
 // `lines` holds just the lines that should rhyme, so the first two are the opening couplet.
 pub fn find_pattern(lines: [List<Word>]) -> Pattern {
+  claim if not result.rhyme.is_empty() { is_kept_by_most(result, lines) }
+
   repeated = common_ending(lines.map(line => line.map(word => word.spelling)))
 
   // A poet may use one rhyming word in most lines, and then it looks like part of the refrain. So
@@ -28,6 +34,8 @@ fn evidence(candidate: Pattern, lines: [List<Word>]) -> (Int, Bool) {
 }
 
 fn find_rhyme(lines: [List<Word>], refrain: [Text]) -> Pattern? {
+  claim if result is some(found) { is_kept_by_most(found, lines) }
+
   ending = common_ending(lines.map(line => pattern.sounds_before(line, refrain)))
   var best: Pattern? = none
   for start in reverse 0..ending.size {

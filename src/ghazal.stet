@@ -1,7 +1,7 @@
 // A poem with its pattern worked out, and what that makes of each line.
 import unicode
 import ./detect
-import ./pattern { Fault, Pattern, should_rhyme }
+import ./pattern { Fault, Pattern, is_kept, should_rhyme }
 import ./poems { Poem, Verse }
 import ./sounds { Table }
 import ./words { Word }
@@ -26,15 +26,40 @@ pub type Role =
 pub data RhymingWord { spelling: Text, start: Size, end: Size }
 
 pub fn Ghazal.of(poem: Poem, sound_table: Table) -> Ghazal {
+  // No line is dropped, moved or changed.
+  claim result.poet == poem.poet and result.lines.size == poem.lines.size
+  claim every at, line in result.lines { line.text == poem.lines[at].text }
+
+  // Just the first lines of later couplets are free. Any other is flagged if it breaks the pattern.
+  claim every at, line in result.lines { (line.role is :free) == (at >= 2 and at % 2 == 0) }
+  claim every at, line in result.lines {
+    if line.role is not :free {
+      (line.role is :flagged(_))
+        == not is_kept(result.pattern, words.split(poem.lines[at].text, sound_table))
+    }
+  }
+
   // Splitting is most of the work of loading, so the free lines are left alone.
   var rhyming = List<List<Word>>()
   for position, verse in poem.lines {
+    invariant rhyming.size == if position == 0 { 0 } else { position / 2 + 1 }
+    invariant every at in 0..position {
+      if should_rhyme(at) {
+        rhyming[(at + 1) / 2] == words.split(poem.lines[at].text, sound_table)
+      }
+    }
+
     if should_rhyme(position) { rhyming.push(words.split(verse.text, sound_table)) }
   }
 
   found = detect.find_pattern(rhyming)
   var lines = List<Line>()
   for position, verse in poem.lines {
+    invariant lines.size == position
+    invariant every at, line in lines {
+      (line.role is :flagged(_)) == (should_rhyme(at) and not is_kept(found, rhyming[(at + 1) / 2]))
+    }
+
     role: Role = if should_rhyme(position) {
       role_of(rhyming[(position + 1) / 2], found)
     } else {
@@ -49,6 +74,8 @@ pub fn Ghazal.of(poem: Poem, sound_table: Table) -> Ghazal {
 }
 
 fn role_of(line: [Word], found: Pattern) -> Role {
+  claim result is not :free and (result is :flagged(_)) == not is_kept(found, line)
+
   match found.judge(line) {
     :keeps(at) => {
       word = line[at]
@@ -61,6 +88,8 @@ fn role_of(line: [Word], found: Pattern) -> Role {
 // Divides the line into what comes before the rhyming word, that word, and what follows, which is
 // the refrain. A line with no rhyming word is all in the first part.
 pub fn Line.parts(self) -> (Str, Str, Str) {
+  claim result.0.bytes + result.1.bytes + result.2.bytes == @text.bytes
+
   :rhymes(word) = @role else return (@text, "", "")
   (@text[..word.start], @text[word.start..word.end], @text[word.end..])
 }

@@ -45,7 +45,20 @@ fn by_poet(take ghazals: List<Ghazal>) -> List<Ghazal> {
   sorted
 }
 
+spec fn is_flagged(ghazals: [Ghazal], place: Place) -> Bool {
+  place.poem < ghazals.size
+    and place.line < ghazals[place.poem].lines.size
+    and ghazals[place.poem].lines[place.line].role is :flagged(_)
+}
+
 fn flagged_lines(ghazals: [Ghazal]) -> List<Place> {
+  claim every place in result { is_flagged(ghazals, place) }
+  claim every poem, current in ghazals {
+    every at, line in current.lines {
+      if line.role is :flagged(_) { result.has(Place { poem, line: at }) }
+    }
+  }
+
   var found = List<Place>()
   for poem, current in ghazals {
     for at, line in current.lines {

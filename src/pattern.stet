@@ -20,7 +20,19 @@ pub type Verdict = keeps(Size) | breaks(Fault)
 // Both opening lines should rhyme, and so should the second line of each later couplet.
 pub fn should_rhyme(position: Size) -> Bool { position == 0 or position % 2 == 1 }
 
+// The line ends with the refrain, word for word, and the word before that ends with the rhyme.
+pub spec fn is_kept(pattern: Pattern, line: [Word]) -> Bool {
+  at = line.size - pattern.refrain.size - 1
+  at >= 0
+    and pattern.rhyme.size > 0
+    and line[at].sounds.ends_with(pattern.rhyme)
+    and every i in 0..pattern.refrain.size { line[at + 1 + i].spelling == pattern.refrain[i] }
+}
+
 pub fn Pattern.judge(self, line: [Word]) -> Verdict {
+  claim (result is :keeps(_)) == is_kept(self, line)
+  claim if result is :keeps(at) { at == line.size - @refrain.size - 1 }
+
   if not ends_with_refrain(line, @refrain) { return :breaks(:refrain_missing) }
   if @rhyme.is_empty() { return :breaks(:no_rhyme_found) }
   at = Size.of(line.size - @refrain.size - 1) else return :breaks(:word_missing)
