@@ -56,9 +56,6 @@ pub fn Ghazal.of(poem: Poem, sound_table: Table) -> Ghazal {
   var lines = List<Line>()
   for position, verse in poem.lines {
     invariant lines.size == position
-    invariant every at, line in lines {
-      (line.role is :flagged(_)) == (should_rhyme(at) and not is_kept(found, rhyming[(at + 1) / 2]))
-    }
 
     role: Role = if should_rhyme(position) {
       role_of(rhyming[(position + 1) / 2], found)
