@@ -22,3 +22,5 @@
 - Lists are alphabetical, ignoring accents and capitals, with "no refrain" and "no rhyme" last. Poems that share a rhyme are in order of poet, and then as they were loaded.
 - If any file can't be read or has a mistake, nothing is shown. Every mistake is printed with its file and line, and the exit code is 1.
 - Poets' names that differ only in capitals or spacing are one poet's.
+- A line that's wider than the screen wraps. A tab in it is drawn as spaces, and any other control character as `?`.
+- The number beside a refrain, rhyme or word counts the poems under it there. Opening the word may show more, from other refrains.
