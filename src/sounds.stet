@@ -5,8 +5,12 @@ import ./source { Problem, Refused }
 // A sound is known by the first spelling on its row. A letter on no row is a sound by itself.
 pub type Sound = Text
 
-// The keys are spellings. One that begins with a hyphen only counts at the end of a word.
-pub type Table { sounds: Map<Text, Sound> = Map(), most_letters: Size = 1 }
+pub type Table {
+  // The keys are spellings. One that begins with a hyphen only counts at the end of a word.
+  sounds: Map<Text, Sound> = Map(),
+  // How many letters the spellings have, from most to fewest. Only these lengths are looked up.
+  lengths: List<Int> = [],
+}
 
 pub data Reading {
   // Two words are the same word if this is equal. It leaves out the capitals that mean nothing.
@@ -60,7 +64,11 @@ fn Table.add(edit self, spelling: Str, sound: Str) -> Text? {
   }
 
   @sounds[spelling] = sound
-  @most_letters = max(@most_letters, unicode.grapheme_count(letters))
+  length = unicode.grapheme_count(letters)
+  if not @lengths.has(length) {
+    @lengths.insert(@lengths.count(other => other > length), length)
+  }
+
   none
 }
 
@@ -80,8 +88,8 @@ pub fn Table.read_word(self, written: Str) -> Reading {
 
 // Returns how many bytes of `rest` the first sound takes, how it's spelled, and the sound.
 fn Table.first_sound(self, rest: Str) -> (Size, Text, Sound?) {
-  for count in reverse 1..=@most_letters {
-    letters = unicode.first_graphemes(rest, count)
+  for length in @lengths {
+    letters = unicode.first_graphemes(rest, length)
     is_last = letters.size == rest.size
     if @look_up(letters, is_last) is some(sound) { return (letters.size, letters, sound) }
 

@@ -59,6 +59,10 @@ test "every mistake in a table is reported with its line" {
   }
 }
 
+test "a very long spelling doesn't stall the reading of a long word" {
+  expect Table.parse("a".repeat(5001)).read_word("a".repeat(4334)).sounds.size == 4334
+}
+
 test "any table that's accepted can read any word" (file: Text, word: Text) {
   parsed = Table.parse(file) catch _ { Table {} }
   expect parsed.read_word(word).spelling.is_empty() == word.is_empty()
