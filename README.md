@@ -46,7 +46,7 @@ NOTES.md says how a pattern is chosen when the lines disagree.
 
 ## What's proved
 - Working out a poem's pattern doesn't drop, move or change a line, or change its poet. Dividing a line to color its rhyming word loses nothing.
-- The first line of a later couplet is never flagged. Any other line is flagged exactly when it doesn't end with the whole refrain, word for word, with the poem's rhyme at the end of the word just before it.
+- The first line of a later couplet is never flagged. Any other line is flagged exactly when it doesn't end with the whole refrain, word for word, with the poem's rhyme at the end of the word just before it. If the poem has no rhyme, all of those lines are flagged.
 - The list of flagged lines has every flagged line, and no others.
 - The search never picks a rhyme unless more than half of the lines that it was given keep both that rhyme and the refrain. It checks this of each rhyme that it considers.
 
