@@ -1,6 +1,7 @@
 # Notes
 
 ## Open questions about the spec
+- **When is an opening line a stray (rule 4)?** *pe e'tibār kiyā / kā intizār kiyā / ne e'tibār kiyā* is a faultless poem on *-ār kiyā*. But it has just the shape of a poem on *-e e'tibār kiyā* with a stray second line, and nothing in the text tells them apart. Here it's read as faultless. So a real stray of that shape would cut the refrain short and not be flagged. That takes a poem with only two rhyming words, and an opening line that lacks the poem's rhyme but has a longer one with a word of the refrain. If that rhyme is no longer, the line is flagged, even in a faultless poem such as *kī vafā hai / ye du'ā hai / terī vafā hai*. Is that the right place to draw the line?
 - **Does the table of sounds apply to refrains too?** Here it doesn't. The spelling is consistent, so a word is known by its spelling, and the table only decides what rhymes. So *sadā* and *ṣadā* rhyme but stay two words, and a refrain that's spelled differently in one line is flagged there.
 - **Which uses of a word are gathered?** Its uses as a rhyming word, under every refrain in the collection. A use in the middle of a line, in a flagged line or in the first line of a later couplet isn't.
 - **How many lines may break a pattern before it's no longer the poem's?** Here more than half of the lines that should rhyme have to keep it.
@@ -17,7 +18,7 @@
 - A word is a run of letters, with perhaps an apostrophe or a dot between two of them. A hyphen ends a word, so *kū-e-yār* rhymes on *yār*. Other punctuation is ignored.
 - A rhyme begins at a vowel, lies within one word, and has to be kept by at least two different words. A vowel is a sound whose first spelling begins with a, e, i, o or u, with any accent.
 - The rhyme is as long as the lines allow. A longer one that would flag more lines is taken only if both opening lines and three different words have it.
-- The refrain is any run of words that more than half of the rhyming lines end with, or none. If several have a rhyme before them, the one with the most different rhyming words wins, then one that both opening lines keep, and then the longest.
+- The refrain is any run of words that more than half of the rhyming lines end with, or none. If several have a rhyme before them, the one with the most different rhyming words wins, and then the longest. A shorter one takes that tie only if the opening couplet rhymes two different words before it, its rhyme has more sounds, and an opening line lacks the longer one's rhyme in its place.
 - If no rhyme is found, the refrain is the longest such run, and all of the poem's rhyming lines are flagged.
 - Lists are alphabetical, ignoring accents and capitals, with "no refrain" and "no rhyme" last. Poems that share a rhyme are in order of poet, and then as they were loaded.
 - If any file can't be read or has a mistake, nothing is shown. Every mistake is printed with its file and line, and the exit code is 1.

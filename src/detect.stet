@@ -17,20 +17,34 @@ pub fn find_pattern(lines: [List<Word>]) -> Pattern {
   repeated = common_ending(lines.map(line => line.map(word => word.spelling)))
 
   // A poet may use one rhyming word in most lines, and then it looks like part of the refrain. So
-  // each shorter refrain is tried too. The longest wins a tie.
+  // each shorter refrain is tried too.
   var best: Pattern? = none
   for start in 0..=repeated.size {
     candidate = find_rhyme(lines, repeated[start..]) else continue
-    if best is some(longer) and evidence(candidate, lines) <= evidence(longer, lines) { continue }
+    if best is some(longer) and not is_likelier(candidate, longer, lines) { continue }
     best = candidate
   }
 
   best else Pattern { refrain: repeated, rhyme: [] }
 }
 
-// The rhyme is where the words vary most, and then where the opening couplet puts it.
-fn evidence(candidate: Pattern, lines: [List<Word>]) -> (Int, Bool) {
-  (count_words(candidate, lines), opens_with(candidate, lines))
+// Compares the patterns of two refrains. The rhyme is where the words vary most.
+fn is_likelier(shorter: Pattern, longer: Pattern, lines: [List<Word>]) -> Bool {
+  lead = count_words(shorter, lines) - count_words(longer, lines)
+  if lead != 0 { return lead > 0 }
+
+  // One slip in the refrain is enough to make a tie, so the longer refrain wins it, unless the
+  // opening couplet shows that its rhyme is only chance.
+  opening = lines.first_items(2)
+  count_words(shorter, opening) == 2
+    and shorter.rhyme.size > longer.rhyme.size
+    and not opening.all(line => has_rhyme_in_place(longer, line))
+}
+
+// A line has this even if a word of its refrain is miscopied.
+fn has_rhyme_in_place(candidate: Pattern, line: [Word]) -> Bool {
+  word = line.get(line.size - candidate.refrain.size - 1) else return false
+  word.sounds.ends_with(candidate.rhyme)
 }
 
 fn find_rhyme(lines: [List<Word>], refrain: [Text]) -> Pattern? {

@@ -38,6 +38,22 @@ test "a stray line is left out of the pattern, even if it opens the poem" {
   expect found("yār meñ / ghar meñ / bahār meñ / dayār meñ") == "ār|meñ|.!.."
 }
 
+test "a slip in the refrain is flagged wherever it is, even with only two rhyming words" {
+  slip = each("kya hai", "kyaa hai", "kaisā hai", "hai", "kyā thā", "kyā kyā ho")
+  expect found("kī davā {slip} / tujhe huā kyā hai / ye mājrā kyā hai") == "ā|kyā hai|!.."
+  expect found("tujhe huā kyā hai / kī davā {slip} / ye mājrā kyā hai") == "ā|kyā hai|.!."
+  expect found("tujhe huā kyā hai / ye mājrā kyā hai / kī davā {slip}") == "ā|kyā hai|..!"
+}
+
+test "a slip is flagged even if it rhymes with the refrain at more length than the poem rhymes" {
+  expect found("bar nahīñ ātī / nazar nahīñ {each("jātī", "aatī")} / par nahīñ ātī")
+    == "ar|nahīñ ātī|.!."
+}
+
+test "an opening line from another poem is flagged, though it rhymes with the refrain" {
+  expect found("ik yār kyā hai / dil meñ rahā hai / ye bahār kyā hai") == "ār|kyā hai|.!."
+}
+
 test "a rhyming word that's used in most lines isn't taken for the refrain" {
   expect found("pe e'tibār kiyā / kā intizār kiyā / ne e'tibār kiyā") == "ār|kiyā|..."
   expect found("mere yār / tū yār / ik bahār") == "ār||..."
@@ -67,6 +83,8 @@ test "half of the lines aren't enough, and a shared consonant isn't a rhyme" {
 // With so few words, generated lines often share refrains and rhymes. Each letter is a sound.
 type Token = ka | ta | kata | pata | sata | tak | pak | a | k
 
+data Reading { refrain: List<Text>, rhyme: Text, variety: Int, opens: Bool }
+
 // A slow search of every ending of every line, written from NOTES.md's account of the rules.
 fn model(lines: [List<Text>]) -> (List<Text>, Text) {
   var refrains = List<List<Text>>()
@@ -79,16 +97,25 @@ fn model(lines: [List<Text>]) -> (List<Text>, Text) {
   }
 
   refrains.sort_by(refrain => -refrain.size)
-  var ranked = List<(Int, Bool, Int, List<Text>, Text)>()
+  var readings = List<Reading>()
   for refrain in refrains {
     before = lines.map(line => "{line.strip_suffix(refrain)?.last() else ""}")
     rhyme = model_rhyme(before) else continue
     variety = Set.of(before.filter(word => word.ends_with(rhyme))).size
-    opens = before[0].ends_with(rhyme) and before[1].ends_with(rhyme)
-    ranked.push((variety, opens, refrain.size, refrain, rhyme))
+    opens = before[0].ends_with(rhyme) and before[1].ends_with(rhyme) and before[0] != before[1]
+    readings.push(Reading { refrain, rhyme, variety, opens })
   }
 
-  if ranked.max() is some(best) { (best.3, best.4) } else { (refrains.first() else [], "") }
+  most = readings.map(reading => reading.variety).max() else return (refrains.first() else [], "")
+  tied = readings.filter(reading => reading.variety == most)
+  longest = tied[0]
+  lacks_rhyme = lines[..2].any(line => {
+    not "{line.get(line.size - longest.refrain.size - 1) else ""}".ends_with(longest.rhyme)
+  })
+
+  richer = tied.first_where(other => other.opens and other.rhyme.size > longest.rhyme.size)
+  best = if lacks_rhyme { richer else longest } else { longest }
+  (best.refrain, best.rhyme)
 }
 
 fn model_rhyme(before: [Text]) -> Text? {
@@ -142,4 +169,36 @@ test "no stray line robs a poem of its pattern" (stray: Text, place: u8) {
   var lines: List<Str> = ["ik yār kyā hai", "ye bahār kyā hai", "vo qarār kyā hai"]
   lines.insert(place % 4, stray)
   expect find_pattern(split_all(lines)) == Pattern { refrain: ["kyā", "hai"], rhyme: ["ā", "r"] }
+}
+
+test "it agrees with a slow search on every poem of three lines, where ties are common" {
+  var lines = List<List<Text>>()
+  for first in ["ka", "ta", "tak"] {
+    for second in ["ka", "kata", "pata", "pak"] { lines.push([first, second, "k"]) }
+  }
+
+  for first in lines {
+    for second in lines {
+      for third in lines { expect_model([first, second, third]) }
+    }
+  }
+}
+
+test "no stray line robs a poem that has just two rhyming words" (stray: Text, place: u8) {
+  var lines: List<Str> = ["ik yār kyā hai", "ye bahār kyā hai"]
+  line = each("{stray}", "{stray} hai", "{stray}ā hai")
+  lines.insert(place % 3, line)
+  intended = Pattern { refrain: ["kyā", "hai"], rhyme: ["ā", "r"] }
+  pattern = find_pattern(split_all(lines))
+
+  // A line that keeps the pattern, such as "hik yār kyā hai", is no stray. It may lengthen the
+  // refrain, but not shorten it.
+  is_stray = intended.judge(split_all([line])[0]) is :breaks(_)
+  expect if is_stray { pattern == intended } else { pattern.refrain.ends_with(intended.refrain) }
+}
+
+test "a line that may or may not be a stray is flagged, unless it gives a longer rhyme" {
+  expect found("tujhe huā kyā hai / dil meñ rahā hai / ye mājrā kyā hai") == "ā|kyā hai|.!."
+  expect found("kī vafā hai / ye du'ā hai / terī vafā hai") == "ī|vafā hai|.!."
+  expect found("hik yār kyā hai / ik yār kyā hai / ye bahār kyā hai") == "ik|yār kyā hai|..!"
 }
