@@ -9,7 +9,7 @@ The first file is the table of sounds, and any number of files of poems may foll
 
 | Key | What it does |
 |-|-|
-| Up, Down, Page Up, Page Down, Home, End | Move in a list |
+| Up, Down, Page Up, Page Down, Home, End | Move in a list. A line or a couplet that's taller than the list scrolls first |
 | Right | Go from a refrain to its rhymes, or from a rhyme to its words |
 | Enter | The same, or open the selected word or poem. In a poem, it opens the line's rhyming word |
 | Left, Esc | Go back |

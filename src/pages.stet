@@ -4,6 +4,7 @@ import extra/tui { Run }
 import ./app { App, Page }
 import ./pattern { Pattern }
 import ./index { Index, Place, rhyme_name }
+import ./scrolling
 import ./verse { bold, dim }
 
 pub fn show(index: Index, edit app: App, page: Page) {
@@ -24,7 +25,7 @@ fn word_page(index: Index, edit app: App, name: Str, spelling: Str, chosen: Size
   count = couplets.size.with_noun("couplet", "couplets")
   title = "{spelling}: {count} by {gathering.poet_count.with_noun("poet", "poets")}"
   ui.panel(title, padding: (1, 0), () => {
-    app.choose_on_page(ui.list(name, couplets.size, chosen, at => {
+    app.choose_on_page(scrolling.list(name, couplets.size, chosen, at => {
       place = couplets[at]
       ui.label(index.ghazals[place.poem].poet, style: bold)
       verse.couplet(index, place)
@@ -40,7 +41,7 @@ fn poem_page(index: Index, edit app: App, name: Str, chosen: Place) {
   ui.panel(poem.poet, padding: (1, 0), () => {
     pattern_line(poem.pattern)
     ui.separator()
-    row = ui.list(name, row_of(poem.lines.size - 1) + 1, row_of(chosen.line), at => {
+    row = scrolling.list(name, row_of(poem.lines.size - 1) + 1, row_of(chosen.line), at => {
       if is_gap(at) { ui.label("") } else { verse.line(poem.lines[line_at(at)]) }
     })
 
@@ -68,7 +69,7 @@ fn flagged_page(index: Index, edit app: App, name: Str, chosen: Size) {
   flagged = index.flagged
   ui.panel(flagged.size.with_noun("flagged line", "flagged lines"), padding: (1, 0), () => {
     if flagged.is_empty() { ui.text("Every poem keeps its pattern.") }
-    app.choose_on_page(ui.list(name, flagged.size, chosen, at => {
+    app.choose_on_page(scrolling.list(name, flagged.size, chosen, at => {
       place = flagged[at]
       poem = index.ghazals[place.poem]
       ui.row(gap: 2, () => {

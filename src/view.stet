@@ -4,6 +4,7 @@ import extra/tui { Style }
 import ./app { App, Level }
 import ./index { Heading, Index, find }
 import ./pages
+import ./scrolling
 import ./verse { bold, dim }
 
 data Column { title: Str, no_name: Str, style: Style }
@@ -94,7 +95,7 @@ fn poem_list(index: Index, edit app: App) {
   path =
     Level.all[..Int(app.level) + 1].map(level => heading_name(app.heading(index, level), level))
   ui.panel("{poems.size.with_noun("poem", "poems")}: {path.join(" › ")}", padding: (1, 0), () => {
-    chosen = ui.list("poems", poems.size, app.chosen_poem, at => {
+    chosen = scrolling.list("poems", poems.size, app.chosen_poem, at => {
       place = poems[at]
       ui.label(index.ghazals[place.poem].poet, style: bold)
       verse.couplet(index, place)

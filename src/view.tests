@@ -117,6 +117,33 @@ test "a line that's too long for the screen wraps, and loses nothing" {
     == "ḳhirad-mandoñ se kyā pūchhūñ ki merī ibtidā kyā hai"
 }
 
+// The keys that go to the first poem's flagged second line, in each place where a line is drawn.
+table Showing | keys: Str {
+  in_index    | "\t"
+  in_poem     | "\t\r\x1b[B"
+  under_word  | "\r\r/yar\r\r"
+  as_flagged  | "f"
+}
+
+test "a line that's taller than the screen can be read to its end, wherever it's shown" {
+  showing = each(Showing.all)
+  step = each(down, "\x1b[6~")
+  written = List.filled_by(120, number => "w{number}")
+  index = Index.new(samples.read("poet: A\nyār\n{written.join(" ")}\nek\npār"))
+  var app = App.new(), session = ui.Session.new((30, 16)), seen = List<Text>()
+  _ = render(edit session, index, edit app)
+  session.send_keys(showing.keys, uses_alt: false)
+  for _ in 0..30 {
+    for word in render(edit session, index, edit app).text().replace("┃", " ").words() {
+      if written.has(word) { seen.push_unique(word) }
+    }
+
+    session.send_keys(step, uses_alt: false)
+  }
+
+  expect seen == written
+}
+
 test "a poem with no pattern can be reached by Enter alone" {
   screen = frame_after("\r\r\r\r", "poet: A\ndil\nghar").text()
   expect screen.contains("Rhyme (none)   Refrain (none)") and screen.contains("no rhyme was found")
