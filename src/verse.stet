@@ -24,11 +24,16 @@ pub fn line(shown: Line) {
     ui.label(if shown.role is :flagged(_) { "!" } else { "" }, style: flag_style, width: :fixed(2))
     ui.column(width: :fill, () => {
       ui.styled_text([
-        Run { text: before },
+        Run { text: unbroken(before) },
         Run { text: word, style: word_style },
-        Run { text: after, style: refrain_style },
+        Run { text: unbroken(after), style: refrain_style },
       ])
       if shown.role is :flagged(fault) { ui.text("└ {fault.message}", style: flag_style) }
     })
   })
+}
+
+// The widgets draw other control characters as ?, but would start a new row at these.
+fn unbroken(text: Str) -> Text {
+  text.replace("\r", "?").replace("\x0b", "?").replace("\x0c", "?").replace("\u{85}", "?")
 }

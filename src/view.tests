@@ -144,6 +144,53 @@ test "a line that's taller than the screen can be read to its end, wherever it's
   expect seen == written
 }
 
+// What a line may have in it that could be lost or tidied away in drawing it.
+table Piece    | written: Str | drawn: Str {
+  word         | "dil"        | "dil"
+  capitals     | "ḲHudā"      | "ḲHudā"
+  loose_accent | "ya\u{304}r" | "ya\u{304}r"
+  space        | " "          | " "
+  hard_space   | "\u{a0}"     | "\u{a0}"
+  apostrophe   | "’"          | "’"
+  punctuation  | "-“…!#"      | "-“…!#"
+  urdu         | "غزل"        | "غزل"
+  wide         | "詩"         | "詩"
+  escape_code  | "\x1b[2J"    | "?[2J"
+  return_code  | "\r\x0c"     | "??"
+}
+
+type Pieces = List<Piece> where it.size <= 12
+
+test "a line is drawn as it was written, wherever it's shown" (before: Pieces, after: Pieces) {
+  set_time_limit(120s)
+  showing = each(Showing.all)
+  columns = each(200, 24)
+
+  (start, refrain) = (spell(before, piece => piece.written), spell(after, piece => piece.written))
+  ends = ["Yār", "ghar", "dil", "pār", "dil", "dār"]
+  poem = ends.map(word => "{start} {word} {refrain}.").join("\n")
+  screen = frame_after(showing.keys, "poet: A\n{poem}", (columns, 80)).text()
+
+  // The first line rhymes, so it's drawn in three parts. The second is flagged.
+  for (margin, word) in [(" ", "Yār"), ("!", "ghar")] {
+    if showing is :as_flagged and margin != "!" { continue }
+    drawn = "{margin} {spell(before, p => p.drawn)} {word} {spell(after, p => p.drawn)}."
+    if columns == 200 { expect screen.contains("│ {drawn} ") }
+    expect without_layout(screen).contains(without_layout(drawn))
+  }
+}
+
+fn spell(pieces: [Piece], form: fn(Piece) -> Text) -> Text { pieces.map(form).join("") }
+
+test "a tab is drawn as spaces, and a control character doesn't break the row" {
+  code = each("\r", "\x0b", "\x0c", "\u{85}", "\x07")
+  screen = frame_after("\t\r", "poet: A\nik\tab{code}yār{code}hai\npār hai").text()
+  expect screen.contains("│   ik      ab?yār?hai ")
+}
+
+// Leaves out the borders and spaces, which joins the rows of a line that wraps.
+fn without_layout(screen: Str) -> Text { screen.replace("│", "").words().list().join("") }
+
 test "a poem with no pattern can be reached by Enter alone" {
   screen = frame_after("\r\r\r\r", "poet: A\ndil\nghar").text()
   expect screen.contains("Rhyme (none)   Refrain (none)") and screen.contains("no rhyme was found")
