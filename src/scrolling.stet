@@ -1,12 +1,6 @@
 // A list whose items can be read to their ends, even those that are taller than the list.
-import bytes { Bytes, encode_to, try_decode }
 import extra/term_ui as ui
 import extra/tui { Key }
-
-// How many of the selected item's rows are above the top of the list.
-data Scrolled { rows: Int = 0 }
-
-Scrolled is Bytes
 
 // This is `ui.list`, except that the keys scroll through a tall item before they move on from it.
 pub fn list(name: Str, count: Size, selected: Size, item: fn(Size)) -> Size {
@@ -22,8 +16,8 @@ pub fn list(name: Str, count: Size, selected: Size, item: fn(Size)) -> Size {
 }
 
 fn scroll_through(room: Size, item: fn()) {
-  initial = Scrolled {}
-  ui.with_state("scrolled", "", initial, try_decode<Scrolled>, encode_to<Scrolled>, (edit top) => {
+  // `top` is how many of the item's rows are above the top of the list.
+  ui.with_state("scrolled", "", 0, read_top, write_top, (edit top) => {
     var height = 0
     ui.scroll("item", takes_focus: false, height: :at_most(room), () => {
       ui.with_size(height: :fit, (_, rows) => {
@@ -34,17 +28,21 @@ fn scroll_through(room: Size, item: fn()) {
 
     // A new size of screen may have left less to scroll through.
     last_top = max(height - room, 0)
-    top.rows = min(top.rows, last_top)
+    top = min(top, last_top)
     ui.intercept_keys(event => {
       :key(key, :plain) = event else return false
-      distance = rows_moved(key, room, height).clamp(-top.rows, last_top - top.rows)
+      distance = rows_moved(key, room, height).clamp(-top, last_top - top)
       if distance == 0 { return false }
       ui.scroll_by("item", distance)
-      top.rows += distance
+      top += distance
       true
     })
   })
 }
+
+fn read_top(state: [u8]) -> Int? { state.to_int() }
+
+fn write_top(top: Int, edit state: List<u8>) { state.extend("{top}") }
 
 table rows_moved(key: Key, page: Int, whole: Int) -> Int {
   :up        | _ | _ => -1
