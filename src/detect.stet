@@ -1,4 +1,5 @@
 // Works out a poem's pattern from the lines that should rhyme.
+import ./endings { common_ending, is_most }
 import ./pattern { Pattern, is_kept }
 import ./sounds { is_vowel }
 import ./words { Word }
@@ -91,24 +92,4 @@ fn count_words(candidate: Pattern, lines: [List<Word>]) -> Int {
   }
 
   seen.size
-}
-
-fn is_most(count: Int, total: Size) -> Bool { count > total / 2 }
-
-// Returns the longest ending that more than half of the sequences have.
-fn common_ending(sequences: [List<Text>]) -> List<Text> {
-  var ending = List<Text>(), sharing = sequences.map(sequence => sequence[..])
-  loop {
-    var tally = Map<Text, Int>()
-    for rest in sharing {
-      if rest.last() is some(item) { tally.increment(item) }
-    }
-
-    next = tally.entry_list().first_where(entry => is_most(entry.value, sequences.size)) else break
-    sharing.retain(rest => rest.last() == next.key)
-    for edit rest in sharing { rest = rest[..rest.size - 1] }
-    ending.push(next.key)
-  }
-
-  ending.reversed()
 }
