@@ -1,32 +1,105 @@
 // Works out a poem's pattern from the lines that should rhyme.
-import ./endings { common_ending, is_most }
-import ./pattern { Pattern, is_kept }
-import ./sounds { is_vowel }
+part proofs/detect
+
+import ./endings { common_ending, count_within, has_ending, is_common, is_most }
+import ./pattern { Pattern, has_refrain, is_kept }
+import ./sounds { Sound, is_vowel }
 import ./words { Word }
 
 // Two words may share more than the rhyme by chance, as "zarā" and "bharā" do. Three seldom do.
 const words_to_rule_out_chance = 3
 
-spec fn is_kept_by_most(found: Pattern, lines: [List<Word>]) -> Bool {
+pub spec fn is_kept_by_most(found: Pattern, lines: [List<Word>]) -> Bool {
   2 * lines.count(line => is_kept(found, line)) > lines.size
+}
+
+pub spec fn is_common_refrain(refrain: [Text], lines: [List<Word>]) -> Bool {
+  2 * lines.count(line => has_refrain(line, refrain)) > lines.size
+}
+
+// All that a poem's pattern has to be.
+pub spec fn could_be_pattern(candidate: Pattern, lines: [List<Word>]) -> Bool {
+  candidate.rhyme.size > 0
+    and is_vowel(candidate.rhyme[0])
+    and is_kept_by_most(candidate, lines)
+    and has_two_words(candidate, lines)
+}
+
+// Both lines keep the pattern, and have different rhyming words.
+pub spec fn words_differ(candidate: Pattern, one: [Word], other: [Word]) -> Bool {
+  back = candidate.refrain.size + 1
+  is_kept(candidate, one)
+    and is_kept(candidate, other)
+    and one[one.size - back].spelling != other[other.size - back].spelling
+}
+
+pub spec fn has_two_words(candidate: Pattern, lines: [List<Word>]) -> Bool {
+  any a in lines {
+    any b in lines { words_differ(candidate, a, b) }
+  }
 }
 
 // `lines` holds just the lines that should rhyme, so the first two are the opening couplet.
 pub fn find_pattern(lines: [List<Word>]) -> Pattern {
-  claim if not result.rhyme.is_empty() { is_kept_by_most(result, lines) }
+  // A rhyme is found whenever there is one, and only then.
+  claim if not result.rhyme.is_empty() { could_be_pattern(result, lines) }
+  claim every other: Pattern {
+    if could_be_pattern(other, lines) { not result.rhyme.is_empty() }
+  }
 
-  repeated = common_ending(lines.map(line => line.map(word => word.spelling)))
+  // Without a rhyme, the refrain is the longest that most lines have.
+  claim if result.rhyme.is_empty() {
+    (result.refrain.is_empty() or is_common_refrain(result.refrain, lines))
+      and every other: List<Text> {
+        if is_common_refrain(other, lines) { has_ending(result.refrain, other) }
+      }
+  }
+
+  repeated = common_refrain(lines)
 
   // A poet may use one rhyming word in most lines, and then it looks like part of the refrain. So
   // each shorter refrain is tried too.
   var best: Pattern? = none
-  for start in 0..=repeated.size {
+  for start in 0..repeated.size + 1 {
+    invariant if best is some(found) { could_be_pattern(found, lines) }
+    invariant every other: Pattern {
+      if could_be_pattern(other, lines) and other.refrain.size > repeated.size - start {
+        best is not none
+      }
+    }
+
+    prove every other: Pattern {
+      if could_be_pattern(other, lines) and other.refrain.size == repeated.size - start {
+        other.refrain == repeated[start..]
+      }
+    } by {
+      refrain_is_common(other, lines)
+    }
+
     candidate = find_rhyme(lines, repeated[start..]) else continue
     if best is some(longer) and not is_likelier(candidate, longer, lines) { continue }
     best = candidate
   }
 
   best else Pattern { refrain: repeated, rhyme: [] }
+}
+
+fn common_refrain(lines: [List<Word>]) -> List<Text> {
+  claim result.is_empty() or is_common_refrain(result, lines)
+  claim every other: List<Text> {
+    if is_common_refrain(other, lines) { has_ending(result, other) }
+  }
+
+  spellings = lines.map(line => line.map(word => word.spelling))
+  repeated = common_ending(spellings)
+  proof common_spellings(lines, spellings, repeated)
+  prove every other: List<Text> {
+    if is_common_refrain(other, lines) { is_common(other, spellings) }
+  } by {
+    common_spellings(lines, spellings, other)
+  }
+
+  repeated
 }
 
 // Compares the patterns of two refrains. The rhyme is where the words vary most.
@@ -49,11 +122,31 @@ fn has_rhyme_in_place(candidate: Pattern, line: [Word]) -> Bool {
 }
 
 fn find_rhyme(lines: [List<Word>], refrain: [Text]) -> Pattern? {
-  claim if result is some(found) { is_kept_by_most(found, lines) }
+  claim if result is some(found) { found.refrain == refrain and could_be_pattern(found, lines) }
+  claim every other: Pattern {
+    if other.refrain == refrain and could_be_pattern(other, lines) { result is not none }
+  }
 
-  ending = common_ending(lines.map(line => pattern.sounds_before(line, refrain)))
+  ending = common_sounds(lines, refrain)
   var best: Pattern? = none
   for start in reverse 0..ending.size {
+    invariant if best is some(found) { found.refrain == refrain and could_be_pattern(found, lines) }
+    invariant every other: Pattern {
+      if other.refrain == refrain
+          and could_be_pattern(other, lines)
+          and other.rhyme.size <= ending.size - start {
+        best is not none
+      }
+    }
+
+    prove every other: Pattern {
+      if other.refrain == refrain
+          and could_be_pattern(other, lines)
+          and other.rhyme.size == ending.size - start {
+        other.rhyme == ending[start..]
+      }
+    }
+
     // A rhyme begins at a vowel, so "ghar" doesn't rhyme with "yār".
     if not is_vowel(ending[start]) { continue }
     candidate = Pattern { refrain, rhyme: ending[start..] }
@@ -65,8 +158,28 @@ fn find_rhyme(lines: [List<Word>], refrain: [Text]) -> Pattern? {
   best
 }
 
+// Returns the sounds that most lines have just before the refrain.
+fn common_sounds(lines: [List<Word>], refrain: [Text]) -> List<Sound> {
+  claim every other: Pattern {
+    if other.refrain == refrain and is_kept_by_most(other, lines) {
+      has_ending(result, other.rhyme)
+    }
+  }
+
+  before = lines.map(line => pattern.sounds_before(line, refrain))
+  prove every other: Pattern {
+    if other.refrain == refrain and is_kept_by_most(other, lines) { is_common(other.rhyme, before) }
+  } by {
+    rhyme_is_common(other, lines, before)
+  }
+
+  common_ending(before)
+}
+
 // Most lines have to keep it, and one word that's repeated isn't a rhyme.
 fn is_established(candidate: Pattern, lines: [List<Word>]) -> Bool {
+  claim result == (is_kept_by_most(candidate, lines) and has_two_words(candidate, lines))
+
   is_most(count_keeping(candidate, lines), lines.size) and count_words(candidate, lines) >= 2
 }
 
@@ -81,15 +194,22 @@ fn opens_with(candidate: Pattern, lines: [List<Word>]) -> Bool {
 }
 
 fn count_keeping(candidate: Pattern, lines: [List<Word>]) -> Int {
+  claim result == lines.count(line => is_kept(candidate, line))
+
   lines.count(line => candidate.judge(line) is :keeps(_))
 }
 
 // Counts the different rhyming words.
 fn count_words(candidate: Pattern, lines: [List<Word>]) -> Int {
+  claim (result >= 2) == has_two_words(candidate, lines)
+
   var seen = Set<Text>()
-  for line in lines {
+  for position, line in lines {
+    invariant holds_words(seen.keys(), candidate, lines[..position])
+
     if candidate.judge(line) is :keeps(at) { seen.add(line[at].spelling) }
   }
 
+  proof counts_words(seen.keys(), candidate, lines)
   seen.size
 }

@@ -20,6 +20,11 @@ pub type Verdict = keeps(Size) | breaks(Fault)
 // Both opening lines should rhyme, and so should the second line of each later couplet.
 pub fn should_rhyme(position: Size) -> Bool { position == 0 or position % 2 == 1 }
 
+pub spec fn has_refrain(line: [Word], refrain: [Text]) -> Bool {
+  refrain.size <= line.size
+    and every i in 0..refrain.size { line[line.size - refrain.size + i].spelling == refrain[i] }
+}
+
 // The line ends with the refrain, word for word, and the word before that ends with the rhyme.
 pub spec fn is_kept(pattern: Pattern, line: [Word]) -> Bool {
   at = line.size - pattern.refrain.size - 1
