@@ -1,6 +1,10 @@
 // Works out a poem's pattern from the lines that should rhyme.
 part proofs/detect
 
+import ./criteria {
+  could_be_pattern, has_one_stray_at_most, has_three_words, has_two_words, is_ambiguous,
+  is_common_refrain, is_kept_by_most, words_differ,
+}
 import ./endings { common_ending, count_within, has_ending, is_common, is_most }
 import ./pattern { Pattern, has_refrain, is_kept }
 import ./sounds { Sound, is_vowel }
@@ -9,42 +13,19 @@ import ./words { Word }
 // Two words may share more than the rhyme by chance, as "zarā" and "bharā" do. Three seldom do.
 const words_to_rule_out_chance = 3
 
-pub spec fn is_kept_by_most(found: Pattern, lines: [List<Word>]) -> Bool {
-  2 * lines.count(line => is_kept(found, line)) > lines.size
-}
-
-pub spec fn is_common_refrain(refrain: [Text], lines: [List<Word>]) -> Bool {
-  2 * lines.count(line => has_refrain(line, refrain)) > lines.size
-}
-
-// All that a poem's pattern has to be.
-pub spec fn could_be_pattern(candidate: Pattern, lines: [List<Word>]) -> Bool {
-  candidate.rhyme.size > 0
-    and is_vowel(candidate.rhyme[0])
-    and is_kept_by_most(candidate, lines)
-    and has_two_words(candidate, lines)
-}
-
-// Both lines keep the pattern, and have different rhyming words.
-pub spec fn words_differ(candidate: Pattern, one: [Word], other: [Word]) -> Bool {
-  back = candidate.refrain.size + 1
-  is_kept(candidate, one)
-    and is_kept(candidate, other)
-    and one[one.size - back].spelling != other[other.size - back].spelling
-}
-
-pub spec fn has_two_words(candidate: Pattern, lines: [List<Word>]) -> Bool {
-  any a in lines {
-    any b in lines { words_differ(candidate, a, b) }
-  }
-}
-
 // `lines` holds just the lines that should rhyme, so the first two are the opening couplet.
 pub fn find_pattern(lines: [List<Word>]) -> Pattern {
   // A rhyme is found whenever there is one, and only then.
   claim if not result.rhyme.is_empty() { could_be_pattern(result, lines) }
   claim every other: Pattern {
     if could_be_pattern(other, lines) { not result.rhyme.is_empty() }
+  }
+
+  // A stray line can't rob a poem of any word of its refrain.
+  claim every meant: Pattern {
+    if could_be_pattern(meant, lines) and has_one_stray_at_most(meant, lines) {
+      has_ending(result.refrain, meant.refrain) or is_ambiguous(meant, result, lines)
+    }
   }
 
   // Without a rhyme, the refrain is the longest that most lines have.
@@ -62,9 +43,13 @@ pub fn find_pattern(lines: [List<Word>]) -> Pattern {
   var best: Pattern? = none
   for start in 0..repeated.size + 1 {
     invariant if best is some(found) { could_be_pattern(found, lines) }
-    invariant every other: Pattern {
-      if could_be_pattern(other, lines) and other.refrain.size > repeated.size - start {
-        best is not none
+    invariant if best is some(found) {
+      found.refrain.size > repeated.size - start and has_ending(repeated, found.refrain)
+    }
+
+    invariant every meant: Pattern {
+      if could_be_pattern(meant, lines) and meant.refrain.size > repeated.size - start {
+        best is some(found) and does_justice(found, meant, lines)
       }
     }
 
@@ -78,7 +63,21 @@ pub fn find_pattern(lines: [List<Word>]) -> Pattern {
 
     candidate = find_rhyme(lines, repeated[start..]) else continue
     if best is some(longer) and not is_likelier(candidate, longer, lines) { continue }
+    prove every meant: Pattern {
+      if could_be_pattern(meant, lines) and meant.refrain.size > candidate.refrain.size {
+        does_justice(candidate, meant, lines)
+      }
+    } by {
+      stray_adds_one_word(meant, candidate, lines)
+    }
+
     best = candidate
+  }
+
+  prove every meant: Pattern {
+    if could_be_pattern(meant, lines) { has_ending(repeated, meant.refrain) }
+  } by {
+    refrain_is_common(meant, lines)
   }
 
   best else Pattern { refrain: repeated, rhyme: [] }
@@ -104,6 +103,16 @@ fn common_refrain(lines: [List<Word>]) -> List<Text> {
 
 // Compares the patterns of two refrains. The rhyme is where the words vary most.
 fn is_likelier(shorter: Pattern, longer: Pattern, lines: [List<Word>]) -> Bool {
+  claim if has_three_words(shorter, lines) != has_three_words(longer, lines) {
+    result == has_three_words(shorter, lines)
+  }
+
+  claim if result and has_two_words(longer, lines) and not has_three_words(shorter, lines) {
+    lines.size >= 2
+      and words_differ(shorter, lines[0], lines[1])
+      and shorter.rhyme.size > longer.rhyme.size
+  }
+
   lead = count_words(shorter, lines) - count_words(longer, lines)
   if lead != 0 { return lead > 0 }
 
@@ -124,18 +133,24 @@ fn has_rhyme_in_place(candidate: Pattern, line: [Word]) -> Bool {
 fn find_rhyme(lines: [List<Word>], refrain: [Text]) -> Pattern? {
   claim if result is some(found) { found.refrain == refrain and could_be_pattern(found, lines) }
   claim every other: Pattern {
-    if other.refrain == refrain and could_be_pattern(other, lines) { result is not none }
+    if other.refrain == refrain and could_be_pattern(other, lines) {
+      result is some(found) and is_as_varied(found, other, lines)
+    }
   }
 
   ending = common_sounds(lines, refrain)
   var best: Pattern? = none
   for start in reverse 0..ending.size {
     invariant if best is some(found) { found.refrain == refrain and could_be_pattern(found, lines) }
+    invariant if best is some(found) {
+      found.rhyme.size <= ending.size - start and has_ending(ending, found.rhyme)
+    }
+
     invariant every other: Pattern {
       if other.refrain == refrain
           and could_be_pattern(other, lines)
           and other.rhyme.size <= ending.size - start {
-        best is not none
+        best is some(found) and is_as_varied(found, other, lines)
       }
     }
 
@@ -151,6 +166,7 @@ fn find_rhyme(lines: [List<Word>], refrain: [Text]) -> Pattern? {
     if not is_vowel(ending[start]) { continue }
     candidate = Pattern { refrain, rhyme: ending[start..] }
     if not is_established(candidate, lines) { continue }
+    proof if best is some(shorter) { longer_rhyme_is_rarer(candidate, shorter, lines) }
     if best is some(shorter) and not is_better(candidate, shorter, lines) { continue }
     best = candidate
   }
@@ -202,6 +218,7 @@ fn count_keeping(candidate: Pattern, lines: [List<Word>]) -> Int {
 // Counts the different rhyming words.
 fn count_words(candidate: Pattern, lines: [List<Word>]) -> Int {
   claim (result >= 2) == has_two_words(candidate, lines)
+  claim (result >= 3) == has_three_words(candidate, lines)
 
   var seen = Set<Text>()
   for position, line in lines {

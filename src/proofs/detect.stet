@@ -1,4 +1,4 @@
-// Why the search misses no pattern.
+// Why the search misses no pattern, and isn't misled by a stray line.
 part of detect
 
 spec fn rhymes_on(candidate: Pattern, line: [Word], spelling: Text) -> Bool {
@@ -21,8 +21,10 @@ spec fn holds_words(seen: [Text], candidate: Pattern, lines: [List<Word>]) -> Bo
 proof fn counts_words(seen: [Text], candidate: Pattern, lines: [List<Word>]) {
   require holds_words(seen, candidate, lines)
   claim (seen.size >= 2) == has_two_words(candidate, lines)
+  claim (seen.size >= 3) == has_three_words(candidate, lines)
 
   if seen.size >= 2 { prove seen[0] != seen[1] }
+  if seen.size >= 3 { prove seen[0] != seen[2] and seen[1] != seen[2] }
 }
 
 proof fn refrain_is_common(candidate: Pattern, lines: [List<Word>]) {
@@ -56,4 +58,51 @@ proof fn rhyme_is_common(candidate: Pattern, lines: [List<Word>], before: [List<
   if lines.size > 0 {
     rhyme_is_common(candidate, lines[..lines.size - 1], before[..lines.size - 1])
   }
+}
+
+spec fn is_as_varied(found: Pattern, other: Pattern, lines: [List<Word>]) -> Bool {
+  if has_three_words(other, lines) { has_three_words(found, lines) }
+}
+
+// What stays true of the best pattern so far, once the refrain of `meant` has been tried.
+spec fn does_justice(found: Pattern, meant: Pattern, lines: [List<Word>]) -> Bool {
+  is_as_varied(found, meant, lines)
+    and if has_one_stray_at_most(meant, lines) {
+      found.refrain.size >= meant.refrain.size or is_ambiguous(meant, found, lines)
+    }
+}
+
+// Before a shorter refrain, all of the lines that keep `meant` have the same word.
+proof fn stray_adds_one_word(meant: Pattern, shorter: Pattern, lines: [List<Word>]) {
+  require shorter.refrain.size < meant.refrain.size
+  claim if has_one_stray_at_most(meant, lines) { not has_three_words(shorter, lines) }
+  claim every a in lines {
+    every b in lines {
+      if words_differ(shorter, a, b) { not (is_kept(meant, a) and is_kept(meant, b)) }
+    }
+  }
+
+  prove every line in lines {
+    if is_kept(meant, line) {
+      line[line.size - shorter.refrain.size - 1].spelling
+        == meant.refrain[meant.refrain.size - shorter.refrain.size - 1]
+    }
+  }
+}
+
+proof fn longer_rhyme_is_rarer(longer: Pattern, shorter: Pattern, lines: [List<Word>]) {
+  require longer.refrain == shorter.refrain,
+    shorter.rhyme.size > 0,
+    has_ending(longer.rhyme, shorter.rhyme)
+  claim is_as_varied(shorter, longer, lines)
+  claim if lines.count(line => is_kept(longer, line))
+      == lines.count(line => is_kept(shorter, line)) {
+    is_as_varied(longer, shorter, lines)
+  }
+
+  prove every line in lines {
+    if is_kept(longer, line) { is_kept(shorter, line) }
+  }
+
+  count_within(lines, line => is_kept(longer, line), line => is_kept(shorter, line))
 }
