@@ -27,8 +27,12 @@ pub data RhymingWord { spelling: Text, start: Size, end: Size }
 
 pub fn Ghazal.of(poem: Poem, sound_table: Table) -> Ghazal {
   // No line is dropped, moved or changed.
-  claim result.poet == poem.poet and result.lines.size == poem.lines.size
-  claim every at, line in result.lines { line.text == poem.lines[at].text }
+  claim result.poet == poem.poet
+    and result.file == poem.file
+    and result.lines.size == poem.lines.size
+  claim every at, line in result.lines {
+    line.text == poem.lines[at].text and line.number == poem.lines[at].number
+  }
 
   // Just the first lines of later couplets are free. Any other is flagged if it breaks the pattern.
   claim every at, line in result.lines { (line.role is :free) == (at >= 2 and at % 2 == 0) }
@@ -39,23 +43,32 @@ pub fn Ghazal.of(poem: Poem, sound_table: Table) -> Ghazal {
     }
   }
 
-  // Splitting is most of the work of loading, so the free lines are left alone.
-  var rhyming = List<List<Word>>()
-  for position, verse in poem.lines {
-    invariant rhyming.size == if position == 0 { 0 } else { position / 2 + 1 }
-    invariant every at in 0..position {
-      if should_rhyme(at) {
-        rhyming[(at + 1) / 2] == words.split(poem.lines[at].text, sound_table)
-      }
+  // A line's rhyming word is the one just before the refrain.
+  claim every at, line in result.lines {
+    if line.role is :rhymes(word) {
+      is_before_refrain(word, words.split(poem.lines[at].text, sound_table), result.pattern)
     }
-
-    if should_rhyme(position) { rhyming.push(words.split(verse.text, sound_table)) }
   }
 
+  // If it has a rhyme, more lines keep the pattern than are flagged.
+  claim if not result.pattern.rhyme.is_empty() {
+    result.lines.count(line => line.role is :rhymes(_))
+      > result.lines.count(line => line.role is :flagged(_))
+  }
+
+  // So all that's claimed of the search holds of the poem.
+  claim result.pattern == detect.find_pattern(rhyming_lines(poem, sound_table))
+
+  rhyming = rhyming_lines(poem, sound_table)
   found = detect.find_pattern(rhyming)
   var lines = List<Line>()
   for position, verse in poem.lines {
     invariant lines.size == position
+    invariant lines.count(line => line.role is :rhymes(_))
+      == rhyming[..rhyming_among(position)].count(line => is_kept(found, line))
+    invariant lines.count(line => line.role is :rhymes(_))
+        + lines.count(line => line.role is :flagged(_))
+      == rhyming_among(position)
 
     role: Role = if should_rhyme(position) {
       role_of(rhyming[(position + 1) / 2], found)
@@ -70,8 +83,43 @@ pub fn Ghazal.of(poem: Poem, sound_table: Table) -> Ghazal {
   Ghazal { poet: poem.poet, poet_key, file: poem.file, pattern: found, lines }
 }
 
+// How many of a poem's first lines should rhyme.
+spec fn rhyming_among(count: Int) -> Int {
+  if count == 0 { 0 } else { count / 2 + 1 }
+}
+
+// Splitting is most of the work of loading, so the free lines are left alone.
+fn rhyming_lines(poem: Poem, sound_table: Table) -> List<List<Word>> {
+  // They're lines 0, 1, 3, 5 and so on.
+  claim result.size == rhyming_among(poem.lines.size)
+  claim every at, verse in poem.lines {
+    if at < 2 or at % 2 == 1 { result[(at + 1) / 2] == words.split(verse.text, sound_table) }
+  }
+
+  var rhyming = List<List<Word>>()
+  for position, verse in poem.lines {
+    invariant rhyming.size == rhyming_among(position)
+    invariant every at in 0..position {
+      if should_rhyme(at) {
+        rhyming[(at + 1) / 2] == words.split(poem.lines[at].text, sound_table)
+      }
+    }
+
+    if should_rhyme(position) { rhyming.push(words.split(verse.text, sound_table)) }
+  }
+
+  rhyming
+}
+
+spec fn is_before_refrain(word: RhymingWord, line: [Word], found: Pattern) -> Bool {
+  at = line.size - found.refrain.size - 1
+  at >= 0
+    and (word.spelling, word.start, word.end) == (line[at].spelling, line[at].start, line[at].end)
+}
+
 fn role_of(line: [Word], found: Pattern) -> Role {
   claim result is not :free and (result is :flagged(_)) == not is_kept(found, line)
+  claim if result is :rhymes(word) { is_before_refrain(word, line, found) }
 
   match found.judge(line) {
     :keeps(at) => {
@@ -86,6 +134,9 @@ fn role_of(line: [Word], found: Pattern) -> Role {
 // the refrain. A line with no rhyming word is all in the first part.
 pub fn Line.parts(self) -> (Str, Str, Str) {
   claim result.0.bytes + result.1.bytes + result.2.bytes == @text.bytes
+  claim if @role is :rhymes(word) {
+    result.0.size == word.start and result.1.size == word.end - word.start
+  }
 
   :rhymes(word) = @role else return (@text, "", "")
   (@text[..word.start], @text[word.start..word.end], @text[word.end..])

@@ -1,6 +1,6 @@
 // Finds the words in a line of verse.
 import unicode
-import ./sounds { Sound, Table, is_joiner, is_letter }
+import ./sounds { Reading, Sound, Table, is_joiner, is_letter }
 
 // `start` and `end` are the word's byte offsets in the line as it was written.
 pub data Word { spelling: Text, sounds: List<Sound>, start: Size, end: Size }
@@ -8,6 +8,13 @@ pub data Word { spelling: Text, sounds: List<Sound>, start: Size, end: Size }
 // A word is a run of letters, which may have an apostrophe or a dot between two of them. All else
 // comes between words, even a hyphen, so that "kū-e-yār" ends in the word "yār".
 pub fn split(line: Str, sound_table: Table) -> List<Word> {
+  // Each word is spelled and sounded as the text in its place is.
+  claim every word in result {
+    word.start <= word.end <= line.size
+      and sound_table.read_word(line[word.start..word.end])
+        == Reading { spelling: word.spelling, sounds: word.sounds }
+  }
+
   spans(line).map(((start, end)) => {
     reading = sound_table.read_word(line[start..end])
     Word { spelling: reading.spelling, sounds: reading.sounds, start, end }

@@ -26,3 +26,20 @@ test "words are in order, and every letter is in one" (line: Text) {
 
   expect not line[done..].chars.any(is_letter)
 }
+
+test "every short line divides into whole words, as NOTES.md says" {
+  marks = ["a", "b", "'", ".", "-", " "]
+  for number in 0..marks.size.pow(5) {
+    line = [0, 1, 2, 3, 4].map(place => marks[number / marks.size.pow(place) % marks.size])
+    is_letter_at = line.map(mark => mark == "a" or mark == "b")
+    var kept = ""
+    for at, mark in line {
+      joins = (mark == "'" or mark == ".")
+        and is_letter_at.get(at - 1) == true
+        and is_letter_at.get(at + 1) == true
+      kept.add(if is_letter_at[at] or joins { mark } else { " " })
+    }
+
+    expect spellings(line.join("")).join(" ") == kept.words().list().join(" ")
+  }
+}
