@@ -1,4 +1,6 @@
 // Lists the poems by refrain, then rhyme, then rhyming word.
+part index_rules, proofs/index
+
 import unicode
 import ./ghazal { Ghazal, Line }
 import ./sounds { Sound, is_vowel }
@@ -22,6 +24,13 @@ pub type Index {
   pub readonly gatherings: Map<Text, Gathering>,  // The keys are the rhyming words' spellings.
   pub readonly flagged: List<Place>,
 }
+  claim lists_flagged(@flagged, @ghazals)
+
+  // A word has every couplet that rhymes on it, once, and no others.
+  claim has_only_its_couplets(@gatherings, @ghazals) and has_each_once(@gatherings)
+  claim every poem, current in @ghazals {
+    every at in 0..current.lines.size { is_gathered(@gatherings, @ghazals, poem, at) }
+  }
 
 pub fn Index.new(take ghazals: List<Ghazal>) -> Index {
   sorted = by_poet(ghazals)
@@ -45,12 +54,6 @@ fn by_poet(take ghazals: List<Ghazal>) -> List<Ghazal> {
   sorted
 }
 
-spec fn is_flagged(ghazals: [Ghazal], place: Place) -> Bool {
-  place.poem < ghazals.size
-    and place.line < ghazals[place.poem].lines.size
-    and ghazals[place.poem].lines[place.line].role is :flagged(_)
-}
-
 fn flagged_lines(ghazals: [Ghazal]) -> List<Place> {
   claim every place in result { is_flagged(ghazals, place) }
   claim every poem, current in ghazals {
@@ -70,9 +73,15 @@ fn flagged_lines(ghazals: [Ghazal]) -> List<Place> {
 }
 
 fn gather(ghazals: [Ghazal]) -> Map<Text, Gathering> {
+  claim is_gathered_up_to(result, ghazals, ghazals.size, 0)
+
   var gatherings = Map<Text, Gathering>()
   for poem, current in ghazals {
+    invariant is_gathered_up_to(gatherings, ghazals, poem, 0)
+
     for at, line in current.lines {
+      invariant is_gathered_up_to(gatherings, ghazals, poem, at)
+
       :rhymes(word) = line.role else continue
       edit gathering = gatherings.get_or_insert(word.spelling, Gathering {})
       gathering.add(Place { poem, line: at }, ghazals)
@@ -84,6 +93,10 @@ fn gather(ghazals: [Ghazal]) -> Map<Text, Gathering> {
 
 // Uses have to be added in the index's order.
 fn Gathering.add(edit self, use: Place, ghazals: [Ghazal]) {
+  proved require are_in_order(@couplets) and are_before(@couplets, use.poem, use.line)
+  claim @couplets == old @couplets or @couplets == old @couplets + [use]
+  claim are_in_order(@couplets) and has_couplet(@couplets, use.poem, use.line)
+
   if @couplets.last() is some(last) {
     // Both opening lines may have the same word.
     if last.poem == use.poem and last.line / 2 == use.line / 2 { return }

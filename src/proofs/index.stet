@@ -1,0 +1,26 @@
+// What's true of the index while it's being built.
+part of index
+
+spec fn are_before(couplets: [Place], poem: Int, at: Int) -> Bool {
+  every place in couplets {
+    place.poem < poem or (place.poem == poem and place.line < at)
+  }
+}
+
+spec fn is_gathered_up_to(
+  gatherings: Map<Text, Gathering>,
+  ghazals: [Ghazal],
+  poem: Int,
+  at: Int,
+) -> Bool {
+  has_only_its_couplets(gatherings, ghazals)
+    and has_each_once(gatherings)
+    and (every _, gathering in gatherings { are_before(gathering.couplets, poem, at) })
+    and every earlier, current in ghazals {
+      every line in 0..current.lines.size {
+        if earlier < poem or (earlier == poem and line < at) {
+          is_gathered(gatherings, ghazals, earlier, line)
+        }
+      }
+    }
+}
