@@ -33,6 +33,9 @@ pub type Index {
   }
 
 pub fn Index.new(take ghazals: List<Ghazal>) -> Index {
+  // No poem is lost, repeated or changed.
+  claim is_permutation(result.ghazals, old ghazals)
+
   sorted = by_poet(ghazals)
   openings = List.filled_by(sorted.size, poem => Place { poem, line: 0 })
   refrains = refrain_headings(sorted, openings)
@@ -45,9 +48,36 @@ pub fn Index.line(self, place: Place) -> read Line { @ghazals[place.poem].lines[
 
 // This moves the poems, since a copy would double the memory that a collection takes.
 fn by_poet(take ghazals: List<Ghazal>) -> List<Ghazal> {
+  claim is_permutation(result, old ghazals)
+
+  spec given = ghazals
   var groups = Map<Text, List<Ghazal>>(), sorted = List<Ghazal>()
-  for poem in take ghazals { groups.get_or_insert(poem.poet_key, []).push(poem) }
-  for poet in groups.keys().sorted_by(poet => sort_key(poet)) {
+  for at, poem in take ghazals {
+    invariant every key, group in groups {
+      every other in group { other.poet_key == key }
+    }
+
+    invariant every other in given { count_in(groups, other) == given[..at].count_of(other) }
+    invariant every _, group in groups {
+      every other in group { given.has(other) }
+    }
+
+    groups.get_or_insert(poem.poet_key, []).push(poem)
+  }
+
+  poets = groups.keys().sorted_by(poet => sort_key(poet))
+  for at, poet in poets {
+    invariant every key, group in groups {
+      every other in group { other.poet_key == key and given.has(other) }
+    }
+
+    invariant every other in sorted { given.has(other) }
+    invariant every other in given {
+      sorted.count_of(other) + count_in(groups, other) == given.count_of(other)
+    }
+
+    invariant every key, _ in groups { poets[at..].has(key) }
+
     sorted.append(groups.swap_remove(poet) else panic("each poet has a group"))
   }
 

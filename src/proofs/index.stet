@@ -24,3 +24,8 @@ spec fn is_gathered_up_to(
       }
     }
 }
+
+// How many times the poem is in its poet's group.
+spec fn count_in(groups: Map<Text, List<Ghazal>>, poem: Ghazal) -> Int {
+  if groups.get(poem.poet_key) is some(group) { group.count_of(poem) } else { 0 }
+}
