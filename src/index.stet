@@ -36,6 +36,14 @@ pub fn Index.new(take ghazals: List<Ghazal>) -> Index {
   // No poem is lost, repeated or changed.
   claim is_permutation(result.ghazals, old ghazals)
 
+  // Every poem is under its own refrain, rhyme and words, and no others.
+  claim has_distinct_names(result.refrains)
+  claim every poem in 0..result.ghazals.size {
+    any refrain in result.refrains { has_below(refrain.below, poem) }
+  }
+
+  claim every refrain in result.refrains { is_refrain_heading(refrain, result.ghazals) }
+
   sorted = by_poet(ghazals)
   openings = List.filled_by(sorted.size, poem => Place { poem, line: 0 })
   refrains = refrain_headings(sorted, openings)
@@ -139,34 +147,119 @@ fn Gathering.add(edit self, use: Place, ghazals: [Ghazal]) {
 }
 
 fn refrain_headings(ghazals: [Ghazal], poems: [Place]) -> List<Heading> {
-  groups = poems.group_by(place => ghazals[place.poem].pattern.refrain.join(" "))
-  in_order(groups.map((name, sharing) => {
+  proved require every place in poems { place.poem < ghazals.size }
+  claim has_distinct_names(result)
+  claim every place in poems {
+    any refrain in result { has_below(refrain.below, place.poem) }
+  }
+
+  claim every refrain in result { is_refrain_heading(refrain, ghazals) }
+
+  groups = poems.group_by(place => refrain_name(ghazals[place.poem].pattern.refrain))
+  var headings = List<Heading>()
+  for name, sharing in groups {
+    invariant has_distinct_names(headings)
+      and every heading in headings { not _rest.has(heading.name) }
+    invariant every heading in headings { is_refrain_heading(heading, ghazals) }
+    invariant every key, group in groups {
+      _rest.has(key) or every place in group {
+        any heading in headings { has_below(heading.below, place.poem) }
+      }
+    }
+
+    prove every place in sharing {
+      place.poem < ghazals.size and refrain_name(ghazals[place.poem].pattern.refrain) == name
+    }
+
     below = rhyme_headings(ghazals, sharing)
-    Heading { name, poems: below.flat_map(rhyme => rhyme.poems), below }
-  }))
+    headings.push(Heading { name, poems: below.flat_map(rhyme => rhyme.poems), below })
+  }
+
+  prove every place in poems {
+    groups[refrain_name(ghazals[place.poem].pattern.refrain)].has(place)
+  }
+
+  prove every place in poems {
+    any heading in headings { has_below(heading.below, place.poem) }
+  }
+
+  in_order(headings)
 }
 
 fn rhyme_headings(ghazals: [Ghazal], poems: [Place]) -> List<Heading> {
+  proved require every place in poems { place.poem < ghazals.size }
+  claim has_distinct_names(result)
+  claim every place in poems { has_below(result, place.poem) }
+  claim every rhyme in result {
+    is_rhyme_heading(rhyme, ghazals) and every place in rhyme.poems { poems.has(place) }
+  }
+
   groups = poems.group_by(place => rhyme_name(ghazals[place.poem].pattern.rhyme))
-  in_order(groups.map((name, sharing) => {
-    Heading { name, poems: sharing, below: word_headings(ghazals, sharing) }
-  }))
+  var headings = List<Heading>()
+  for name, sharing in groups {
+    invariant has_distinct_names(headings)
+      and every heading in headings { not _rest.has(heading.name) }
+    invariant every heading in headings {
+      is_rhyme_heading(heading, ghazals) and every place in heading.poems { poems.has(place) }
+    }
+
+    invariant every key, group in groups {
+      _rest.has(key) or every place in group { has_below(headings, place.poem) }
+    }
+
+    prove every place in sharing {
+      poems.has(place) and rhyme_name(ghazals[place.poem].pattern.rhyme) == name
+    }
+
+    headings.push(Heading { name, poems: sharing, below: word_headings(ghazals, sharing) })
+  }
+
+  prove every place in poems {
+    groups[rhyme_name(ghazals[place.poem].pattern.rhyme)].has(place)
+  }
+
+  prove every place in poems { has_below(headings, place.poem) }
+  in_order(headings)
 }
 
 fn word_headings(ghazals: [Ghazal], poems: [Place]) -> List<Heading> {
+  proved require every place in poems { place.poem < ghazals.size }
+  claim lists_words(result, poems, ghazals)
+
+  in_order(group_by_word(ghazals, poems)
+    .map((name, users) => Heading { name, poems: users, below: [] }))
+}
+
+fn group_by_word(ghazals: [Ghazal], poems: [Place]) -> Map<Text, List<Place>> {
+  proved require every place in poems { place.poem < ghazals.size }
+  claim has_only_users(result, poems, ghazals)
+  claim every opening in poems { is_grouped(result, ghazals, opening.poem) }
+
   var groups = Map<Text, List<Place>>()
-  for opening in poems {
+  for done, opening in poems {
+    invariant has_only_users(groups, poems, ghazals)
+    invariant every earlier in poems[..done] { is_grouped(groups, ghazals, earlier.poem) }
+
     lines = ghazals[opening.poem].lines
     if not lines.any(line => line.role is :rhymes(_)) { groups.get_or_insert("", []).push(opening) }
     for at, line in lines {
+      invariant has_only_users(groups, poems, ghazals)
+      invariant every earlier in poems[..done] { is_grouped(groups, ghazals, earlier.poem) }
+      invariant if has_no_word(ghazals, opening.poem) { has_user(groups, "", opening.poem) }
+      invariant every before in lines[..at] {
+        if before.role is :rhymes(word) { has_user(groups, word.spelling, opening.poem) }
+      }
+
       :rhymes(word) = line.role else continue
       edit users = groups.get_or_insert(word.spelling, [])
       if users.last()?.poem != opening.poem { users.push(Place { poem: opening.poem, line: at }) }
     }
   }
 
-  in_order(groups.map((name, users) => Heading { name, poems: users, below: [] }))
+  groups
 }
+
+pub fn refrain_name(refrain: [Text]) -> Text { refrain.join(" ") }
 
 // Spells a rhyme out, as in "-ār". A dot goes between two vowels, so that a.i doesn't read as ai.
 pub fn rhyme_name(rhyme: [Sound]) -> Text {
@@ -186,6 +279,10 @@ pub fn rhyme_name(rhyme: [Sound]) -> Text {
 
 // A heading with no name goes last.
 fn in_order(take headings: List<Heading>) -> List<Heading> {
+  claim every heading in result { (old headings).has(heading) }
+  claim every heading in old headings { result.has(heading) }
+  claim if has_distinct_names(old headings) { has_distinct_names(result) }
+
   keys = headings.map(heading => (heading.name.is_empty(), sort_key(heading.name)))
   keys.sorted_indexes((a, b) => a < b).map(at => headings[at])
 }

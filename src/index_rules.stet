@@ -60,3 +60,62 @@ spec fn is_gathered(
 spec fn has_couplet(couplets: [Place], poem: Int, at: Int) -> Bool {
   any place in couplets { place.poem == poem and place.line / 2 == at / 2 }
 }
+
+// So poems that share a refrain, a rhyme or a word are under one heading.
+spec fn has_distinct_names(headings: [Heading]) -> Bool {
+  headings.all_distinct(heading => heading.name)
+}
+
+spec fn has_poem(places: [Place], poem: Int) -> Bool {
+  any place in places { place.poem == poem }
+}
+
+spec fn has_below(headings: [Heading], poem: Int) -> Bool {
+  any heading in headings { has_poem(heading.poems, poem) }
+}
+
+spec fn is_refrain_heading(refrain: Heading, ghazals: [Ghazal]) -> Bool {
+  refrain.poems == refrain.below.flat_map(rhyme => rhyme.poems)
+    and has_distinct_names(refrain.below)
+    and every rhyme in refrain.below {
+      is_rhyme_heading(rhyme, ghazals) and every place in rhyme.poems {
+        place.poem < ghazals.size
+          and refrain_name(ghazals[place.poem].pattern.refrain) == refrain.name
+      }
+    }
+}
+
+spec fn is_rhyme_heading(rhyme: Heading, ghazals: [Ghazal]) -> Bool {
+  lists_words(rhyme.below, rhyme.poems, ghazals) and every place in rhyme.poems {
+    place.poem < ghazals.size and rhyme_name(ghazals[place.poem].pattern.rhyme) == rhyme.name
+  }
+}
+
+// Each of these poems is under each of its rhyming words, and nothing else is under any word.
+spec fn lists_words(words: [Heading], poems: [Place], ghazals: [Ghazal]) -> Bool {
+  has_distinct_names(words)
+    and (every word in words {
+      every place in word.poems {
+        has_poem(poems, place.poem) and belongs_under(word.name, place, ghazals)
+      }
+    })
+    and every opening in poems {
+      opening.poem < ghazals.size
+        and (if has_no_word(ghazals, opening.poem) { is_under("", words, opening.poem) })
+        and every line in ghazals[opening.poem].lines {
+          if line.role is :rhymes(word) { is_under(word.spelling, words, opening.poem) }
+        }
+    }
+}
+
+spec fn belongs_under(name: Text, place: Place, ghazals: [Ghazal]) -> Bool {
+  rhymes_on(ghazals, place, name) or (name == "" and has_no_word(ghazals, place.poem))
+}
+
+spec fn is_under(name: Text, words: [Heading], poem: Int) -> Bool {
+  any word in words { word.name == name and has_poem(word.poems, poem) }
+}
+
+spec fn has_no_word(ghazals: [Ghazal], poem: Int) -> Bool {
+  0 <= poem < ghazals.size and every line in ghazals[poem].lines { line.role is not :rhymes(_) }
+}

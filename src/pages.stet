@@ -3,7 +3,7 @@ import extra/term_ui as ui
 import extra/tui { Run }
 import ./app { App, Page }
 import ./pattern { Pattern }
-import ./index { Index, Place, rhyme_name }
+import ./index { Index, Place, refrain_name, rhyme_name }
 import ./scrolling
 import ./verse { bold, dim }
 
@@ -97,7 +97,7 @@ fn pattern_line(found: Pattern) {
     Run { text: "Rhyme ", style: dim },
     Run { text: or_none(rhyme_name(found.rhyme)), style: verse.word_style },
     Run { text: "   Refrain ", style: dim },
-    Run { text: or_none(found.refrain.join(" ")), style: verse.refrain_style },
+    Run { text: or_none(refrain_name(found.refrain)), style: verse.refrain_style },
   ])
 }
 

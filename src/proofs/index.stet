@@ -29,3 +29,23 @@ spec fn is_gathered_up_to(
 spec fn count_in(groups: Map<Text, List<Ghazal>>, poem: Ghazal) -> Int {
   if groups.get(poem.poet_key) is some(group) { group.count_of(poem) } else { 0 }
 }
+
+spec fn has_only_users(groups: Map<Text, List<Place>>, poems: [Place], ghazals: [Ghazal]) -> Bool {
+  every name, users in groups {
+    every place in users {
+      has_poem(poems, place.poem) and belongs_under(name, place, ghazals)
+    }
+  }
+}
+
+spec fn has_user(groups: Map<Text, List<Place>>, name: Text, poem: Int) -> Bool {
+  groups.get(name) is some(users) and has_poem(users, poem)
+}
+
+spec fn is_grouped(groups: Map<Text, List<Place>>, ghazals: [Ghazal], poem: Int) -> Bool {
+  0 <= poem < ghazals.size
+    and (if has_no_word(ghazals, poem) { has_user(groups, "", poem) })
+    and every line in ghazals[poem].lines {
+      if line.role is :rhymes(word) { has_user(groups, word.spelling, poem) }
+    }
+}
