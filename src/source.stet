@@ -10,13 +10,28 @@ pub data Refused { problems: List<Problem> }
 
 // Returns the lines that aren't comments, each with its number in the file and no line ending.
 pub fn lines(file: Str) -> List<Line> {
+  claim every line in result {
+    written = file.trim_prefix("\u{feff}").lines()
+    1 <= line.number <= written.size
+      and line.text == written[line.number - 1]
+      and not is_comment(line.text)
+  }
+
+  claim every index, text in file.trim_prefix("\u{feff}").lines() {
+    is_comment(text) or any line in result { line.number == index + 1 }
+  }
+
+  claim every i in 1..result.size { result[i - 1].number < result[i].number }
+
   var found = List<Line>()
   for index, text in file.trim_prefix("\u{feff}").lines() {
-    if not unicode.trim(text).starts_with("#") { found.push(Line { number: index + 1, text }) }
+    if not is_comment(text) { found.push(Line { number: index + 1, text }) }
   }
 
   found
 }
+
+fn is_comment(line: Str) -> Bool { unicode.trim(line).starts_with("#") }
 
 expect lines("\u{feff}a \r\n # note\n\nb # c") == [
   Line { number: 1, text: "a " },
