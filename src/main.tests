@@ -68,3 +68,10 @@ test "it says so if there are no poems" {
   for name in ["a.txt", "b.txt"] { Fs.files[name] = [] }
   expect main() == 1 and Log.lines.any(line => line.contains("no poems"))
 }
+
+test "a file with old Mac line endings isn't taken for one long comment, and left out" {
+  Fs.files["b.txt"] = copy "# Dāġh\rpoet: Dāġh\ryār kiyā\rpār kiyā\r".bytes
+  Terminal.attached = false
+  expect main() == 1
+  expect Stderr.bytes.utf8_lossy().lines() == ["b.txt:1: a poem has to begin with \"poet: NAME\""]
+}

@@ -31,7 +31,11 @@ pub fn lines(file: Str) -> List<Line> {
   found
 }
 
-fn is_comment(line: Str) -> Bool { unicode.trim(line).starts_with("#") }
+// A file whose lines end in a lone CR is all one line. If that were a comment, it would be lost.
+fn is_comment(line: Str) -> Bool {
+  text = unicode.trim(line)
+  text.starts_with("#") and not text.has('\r')
+}
 
 expect lines("\u{feff}a \r\n # note\n\nb # c") == [
   Line { number: 1, text: "a " },
