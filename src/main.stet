@@ -9,7 +9,7 @@ import extra/term_ui as ui
 import ./app { App }
 import ./ghazal { Ghazal }
 import ./index { Index }
-import ./poems
+import ./poems { Poem }
 import ./sounds { Table }
 import ./source { Refused }
 import ./view
@@ -29,12 +29,73 @@ const time_to_stop = 5s
 
 // Reports every problem in every file, and returns none if there were any.
 fn load(options: Options) -> Index? {
+  // Every poem of every file reaches the index.
+  claim if result is some(index) {
+    any Table.parse(_) returned sound_table {
+      every file in options.poems {
+        any read_poems(named) returned found {
+          named == file and found is some(all) and has_all(index.ghazals, all, sound_table)
+        }
+      }
+    }
+  }
+
   sound_table = read_with(options.sounds, Table.parse)
-  files = options.poems.map(file => read_with(file, contents => poems.parse(file.text(), contents)))
-  known_sounds = try sound_table
+  var files = List<List<Poem>?>()
+  for at, file in options.poems {
+    invariant files.size == at
+    invariant if sound_table is some(known) {
+      any Table.parse(_) returned parsed { identical(parsed, known) }
+    }
+
+    invariant every done in 0..at {
+      any read_poems(named) returned found { named == options.poems[done] and found == files[done] }
+    }
+
+    files.push(read_poems(file))
+  }
+
+  index_all(files, try sound_table)
+}
+
+fn read_poems(file: cli.File) -> List<Poem>? {
+  claim if result is some(found) {
+    any io.read_text(path, _) returned contents {
+      path == file.path() and found == poems.parse(file.text(), contents)
+    }
+  }
+
+  read_with(file, contents => poems.parse(file.text(), contents))
+}
+
+spec fn has_all(ghazals: [Ghazal], found: [Poem], sound_table: Table) -> Bool {
+  every poem in found { ghazals.has(Ghazal.of(poem, sound_table)) }
+}
+
+// Returns none if any of the files was refused.
+fn index_all(take files: List<List<Poem>?>, sound_table: Table) -> Index? {
+  claim (result is none) == (old files).any(file => file is none)
+  claim if result is some(index) {
+    index.ghazals.size == (old files).sum(file => file?.size else 0) and every file in old files {
+      file is some(found) and has_all(index.ghazals, found, sound_table)
+    }
+  }
+
   var ghazals = List<Ghazal>()
-  for file in take files {
-    for poem in try file { ghazals.push(Ghazal.of(poem, known_sounds)) }
+  for at, file in take files {
+    invariant ghazals.size == (old files)[..at].sum(done => done?.size else 0)
+    invariant every done in (old files)[..at] {
+      done is some(found) and has_all(ghazals, found, sound_table)
+    }
+
+    found = try file
+    spec earlier = ghazals
+    for position, poem in found {
+      invariant earlier.is_prefix_of(ghazals) and ghazals.size == earlier.size + position
+      invariant has_all(ghazals, found[..position], sound_table)
+
+      ghazals.push(Ghazal.of(poem, sound_table))
+    }
   }
 
   Index.new(ghazals)
