@@ -71,6 +71,25 @@ test "opening a word gathers the couplets in which different poets rhyme on it" 
     == "Mīr jo tujh bin na jīne ko kahte the ham so is ahd ko ab vafā kar chale"
 }
 
+type Uses = List<(samples.Poet, samples.Refrain, Bool)> where it.size <= 5
+
+test "a word's page shows each of its couplets once, under its own poet" (drawn: Uses) {
+  var file = "", expected = List<Text>()
+  for number, (poet, refrain, has_word) in [(samples.Poet.mir, samples.Refrain.short, true)]
+      + drawn {
+    word = if has_word { "yaar" } else { "daar" }
+    (first, second) = ("n{number} paar {refrain.words}", "tu {word} {refrain.words}")
+    file.add("poet: {poet.name}\n{first}\n{second}\n")
+    if has_word {
+      expected.push(without_layout("{poet.name} {first} {second}"))
+    }
+  }
+
+  screen = frame_after("/hai\r\r\r/yaar\r\r", file, (80, 40)).text()
+  rows = screen.lines().filter(row => row.starts_with("│"))
+  expect without_layout(rows.join(" ")) == expected.sorted().join("")
+}
+
 test "Esc and Left go back to where the reader was" {
   expect selected_after("{vafa}\r{down}{each(escape, left)}") == "vafā 1"
 }
