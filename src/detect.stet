@@ -5,7 +5,7 @@ import ./criteria {
   could_be_pattern, has_one_stray_at_most, has_three_words, has_two_words, is_ambiguous,
   is_common_refrain, is_kept_by_most, words_differ,
 }
-import ./endings { common_ending, count_within, has_ending, is_common, is_most }
+import ./endings { common_ending, has_ending, is_common, is_most }
 import ./pattern { Pattern, has_refrain, is_kept }
 import ./sounds { Sound, is_vowel }
 import ./words { Word }
@@ -76,8 +76,6 @@ pub fn find_pattern(lines: [List<Word>]) -> Pattern {
 
   prove every meant: Pattern {
     if could_be_pattern(meant, lines) { has_ending(repeated, meant.refrain) }
-  } by {
-    refrain_is_common(meant, lines)
   }
 
   best else Pattern { refrain: repeated, rhyme: [] }
@@ -92,11 +90,6 @@ fn common_refrain(lines: [List<Word>]) -> List<Text> {
   spellings = lines.map(line => line.map(word => word.spelling))
   repeated = common_ending(spellings)
   proof common_spellings(lines, spellings, repeated)
-  prove every other: List<Text> {
-    if is_common_refrain(other, lines) { is_common(other, spellings) }
-  } by {
-    common_spellings(lines, spellings, other)
-  }
 
   repeated
 }
@@ -142,23 +135,12 @@ fn find_rhyme(lines: [List<Word>], refrain: [Text]) -> Pattern? {
   var best: Pattern? = none
   for start in reverse 0..ending.size {
     invariant if best is some(found) { found.refrain == refrain and could_be_pattern(found, lines) }
-    invariant if best is some(found) {
-      found.rhyme.size <= ending.size - start and has_ending(ending, found.rhyme)
-    }
 
     invariant every other: Pattern {
       if other.refrain == refrain
           and could_be_pattern(other, lines)
           and other.rhyme.size <= ending.size - start {
         best is some(found) and is_as_varied(found, other, lines)
-      }
-    }
-
-    prove every other: Pattern {
-      if other.refrain == refrain
-          and could_be_pattern(other, lines)
-          and other.rhyme.size == ending.size - start {
-        other.rhyme == ending[start..]
       }
     }
 
@@ -183,11 +165,6 @@ fn common_sounds(lines: [List<Word>], refrain: [Text]) -> List<Sound> {
   }
 
   before = lines.map(line => pattern.sounds_before(line, refrain))
-  prove every other: Pattern {
-    if other.refrain == refrain and is_kept_by_most(other, lines) { is_common(other.rhyme, before) }
-  } by {
-    rhyme_is_common(other, lines, before)
-  }
 
   common_ending(before)
 }

@@ -98,13 +98,6 @@ fn rhyming_lines(poem: Poem, sound_table: Table) -> List<List<Word>> {
 
   var rhyming = List<List<Word>>()
   for position, verse in poem.lines {
-    invariant rhyming.size == rhyming_among(position)
-    invariant every at in 0..position {
-      if should_rhyme(at) {
-        rhyming[(at + 1) / 2] == words.split(poem.lines[at].text, sound_table)
-      }
-    }
-
     if should_rhyme(position) { rhyming.push(words.split(verse.text, sound_table)) }
   }
 

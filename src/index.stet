@@ -158,8 +158,6 @@ fn refrain_headings(ghazals: [Ghazal], poems: [Place]) -> List<Heading> {
   groups = poems.group_by(place => refrain_name(ghazals[place.poem].pattern.refrain))
   var headings = List<Heading>()
   for name, sharing in groups {
-    invariant has_distinct_names(headings)
-      and every heading in headings { not _rest.has(heading.name) }
     invariant every heading in headings { is_refrain_heading(heading, ghazals) }
     invariant every key, group in groups {
       _rest.has(key) or every place in group {

@@ -92,7 +92,6 @@ fn index_all(take files: List<List<Poem>?>, sound_table: Table) -> Index? {
     spec earlier = ghazals
     for position, poem in found {
       invariant earlier.is_prefix_of(ghazals) and ghazals.size == earlier.size + position
-      invariant has_all(ghazals, found[..position], sound_table)
 
       ghazals.push(Ghazal.of(poem, sound_table))
     }

@@ -48,15 +48,12 @@ pub fn parse(file: Str, contents: Str) -> List<Poem> {
 
   var start = first
   while start < lines.size {
-    invariant start <= lines.size and if start < lines.size { poet_named(lines[start]) is not none }
-    invariant every poem in found { poem.file == file }
     invariant if problems.is_empty() {
       found.flat_map(poem => written_out(poem)) == entries_in(lines[..start])
     }
 
     end = next_heading(lines, start + 1)
     proof entries_join(lines[..start], lines[start], lines[start + 1..end])
-    prove lines[..end] == lines[..start] + [lines[start]] + lines[start + 1..end]
     found.push(parse_poem(file, lines[start], lines[start + 1..end], edit problems))
     start = end
   }

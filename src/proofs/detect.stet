@@ -22,19 +22,10 @@ proof fn counts_words(seen: [Text], candidate: Pattern, lines: [List<Word>]) {
   require holds_words(seen, candidate, lines)
   claim (seen.size >= 2) == has_two_words(candidate, lines)
   claim (seen.size >= 3) == has_three_words(candidate, lines)
-
-  if seen.size >= 2 { prove seen[0] != seen[1] }
-  if seen.size >= 3 { prove seen[0] != seen[2] and seen[1] != seen[2] }
 }
 
 proof fn refrain_is_common(candidate: Pattern, lines: [List<Word>]) {
   claim if is_kept_by_most(candidate, lines) { is_common_refrain(candidate.refrain, lines) }
-
-  count_within(
-    lines,
-    line => is_kept(candidate, line),
-    line => has_refrain(line, candidate.refrain),
-  )
 }
 
 proof fn common_spellings(lines: [List<Word>], spellings: [List<Text>], refrain: [Text]) {
@@ -43,20 +34,6 @@ proof fn common_spellings(lines: [List<Word>], spellings: [List<Text>], refrain:
 
   prove every at, line in lines {
     has_ending(spellings[at], refrain) == has_refrain(line, refrain)
-  }
-}
-
-proof fn rhyme_is_common(candidate: Pattern, lines: [List<Word>], before: [List<Sound>]) {
-  require before.size == lines.size
-  require every at, line in lines {
-    if is_kept(candidate, line) { has_ending(before[at], candidate.rhyme) }
-  }
-
-  claim lines.count(line => is_kept(candidate, line))
-    <= before.count(sounds => has_ending(sounds, candidate.rhyme))
-
-  if lines.size > 0 {
-    rhyme_is_common(candidate, lines[..lines.size - 1], before[..lines.size - 1])
   }
 }
 
@@ -82,6 +59,7 @@ proof fn stray_adds_one_word(meant: Pattern, shorter: Pattern, lines: [List<Word
     }
   }
 
+  // That word is part of the longer refrain, so only the stray can add a second.
   prove every line in lines {
     if is_kept(meant, line) {
       line[line.size - shorter.refrain.size - 1].spelling
@@ -99,10 +77,4 @@ proof fn longer_rhyme_is_rarer(longer: Pattern, shorter: Pattern, lines: [List<W
       == lines.count(line => is_kept(shorter, line)) {
     is_as_varied(longer, shorter, lines)
   }
-
-  prove every line in lines {
-    if is_kept(longer, line) { is_kept(shorter, line) }
-  }
-
-  count_within(lines, line => is_kept(longer, line), line => is_kept(shorter, line))
 }

@@ -23,10 +23,6 @@ proof fn narrowed(sequences: [List<Text>], ending: [Text], item: Text) {
     == sequences.filter(s => has_ending(s, [item] + ending))
   claim sequences.filter(s => has_ending(s, ending)).count(s => is_item(s, ending.size, item))
     == sequences.count(s => has_ending(s, [item] + ending))
-
-  prove every s in sequences {
-    has_ending(s, [item] + ending) == (has_ending(s, ending) and is_item(s, ending.size, item))
-  }
 }
 
 // Two majorities overlap, so an ending that can't be extended has every other common one.
@@ -43,22 +39,14 @@ proof fn is_longest(sequences: [List<Text>], ending: [Text], other: [Text]) {
   if other.size > ending.size {
     item = other[other.size - 1 - ending.size]
     sharing = sequences.filter(s => has_ending(s, ending))
-    prove has_ending(other, ending)
-    prove any s in sharing { has_ending(s, other) }
-    prove any s in sharing { is_item(s, ending.size, item) }
     prove 2 * count_item(sharing, ending.size, item) <= sequences.size
     narrowed(sequences, ending, item)
-    prove every s in sequences {
-      if has_ending(s, other) { has_ending(s, [item] + ending) }
-    }
 
     count_within(sequences, s => has_ending(s, other), s => has_ending(s, [item] + ending))
-    prove count_item(sharing, ending.size, item)
-      == sequences.count(s => has_ending(s, [item] + ending))
   }
 }
 
-pub proof fn count_within<T: Exact>(items: [T], some_of: fn(T) -> Bool, all_of: fn(T) -> Bool) {
+proof fn count_within<T: Exact>(items: [T], some_of: fn(T) -> Bool, all_of: fn(T) -> Bool) {
   require every item in items {
     if some_of(item) { all_of(item) }
   }
