@@ -24,5 +24,5 @@
 - If any file can't be read or has a mistake, nothing is shown. Every mistake is printed with its file and line, and the exit code is 1.
 - Lines end in LF or CR LF. A `#` line with a lone CR inside it isn't a comment, so a file that ends its lines that way is refused, and not skipped.
 - Poets' names that differ only in capitals or spacing are one poet's.
-- A line that's wider than the screen wraps. A tab in it is drawn as spaces, and any other control character as `?`.
+- A line that's wider than the screen wraps. A tab in it is drawn as spaces, and any other control character as `?`. Invisible formatting characters take no room, and Unicode's line and paragraph separators start a new row.
 - The number beside a refrain, rhyme or word counts the poems under it there. Opening the word may show more, from other refrains.

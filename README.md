@@ -45,13 +45,28 @@ The table has a row for each sound, with the spellings that rhyme with each othe
 NOTES.md says how a pattern is chosen when the lines disagree.
 
 ## What's proved
-- Working out a poem's pattern doesn't drop, move or change a line, or change its poet. Dividing a line to color its rhyming word loses nothing.
+**Loading**
+- If a file is accepted, its poems have all of its lines but the comments and blanks, unchanged, in order, under the right poet and with the right line numbers.
+- If loading succeeds, every poem of every file is in the index. Putting them in order loses, repeats and changes none.
+
+**A poem's pattern**
+- Working it out doesn't drop, move or change a line, or change its poet. Dividing a line to color its rhyming word loses nothing.
 - The first line of a later couplet is never flagged. Any other line is flagged exactly when it doesn't end with the whole refrain, word for word, with the poem's rhyme at the end of the word just before it. If the poem has no rhyme, all of those lines are flagged.
+- A line's rhyming word is the word just before the refrain, or its last word if there's no refrain.
+- A poem gets a rhyme exactly when it has one: an ending that begins at a vowel, that more than half of its rhyming lines keep before one refrain, and that two different words have. The pattern that's chosen is such a one, so more lines keep it than are flagged.
+- With no rhyme, the refrain is the longest that more than half of the rhyming lines have.
+- If all of the rhyming lines but one keep such a pattern, that stray line can't cost the poem any word of its refrain. The proof leaves out one case: the stray is an opening line, the other lines have only two rhyming words, and the opening couplet rhymes by two sounds or more before a shorter refrain. NOTES.md's first question is about that case.
+
+**The index**
+- Every poem is under its own refrain, its own rhyme and each of its rhyming words, and under no others. No two headings in a column have the same name.
+- A word gathers every couplet that rhymes on it, once, and no others.
 - The list of flagged lines has every flagged line, and no others.
-- The search never picks a rhyme unless more than half of the lines that it was given keep both that rhyme and the refrain. It checks this of each rhyme that it considers.
+
+The proofs are about calls that return, so they don't rule out a panic, or running out of time or memory. Indexes and arithmetic that the compiler can't prove safe are checked as the program runs.
 
 ## What's only tested
-- Reading the files, and dividing lines into words and words into sounds. The proofs take those words and sounds as given.
-- That the search finds the right pattern, or finds one at all. It's tried on real ghazals, and compared with a slow search on generated ones.
-- That every poem is in the index, and that a word gathers each of its couplets once, under the right poet.
-- The screens and keys, including that a line is drawn as it was written. test/run.stet types into the built program with 52,000 ghazals loaded.
+- What the proofs take as given: which lines are comments, blanks or headings, reading the table of sounds, dividing lines into words and words into sounds, which sounds are vowels, and how a refrain or a rhyme is spelled in its heading.
+- That a good file is accepted, and that each mistake in a bad one is reported with its line.
+- Which pattern is chosen when several would do, beyond what's said above, and the reason that's given for a flag. The search is tried on real ghazals, and compared with a slow one on generated poems. In the case that the proof leaves out, tests show that a miscopied word of the refrain is still flagged.
+- The order of the lists, their counts of poems and poets, and finding an entry.
+- The screens and keys. Generated lines are checked to be drawn as they were written in all four places that show verse, and a line that's taller than the screen is read to its end in each. A word's page is checked to show each couplet under its own poet. test/run.stet types into the built program with 52,000 ghazals loaded.
