@@ -47,3 +47,10 @@ test "any file is refused, or gives whole couplets" (contents: Text) {
   found = parse("a.txt", each(contents, "poet: A\n{contents}")) catch _ { return }
   expect found.all(poem => poem.lines.size >= 2 and poem.lines.size % 2 == 0)
 }
+
+test "a poem whose lines end in a lone CR isn't taken for a poet's name" {
+  joined = "poet: Mīr\rsadā kar chale\rvafā kar chale\r" + "poet: Dāġh\nyār kiyā\npār kiyā\n"
+  expect parse("a.txt", joined) fails Refused {
+    problems: [Problem { line_number: 1, message: "lines have to end in LF or CR LF" }],
+  }
+}

@@ -67,3 +67,9 @@ test "any table that's accepted can read any word" (file: Text, word: Text) {
   parsed = Table.parse(file) catch _ { Table {} }
   expect parsed.read_word(word).spelling.is_empty() == word.is_empty()
 }
+
+test "a table whose lines end in a lone CR isn't read as one sound" {
+  expect Table.parse("ā,aa\rī,ii\rz,ż\r") fails Refused {
+    problems: [Problem { line_number: 1, message: "lines have to end in LF or CR LF" }],
+  }
+}
