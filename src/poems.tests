@@ -1,3 +1,5 @@
+import ./samples
+
 test "a heading begins each poem, and blank lines between couplets are optional" {
   found = parse("a.txt", "# Two poems\n\npoet: Mīr\na\nb\n\n \nc\nd\n Poet:Dāġh \ne\nf\ng\nh")
   expect found.map(poem => poem.poet) == ["Mīr", "Dāġh"]
@@ -53,4 +55,20 @@ test "a poem whose lines end in a lone CR isn't taken for a poet's name" {
   expect parse("a.txt", joined) fails Refused {
     problems: [Problem { line_number: 1, message: "lines have to end in LF or CR LF" }],
   }
+}
+
+test "however its lines end, a file is refused or loses no verse" {
+  lines: List<Str> = [
+    "# Two poems", "poet: A", "v1", "v2", "# Next", "poet: B", "v3", "v4", "v5", "v6",
+  ]
+  ending = each(samples.Ending.all)
+  file = samples.with_endings(lines, ending, each(0..lines.size), each(1..=lines.size))
+  found = parse("a.txt", file) catch _ {
+    expect ending is not :lf | :cr_lf
+    return
+  }
+
+  shown = found.flat_map(poem => poem.lines).map(line => line.text).join(" ")
+  expect lines.filter(line => line.starts_with("v")).all(verse => shown.contains(verse))
+  expect found.all(poem => poem.poet == "A" or poem.poet == "B")
 }

@@ -34,3 +34,25 @@ pub fn write(drafts: [Draft]) -> Text {
 
   file
 }
+
+// What programs put between lines. Only the first two end a line in the editor's files.
+pub table Ending | text: Str {
+  lf             | "\n"
+  cr_lf          | "\r\n"
+  cr             | "\r"
+  vertical_tab   | "\x0b"
+  form_feed      | "\x0c"
+  next_line      | "\u{85}"
+  line_mark      | "\u{2028}"
+  paragraph_mark | "\u{2029}"
+}
+
+// The lines from `start` up to `end` have this ending, and the others have LF.
+pub fn with_endings(lines: [Str], ending: Ending, start: Int, end: Int) -> Text {
+  var file = ""
+  for at, line in lines {
+    file.add("{line}{if start <= at < end { ending.text } else { "\n" }}")
+  }
+
+  file
+}

@@ -1,3 +1,5 @@
+import ./samples
+
 const rows = """
   # Vowels
   ā aa -a
@@ -72,4 +74,16 @@ test "a table whose lines end in a lone CR isn't read as one sound" {
   expect Table.parse("ā,aa\rī,ii\rz,ż\r") fails Refused {
     problems: [Problem { line_number: 1, message: "lines have to end in LF or CR LF" }],
   }
+}
+
+test "however its lines end, a table is refused or has the rows that were written" {
+  lines: List<Str> = ["# Vowels", "ā aa", "ī ii", "", "# Others", "z ż", "kh"]
+  ending = each(samples.Ending.all)
+  file = samples.with_endings(lines, ending, each(0..lines.size), each(1..=lines.size))
+  parsed = Table.parse(file) catch _ {
+    expect ending is not :lf | :cr_lf
+    return
+  }
+
+  expect parsed == Table.parse(lines.join("\n"))
 }
