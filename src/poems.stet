@@ -69,6 +69,7 @@ fn parse_poem(file: Str, top: Line, body: [Line], edit problems: List<Problem>) 
 
   poet = poet_named(top) else panic("a poem begins at a heading")
   if poet.is_empty() { problems.push(problem(top, "the poet's name is missing")) }
+  if source.has_line_break(top.text) { problems.push(problem(top, source.line_break_message)) }
   if body.all(is_blank) { problems.push(problem(top, "this poem has no couplets")) }
 
   // A line that's missing would pair up all of the later ones wrongly, so it isn't guessed at.

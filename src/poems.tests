@@ -41,6 +41,12 @@ test "what's written is read back" (written: List<(Text, List<(Text, Text)>)>) {
     expected.push((poet, lines))
   }
 
+  breaks = ["\r", "\x0b", "\x0c", "\u{85}", "\u{2028}", "\u{2029}"]
+  if written.any(((name, _)) => breaks.any(mark => name.contains(mark))) {
+    expect parse("a.txt", contents) fails Refused { .. }
+    return
+  }
+
   expect parse("a.txt", contents).map(poem => (poem.poet, poem.lines.map(line => line.text)))
     == expected
 }

@@ -39,6 +39,11 @@ pub fn is_vowel(sound: Str) -> Bool {
 pub fn Table.parse(file: Str) -> Table {
   var parsed = Table {}, problems = List<Problem>()
   for line in source.lines(file) {
+    if source.has_line_break(line.text) {
+      problems.push(Problem { line_number: line.number, message: source.line_break_message })
+      continue
+    }
+
     row = unicode.split_where(line.text, char => char.is_space() or char is '=' | ',')
     spellings = row.filter(written => not written.is_empty()).map(normalized)
     for spelling in spellings {

@@ -31,10 +31,18 @@ pub fn lines(file: Str) -> List<Line> {
   found
 }
 
-// A file whose lines end in a lone CR is all one line. If that were a comment, it would be lost.
 fn is_comment(line: Str) -> Bool {
-  text = unicode.trim(line)
-  text.starts_with("#") and not text.has('\r')
+  unicode.trim(line).starts_with("#") and not has_line_break(line)
+}
+
+pub const line_break_message = "lines have to end in LF or CR LF"
+
+// Lines that end in some other way, such as a lone CR, are read as one. If that were taken for a
+// comment, a heading or a row of sounds, all but the first would be lost.
+pub fn has_line_break(line: Str) -> Bool {
+  unicode.trim(line).chars.any(char => {
+    char is '\r' | '\x0b' | '\x0c' | '\u{85}' | '\u{2028}' | '\u{2029}'
+  })
 }
 
 expect lines("\u{feff}a \r\n # note\n\nb # c") == [
