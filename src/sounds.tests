@@ -35,6 +35,12 @@ test "a capital counts as a small letter, unless the table lists it" {
   expect heard("Taal") == "ṭ ā l" and spelled("Taal") == "Taal"
 }
 
+test "a capital that the table lists isn't made small to fit a longer spelling" {
+  sound_table = Table.parse("ṭ T\nth")
+  expect sound_table.read_word("sāTh") == Reading { spelling: "sāTh", sounds: ["s", "ā", "ṭ", "h"] }
+  expect Table.parse("ḳh KH\nkhv").read_word("KHvāb").sounds == ["ḳh", "v", "ā", "b"]
+}
+
 test "an apostrophe or a dot keeps sounds apart, and is silent unless the table lists it" {
   expect heard(each("ga'i", "ga’i", "ga.i")) == "g a i"
   expect heard("me.n") == "m e ñ"
