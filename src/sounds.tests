@@ -41,6 +41,32 @@ test "a capital that the table lists isn't made small to fit a longer spelling" 
   expect Table.parse("ḳh KH\nkhv").read_word("KHvāb").sounds == ["ḳh", "v", "ā", "b"]
 }
 
+test "a listed capital sounds as the table says, and any other reads as its small letter" {
+  sound_table = Table.parse("ā A aa -a\nai\nṭ T\nṭh Th\nth\nḍ D\ndh")
+
+  // Each is a letter as it's written, as it's spelled in the index, and with no capital.
+  letters: List<(Str, Str, Str)> = [
+    ("T", "T", "ṭ"),
+    ("t", "t", "t"),
+    ("D", "D", "ḍ"),
+    ("d", "d", "d"),
+    ("A", "A", "ā"),
+    ("a", "a", "a"),
+    ("H", "h", "h"),
+    ("h", "h", "h"),
+    ("I", "i", "i"),
+    ("H\u{331}", "ẖ", "ẖ"),
+  ]
+
+  for number in 0..letters.size.pow(4) {
+    word = [0, 1, 2, 3].map(place => letters[number / letters.size.pow(place) % letters.size])
+    expect sound_table.read_word(word.map(letter => letter.0).join("")) == Reading {
+      spelling: word.map(letter => letter.1).join(""),
+      sounds: sound_table.read_word(word.map(letter => letter.2).join("")).sounds,
+    }
+  }
+}
+
 test "an apostrophe or a dot keeps sounds apart, and is silent unless the table lists it" {
   expect heard(each("ga'i", "ga’i", "ga.i")) == "g a i"
   expect heard("me.n") == "m e ñ"
