@@ -77,10 +77,17 @@ fn Table.add(edit self, spelling: Str, sound: Str) -> Text? {
   none
 }
 
-// Divides a word into sounds from the left, taking the longest spelling that fits each time.
 pub fn Table.read_word(self, written: Str) -> Reading {
   word = normalized(written)
-  var reading = Reading { spelling: "", sounds: [] }, rest: Str = word
+  reading = @divide(word)
+
+  // Capitals that the table doesn't list are small now, so they may complete a longer spelling.
+  if reading.spelling == word { reading } else { @divide(normalized(reading.spelling)) }
+}
+
+// Divides a word into sounds from the left, taking the longest spelling that fits each time.
+fn Table.divide(self, word: Str) -> Reading {
+  var reading = Reading { spelling: "", sounds: [] }, rest = word
   while not rest.is_empty() {
     (size, spelling, sound) = @first_sound(rest)
     reading.spelling.add(spelling)
@@ -97,9 +104,6 @@ fn Table.first_sound(self, rest: Str) -> (Size, Text, Sound?) {
     letters = unicode.first_graphemes(rest, length)
     is_last = letters.size == rest.size
     if @look_up(letters, is_last) is some(sound) { return (letters.size, letters, sound) }
-
-    small = unicode.lower(letters)
-    if @look_up(small, is_last) is some(sound) { return (letters.size, small, sound) }
   }
 
   letter = unicode.first_graphemes(rest, 1)
