@@ -42,3 +42,8 @@ test "any lines come through as they were written" (texts: List<Text>, ending: T
     Verse { text: "{before}{word}{after}", number: line.number }
   }) == verses
 }
+
+test "a soft hyphen doesn't make a refrain of half a word" {
+  [poem] = samples.read("poet: A\nvo jal\u{ad}te\nham chal\u{ad}te") else panic("one poem")
+  expect poem.pattern == Pattern { refrain: [], rhyme: ["a", "l", "t", "e"] }
+}

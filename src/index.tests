@@ -98,6 +98,11 @@ test "a poet's name may differ in its capitals and spaces" {
   expect gathered(index, "yār").poet_count == 2
 }
 
+test "an invisible mark after a poet's name doesn't make another poet" {
+  index = Index.new(samples.read("poet: Mīr\nyār\npār\npoet: Mīr\u{200e}\nyār\npār"))
+  expect gathered(index, "yār").poet_count == 1
+}
+
 test "a word gathers each couplet that rhymes on it, once" (
   drafts: List<samples.Draft>,
   end: samples.End,

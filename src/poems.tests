@@ -78,3 +78,8 @@ test "however its lines end, a file is refused or loses no verse" {
   expect lines.filter(line => line.starts_with("v")).all(verse => shown.contains(verse))
   expect found.all(poem => poem.poet == "A" or poem.poet == "B")
 }
+
+test "files that were joined with their byte-order marks keep their poems apart" {
+  joined = ["A", "B", "C"].map(poet => "\u{feff}poet: {poet}\nyār\npār\n").join("")
+  expect parse("a.txt", joined).map(poem => poem.poet) == ["A", "B", "C"]
+}
