@@ -1,4 +1,6 @@
+import ./poems
 import ./samples
+import ./sounds { Table }
 
 fn sample_index() -> Index { Index.new(samples.read(samples.poems_file)) }
 
@@ -131,4 +133,47 @@ test "finding a heading agrees with reading down the list" (written: List<Text>,
   wanted = each(typed, unicode.first_graphemes(written.first() else "", 2))
   expect find(headings, wanted)
     == headings.find_where(heading => plain(heading.name).starts_with(plain(wanted)))
+}
+
+// Where each word is listed, how many poets have it, and which lines are flagged.
+fn outline(sounds_file: Str, poems_file: Str) -> List<Text> {
+  sound_table = Table.parse(sounds_file)
+  index = Index.new(poems.parse("a.txt", poems_file).map(poem => Ghazal.of(poem, sound_table)))
+  var rows = index.flagged.map(place => "flagged {index.line(place).number}")
+  for refrain in index.refrains {
+    for rhyme in refrain.below {
+      for word in rhyme.below {
+        numbers = word.poems.map(place => index.line(place).number)
+        poet_count = gathered(index, word.name).poet_count
+        rows.push("{refrain.name}|{rhyme.name}|{word.name} at {numbers} by {poet_count}")
+      }
+    }
+  }
+
+  rows
+}
+
+test "a character that can't be seen changes nothing, wherever it is in either file" {
+  mark = each("\u{ad}", "\u{200b}", "\u{200c}", "\u{200e}", "\u{2060}", "\u{fe0f}", "\u{feff}")
+  sounds_file = "# Sounds\nā aa -a\n\nkh"
+  poems_file = """
+    # Two poems
+    poet: Mīr Dard
+    du'ā kyā hai!
+    rakha\u{304} kyā hai
+
+    ek
+    dil kyā hai
+    poet: mīr dard
+    du'ā hai
+    gila hai
+    """
+  expected = outline(sounds_file, poems_file)
+  for (at, _) in unicode.char_indices("{sounds_file}.") {
+    expect outline("{sounds_file[..at]}{mark}{sounds_file[at..]}", poems_file) == expected
+  }
+
+  for (at, _) in unicode.char_indices("{poems_file}.") {
+    expect outline(sounds_file, "{poems_file[..at]}{mark}{poems_file[at..]}") == expected
+  }
 }
