@@ -23,6 +23,7 @@
 - Lists are alphabetical, ignoring accents and capitals, with "no refrain" and "no rhyme" last. Poems that share a rhyme are in order of poet, and then as they were loaded.
 - If any file can't be read or has a mistake, nothing is shown. Every mistake is printed with its file and line, and the exit code is 1.
 - Lines end in LF or CR LF. Any other line break, such as a lone CR, is a mistake in a heading or a row of sounds, and a `#` line that has one inside it isn't a comment. So a file that ends its lines that way is refused.
+- Characters that can't be seen, such as soft hyphens, direction marks and byte-order marks, are ignored in reading both kinds of file. They don't divide a word.
 - Poets' names that differ only in capitals or spacing are one poet's.
 - A line that's wider than the screen wraps. A tab in it is drawn as spaces, and any other control character as `?`. Invisible formatting characters take no room, and Unicode's line and paragraph separators start a new row.
 - The number beside a refrain, rhyme or word counts the poems under it there. Opening the word may show more, from other refrains.

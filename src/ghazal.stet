@@ -4,6 +4,7 @@ import ./detect
 import ./pattern { Fault, Pattern, is_kept, should_rhyme }
 import ./poems { Poem, Verse }
 import ./sounds { Table }
+import ./source
 import ./words { Word }
 
 pub data Ghazal {
@@ -79,7 +80,7 @@ pub fn Ghazal.of(poem: Poem, sound_table: Table) -> Ghazal {
     lines.push(Line { text: verse.text, number: verse.number, role })
   }
 
-  poet_key = unicode.name_key(unicode.words(poem.poet).join(" "))
+  poet_key = unicode.name_key(unicode.words(source.visible(poem.poet)).join(" "))
   Ghazal { poet: poem.poet, poet_key, file: poem.file, pattern: found, lines }
 }
 

@@ -1,5 +1,4 @@
 // Reads a file of poems. Each begins with a line such as "poet: Mīr", and its couplets follow.
-import unicode
 import ./source { Line, Problem, Refused }
 
 pub data Poem {
@@ -10,8 +9,6 @@ pub data Poem {
 
 // `text` is the line exactly as it's written, and `number` is where it is in the file.
 pub data Verse { text: Text, number: Int }
-
-const heading = "poet:"
 
 // What a line that isn't blank says.
 spec type Entry = poet(Text) | verse(Text, Int)
@@ -43,7 +40,7 @@ pub fn parse(file: Str, contents: Str) -> List<Poem> {
   var found = List<Poem>(), problems = List<Problem>()
   first = next_heading(lines, 0)
   if lines[..first].first_where(line => not is_blank(line)) is some(stray) {
-    problems.push(problem(stray, "a poem has to begin with \"{heading} NAME\""))
+    problems.push(problem(stray, "a poem has to begin with \"poet: NAME\""))
   }
 
   var start = first
@@ -94,12 +91,11 @@ fn next_heading(lines: [Line], start: Size) -> Size {
 }
 
 fn poet_named(line: Line) -> Str? {
-  text = unicode.trim(line.text)
-  if not text.first_bytes(heading.size).equals_no_case_ascii(heading) { return none }
-  unicode.trim(text[heading.size..])
+  (label, some(name)) = source.trim(line.text).cut(':') else return none
+  if source.visible(label).equals_no_case_ascii("poet") { source.trim(name) } else { none }
 }
 
-fn is_blank(line: Line) -> Bool { unicode.trim(line.text).is_empty() }
+fn is_blank(line: Line) -> Bool { source.trim(line.text).is_empty() }
 
 fn problem(line: Line, message: Str) -> Problem { Problem { line_number: line.number, message } }
 

@@ -19,6 +19,7 @@ pub data Reading {
 }
 
 pub fn is_letter(char: Char) -> Bool {
+  if source.is_invisible(char) { return false }
   unicode.is_letter(char)
     or unicode.is_digit(char)
     or unicode.category(char) is :nonspacing_mark | :spacing_mark | :enclosing_mark
@@ -28,7 +29,9 @@ pub fn is_letter(char: Char) -> Bool {
 pub fn is_joiner(char: Char) -> Bool { char is '\'' | '’' | '‘' | '.' }
 
 // Accents can be typed in two ways, and apostrophes in three.
-fn normalized(written: Str) -> Text { unicode.nfc(written).replace("’", "'").replace("‘", "'") }
+fn normalized(written: Str) -> Text {
+  unicode.nfc(source.visible(written)).replace("’", "'").replace("‘", "'")
+}
 
 pub fn is_vowel(sound: Str) -> Bool {
   letter = unicode.nfd(sound).chars.first_where(is_letter) else return false
@@ -45,7 +48,7 @@ pub fn Table.parse(file: Str) -> Table {
     }
 
     row = unicode.split_where(line.text, char => char.is_space() or char is '=' | ',')
-    spellings = row.filter(written => not written.is_empty()).map(normalized)
+    spellings = row.map(normalized).filter(spelling => not spelling.is_empty())
     for spelling in spellings {
       if parsed.add(spelling, spellings[0]) is some(message) {
         problems.push(Problem { line_number: line.number, message })

@@ -99,7 +99,7 @@ test "a very long spelling doesn't stall the reading of a long word" {
 
 test "any table that's accepted can read any word" (file: Text, word: Text) {
   parsed = Table.parse(file) catch _ { Table {} }
-  expect parsed.read_word(word).spelling.is_empty() == word.is_empty()
+  expect parsed.read_word(word).spelling.is_empty() == word.chars.all(unicode.is_default_ignorable)
 }
 
 test "a table whose lines end in a lone CR isn't read as one sound" {

@@ -31,18 +31,28 @@ pub fn lines(file: Str) -> List<Line> {
   found
 }
 
-fn is_comment(line: Str) -> Bool {
-  unicode.trim(line).starts_with("#") and not has_line_break(line)
-}
+fn is_comment(line: Str) -> Bool { trim(line).starts_with("#") and not has_line_break(line) }
 
 pub const line_break_message = "lines have to end in LF or CR LF"
 
 // Lines that end in some other way, such as a lone CR, are read as one. If that were taken for a
 // comment, a heading or a row of sounds, all but the first would be lost.
 pub fn has_line_break(line: Str) -> Bool {
-  unicode.trim(line).chars.any(char => {
+  trim(line).chars.any(char => {
     char is '\r' | '\x0b' | '\x0c' | '\u{85}' | '\u{2028}' | '\u{2029}'
   })
+}
+
+// Soft hyphens, direction marks and the like come along with copied text. The editor can't see
+// them, so they never change what a file says.
+pub fn is_invisible(char: Char) -> Bool { unicode.is_default_ignorable(char) }
+
+pub fn visible(text: Str) -> Text {
+  if text.is_ascii() { text } else { unicode.split_where(text, is_invisible).join("") }
+}
+
+pub fn trim(text: Str) -> Str {
+  unicode.trim_where(text, char => char.is_space() or is_invisible(char))
 }
 
 expect lines("\u{feff}a \r\n # note\n\nb # c") == [

@@ -1,12 +1,13 @@
 // Finds the words in a line of verse.
 import unicode
 import ./sounds { Reading, Sound, Table, is_joiner, is_letter }
+import ./source
 
 // `start` and `end` are the word's byte offsets in the line as it was written.
 pub data Word { spelling: Text, sounds: List<Sound>, start: Size, end: Size }
 
 // A word is a run of letters, which may have an apostrophe or a dot between two of them. All else
-// comes between words, even a hyphen, so that "kū-e-yār" ends in the word "yār".
+// that can be seen comes between words, even a hyphen, so that "kū-e-yār" ends in the word "yār".
 pub fn split(line: Str, sound_table: Table) -> List<Word> {
   // Each word is spelled and sounded as the text in its place is.
   claim every word in result {
@@ -37,4 +38,7 @@ fn spans(line: Str) -> List<(Size, Size)> {
 }
 
 // `gap` is what stands between two letters.
-fn stays_in_word(gap: Str) -> Bool { gap.char_count() <= 1 and gap.chars.all(is_joiner) }
+fn stays_in_word(gap: Str) -> Bool {
+  seen = source.visible(gap)
+  seen.char_count() <= 1 and seen.chars.all(is_joiner)
+}
