@@ -1,5 +1,6 @@
 // A Session runs the view with no terminal.
 import extra/tui { Frame }
+import ./ghazal { Ghazal }
 import ./samples
 
 const up = "\x1b[A"
@@ -221,6 +222,21 @@ test "f lists every flagged line with its place in the file, and Enter shows it 
     == "Ġhālib ghazals.txt:135 Rhyme -ar Refrain nahīñ ātī ! nīñd kyūñ sārī rāt nahīñ ātī └ doesn't rhyme"
   expect selected_after("f{down}\r")
     == "! kuchh hamārī ḳhabar nahīñ aati └ doesn't end with the refrain"
+}
+
+// The second line of this poem is flagged, and is line 3 of its file.
+fn flagged_screen(keys: Str, poet: Str, file: Str, columns: Int) -> Text {
+  [poem] = samples.read("poet: {poet}\nyār\nghar\nek\npār") else panic("one poem")
+  index = Index.new([Ghazal { ..poem, file }])
+  var app = App.new(), session = ui.Session.new((columns, 24))
+  _ = render(edit session, index, edit app)
+  session.send_keys(keys, uses_alt: false)
+  render(edit session, index, edit app).text()
+}
+
+test "a long path doesn't hide a flagged line's file and number" {
+  file = "collections/urdu/nineteenth-century/mirza-asadullah-khan-ghalib/divan-e-ghalib.txt"
+  expect flagged_screen(each("f", "f\r"), "Ġhālib", file, 80).contains("/divan-e-ghalib.txt:3 ")
 }
 
 test "it says so if nothing is flagged" {
