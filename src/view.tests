@@ -239,6 +239,18 @@ test "a long path doesn't hide a flagged line's file and number" {
   expect flagged_screen(each("f", "f\r"), "Ġhālib", file, 80).contains("/divan-e-ghalib.txt:3 ")
 }
 
+test "a line's file and number are shown, however long the path and the poet's name" (
+  depth: u8,
+  names: u8,
+  width: u8,
+) {
+  file = "{"ġhazal/".repeat(depth % 30)}divan.txt"
+  (poet, columns) = ("Mīr ".repeat(1 + names % 20), 24 + Int(width))
+  screen = flagged_screen(each("f", "f\r"), poet, file, columns)
+  expect screen.contains("divan.txt:3 ")
+  if file.char_count() + 10 <= columns { expect screen.contains(" {file}:3 ") }
+}
+
 test "it says so if nothing is flagged" {
   expect frame_after("f\r", "poet: A\nyār\npār").text().contains("Every poem keeps its pattern.")
 }
