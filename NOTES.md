@@ -26,4 +26,5 @@
 - Characters that can't be seen, such as soft hyphens, direction marks and byte-order marks, are ignored in reading both kinds of file. They don't divide a word.
 - Poets' names that differ only in capitals or spacing are one poet's.
 - A line that's wider than the screen wraps. A tab in it is drawn as spaces, and any other control character as `?`. Invisible formatting characters take no room, and Unicode's line and paragraph separators start a new row.
+- A path that's wider than the screen is shown without its start, so that the file's name and the line number can be read.
 - The number beside a refrain, rhyme or word counts the poems under it there. Opening the word may show more, from other refrains.

@@ -1,4 +1,5 @@
 // The pages that open from the index.
+import unicode
 import extra/term_ui as ui
 import extra/tui { Run }
 import ./app { App, Page }
@@ -48,7 +49,7 @@ fn poem_page(index: Index, edit app: App, name: Str, chosen: Place) {
     // The selection steps over a gap, the way that it was going.
     is_going_up = row < row_of(chosen.line)
     app.choose_on_page(line_at(if is_gap(row) and is_going_up { row - 1 } else { row }))
-    ui.label(source_of(index, chosen), style: dim, align: :right)
+    source_line(index, chosen, :right)
   })
 
   if index.line(chosen).role is :rhymes(word)
@@ -72,11 +73,8 @@ fn flagged_page(index: Index, edit app: App, name: Str, chosen: Size) {
     app.choose_on_page(scrolling.list(name, flagged.size, chosen, at => {
       place = flagged[at]
       poem = index.ghazals[place.poem]
-      ui.row(gap: 2, () => {
-        ui.label(poem.poet, style: bold)
-        ui.label(source_of(index, place), style: dim, align: :right, width: :fill)
-      })
-
+      ui.label(poem.poet, style: bold)
+      source_line(index, place, :left)
       pattern_line(poem.pattern)
       verse.line(index.line(place))
       ui.label("")
@@ -88,8 +86,12 @@ fn flagged_page(index: Index, edit app: App, name: Str, chosen: Size) {
   }
 }
 
-fn source_of(index: Index, place: Place) -> Text {
-  "{index.ghazals[place.poem].file}:{index.line(place).number}"
+// A path that's too long loses its start, so that the file's name and the line number are kept.
+fn source_line(index: Index, place: Place, align: ui.Align) {
+  source = "{index.ghazals[place.poem].file}:{index.line(place).number}"
+  ui.with_size(height: :fixed(1), (columns, _) => {
+    ui.label(unicode.truncate_start(source, columns), style: dim, align: align)
+  })
 }
 
 fn pattern_line(found: Pattern) {
