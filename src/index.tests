@@ -177,3 +177,9 @@ test "a character that can't be seen changes nothing, wherever it is in either f
     expect outline(sounds_file, "{poems_file[..at]}{mark}{poems_file[at..]}") == expected
   }
 }
+
+test "a word with ʿ is listed and found by its letters" {
+  index = Index.new(samples.read("poet: A\nġham hai\nʿālam hai\nek\nsitam hai"))
+  words = index.refrains[0].below[0].below
+  expect names(words) == ["ʿālam", "ġham", "sitam"] and find(words, "al") == 0
+}
