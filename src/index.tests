@@ -183,3 +183,33 @@ test "a word with ʿ is listed and found by its letters" {
   words = index.refrains[0].below[0].below
   expect names(words) == ["ʿālam", "ġham", "sitam"] and find(words, "al") == 0
 }
+
+// What Roman spellings of Urdu put in a word, and what a reader would type for it.
+table Mark     | written: Str | typed: Str {
+  plain_a      | "a"          | "a"
+  plain_z      | "z"          | "z"
+  macron       | "ā"          | "a"
+  dot_below    | "ḳ"          | "k"
+  tilde        | "ñ"          | "n"
+  loose_accent | "t\u{324}"   | "t"
+  capital      | "T"          | "t"
+  apostrophe   | "'"          | ""
+  dot          | "."          | ""
+  ain          | "ʿ"          | ""
+  hamza        | "ʾ"          | ""
+  turned_comma | "ʻ"          | ""
+  raised_comma | "ʼ"          | ""
+}
+
+test "headings are in the order of what a reader types, and that finds them" (
+  drawn: List<List<Mark>>,
+) {
+  typed = Map.of(drawn, marks => {
+    ("{marks.map(mark => mark.written).join("")}r", "{marks.map(mark => mark.typed).join("")}r")
+  })
+
+  headings = in_order(typed.keys().map(name => Heading { name, poems: [], below: [] }))
+  listed = headings.map(heading => typed[heading.name])
+  expect listed.is_sorted()
+  for letters in listed { expect find(headings, letters) == listed.find(letters) }
+}
