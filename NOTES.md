@@ -20,7 +20,7 @@
 - The rhyme is as long as the lines allow. A longer one that would flag more lines is taken only if both opening lines and three different words have it.
 - The refrain is any run of words that more than half of the rhyming lines end with, or none. If several have a rhyme before them, the one with the most different rhyming words wins, and then the longest. A shorter one takes that tie only if the opening couplet rhymes two different words before it, its rhyme has more sounds, and an opening line lacks the longer one's rhyme in its place.
 - If no rhyme is found, the refrain is the longest such run, and all of the poem's rhyming lines are flagged.
-- Lists are alphabetical, ignoring accents and capitals, with "no refrain" and "no rhyme" last. Poems that share a rhyme are in order of poet, and then as they were loaded.
+- Lists are alphabetical, ignoring accents, capitals, apostrophes and marks such as ʿ, with "no refrain" and "no rhyme" last. Poems that share a rhyme are in order of poet, and then as they were loaded.
 - If any file can't be read or has a mistake, nothing is shown. Every mistake is printed with its file and line, and the exit code is 1.
 - Lines end in LF or CR LF. Any other line break, such as a lone CR, is a mistake in a heading or a row of sounds, and a `#` line that has one inside it isn't a comment. So a file that ends its lines that way is refused.
 - Characters that can't be seen, such as soft hyphens, direction marks and byte-order marks, are ignored in reading both kinds of file. They don't divide a word.

@@ -301,6 +301,8 @@ fn sort_key(name: Str) -> (Text, Text) { (plain(name), name) }
 fn plain(name: Str) -> Text {
   var letters = ""
   for char in unicode.nfd(name).chars {
+    // Unicode counts ʿ and ʾ as letters, but they're written where others put an apostrophe.
+    if unicode.category(char) is :modifier_letter { continue }
     if unicode.is_letter(char) or unicode.is_digit(char) or char == ' ' {
       letters.push_char(unicode.lower_char(char))
     }
