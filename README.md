@@ -55,18 +55,18 @@ NOTES.md says how a pattern is chosen when the lines disagree.
 - A line's rhyming word is the word just before the refrain, or its last word if there's no refrain.
 - A poem gets a rhyme exactly when it has one: an ending that begins at a vowel, that more than half of its rhyming lines keep before one refrain, and that two different words have. The pattern that's chosen is such a one, so more lines keep it than are flagged.
 - With no rhyme, the refrain is the longest that more than half of the rhyming lines have.
-- If all of the rhyming lines but one keep such a pattern, that stray line can't cost the poem any word of its refrain. The proof leaves out one case: the stray is an opening line, the other lines have only two rhyming words, and the opening couplet rhymes by two sounds or more before a shorter refrain. NOTES.md's first question is about that case.
+- If all of the rhyming lines but one keep such a pattern, that stray line can't cost the poem any word of its refrain. The proof leaves out one case: the stray is an opening line, the other lines have only two rhyming words, and the opening couplet rhymes by two sounds or more before a shorter refrain. NOTES.md's first question is about that case. It isn't proved that the stray is flagged, and one that shares the end of the rhyme may shorten the rhyme instead. Two strays can shorten the refrain.
 
 **The index**
 - Every poem is under its own refrain, its own rhyme and each of its rhyming words, and under no others. No two headings in a column have the same name.
-- A word gathers every couplet that rhymes on it, once, and no others.
+- A word gathers every couplet in which it's a line's rhyming word, once, and no others. A flagged line has no rhyming word.
 - The list of flagged lines has every flagged line, and no others.
 
 The proofs are about calls that return, so they don't rule out a panic, or running out of time or memory. Indexes and arithmetic that the compiler can't prove safe are checked as the program runs.
 
 ## What's only tested
-- What the proofs take as given: which lines are comments, blanks or headings, reading the table of sounds, dividing lines into words and words into sounds, which sounds are vowels, and how a refrain or a rhyme is spelled in its heading.
-- That a good file is accepted, and that each mistake in a bad one is reported with its line.
+- What the proofs take as given: which lines are comments, blanks or headings, reading the table of sounds, dividing lines into words and words into sounds, which sounds are vowels, which capitals and invisible characters are ignored, and how a refrain or a rhyme is spelled in its heading.
+- That a good file is accepted, and that each mistake in a bad one is reported with its line. Both kinds of file are tried with every kind of line break, and with an invisible character at each place.
 - Which pattern is chosen when several would do, beyond what's said above, and the reason that's given for a flag. The search is tried on real ghazals, and compared with a slow one on generated poems. In the case that the proof leaves out, tests show that a miscopied word of the refrain is still flagged.
 - The order of the lists, their counts of poems and poets, and finding an entry.
-- The screens and keys. Generated lines are checked to be drawn as they were written in all four places that show verse, and a line that's taller than the screen is read to its end in each. A word's page is checked to show each couplet under its own poet. test/run.stet types into the built program with 52,000 ghazals loaded.
+- The screens and keys. Generated lines are checked to be drawn as they were written in all four places that show verse, and a line that's taller than the screen is read to its end in each. A word's page is checked to show each couplet under its own poet, and a flagged line to show its file and number however long the path. test/run.stet types into the built program with 52,000 ghazals loaded.
