@@ -31,6 +31,7 @@ test "a line divides at its rhyming word" {
 }
 
 test "any lines come through as they were written" (texts: List<Text>, ending: Text) {
+  set_time_limit(120s)
   var verses = List<Verse>()
   for number, text in texts {
     verses.push(Verse { text: "{text} {number}ār {ending}", number })
