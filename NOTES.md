@@ -1,29 +1,28 @@
 # Notes
 
 ## Open questions about the spec
-- **When is an opening line a stray (rule 4)?** *pe e'tibār kiyā / kā intizār kiyā / ne e'tibār kiyā* is a faultless poem on *-ār kiyā*. But it has just the shape of a poem on *-e e'tibār kiyā* with a stray second line, and nothing in the text tells them apart. Here it's read as faultless. So a real stray of that shape would cut the refrain short and not be flagged. That takes a poem with only two rhyming words, and an opening line that lacks the poem's rhyme but has a longer one with a word of the refrain. If that rhyme is no longer, the line is flagged, even in a faultless poem such as *kī vafā hai / ye du'ā hai / terī vafā hai*. Is that the right place to draw the line?
-- **Should a doubtful pattern be pointed out?** Where a slip itself rhymes, a shorter pattern can fit every line, and then nothing is flagged. Slips that outnumber the poem's rhyming words do this: *huā kyā hai / davā kyā hai / mājrā kya hai / davā kyā hai / du'ā kyaa hai* gets the refrain *hai*. One slip is enough in a lone couplet or a poem with no rhyme. And *kahānī hai / zabānī hai / kabhī hai* gets the rhyme *-ī*. The alternative is to let a faultless opening couplet settle the pattern, which would flag some faultless poems.
 - **Is a number a word?** Here digits count as letters, since some Roman spellings use them. So a footnote mark, as in *davā kyā hai (1)*, breaks the refrain, and a poem whose couplets are numbered at their ends gets no pattern. The alternative is to ignore a word that's all digits.
-- **Is half of a hyphenated compound a whole word?** Here it is, so that *kū-e-yār* is gathered under *yār*. But then *ārzū-e-dil / justujū-e-dil* has the refrain *e dil*, and *gul-badan hai / nāzuk-badan hai* has the refrain *badan hai* and no rhyme.
 - **Is a poem that's loaded twice one poem?** Here it's two, even if the same file is named twice, so its words show its couplets twice.
-- **Does the table of sounds apply to refrains too?** Here it doesn't. The spelling is consistent, so a word is known by its spelling, and the table only decides what rhymes. So *sadā* and *ṣadā* rhyme but stay two words, and a refrain that's spelled differently in one line is flagged there.
-- **Which uses of a word are gathered?** Its uses as a rhyming word, under every refrain in the collection. A use in the middle of a line, in a flagged line or in the first line of a later couplet isn't.
-- **How many lines may break a pattern before it's no longer the poem's?** Here more than half of the lines that should rhyme have to keep it.
 
 ## Rules that must always hold
 1. Every line is shown exactly as it was written, flagged or not.
 2. A line that should rhyme is flagged if it breaks its poem's pattern, and only then. No other line is flagged.
 3. A refrain is whole words, and the rhyme is the end of the word just before it.
-4. A poem's pattern is one that most of its rhyming lines keep, so a stray line can't rob it of its refrain.
+4. A poem's pattern is one that more than half of its rhyming lines keep, so a stray line can't rob it of its refrain.
 5. No poem is lost: each is in the index, with or without a refrain, or else loading stops and says where the trouble is.
 6. Opening a word shows every couplet that rhymes on it, once, under the right poet.
 
 ## Other rules
-- A word is a run of letters or digits, with perhaps an apostrophe or a dot between two of them. A hyphen ends a word, so *kū-e-yār* rhymes on *yār*. Other punctuation is ignored.
+- A word is a run of letters or digits, with perhaps an apostrophe or a dot between two of them. Other punctuation is ignored.
+- Each part of a hyphenated compound is a word. So *kū-e-yār* rhymes on *yār*, and *ārzū-e-dil / justujū-e-dil* has the refrain *e dil*.
+- The table decides what rhymes, and doesn't make two spellings one word or one refrain. So *sadā* and *ṣadā* rhyme but stay two words, and a refrain that's spelled differently in one line is flagged there.
 - A rhyme begins at a vowel, lies within one word, and has to be kept by at least two different words. A vowel is a sound whose first spelling begins with a, e, i, o or u, with any accent.
 - The rhyme is as long as the lines allow. A longer one that would flag more lines is taken only if both opening lines and three different words have it.
 - The refrain is any run of words that more than half of the rhyming lines end with, or none. If several have a rhyme before them, the one with the most different rhyming words wins, and then the longest. A shorter one takes that tie only if the opening couplet rhymes two different words before it, its rhyme has more sounds, and an opening line lacks the longer one's rhyme in its place.
+- That tie is all that tells a stray opening line from a faultless one. So *pe e'tibār kiyā / kā intizār kiyā / ne e'tibār kiyā* is read as faultless, and *kī vafā hai / ye du'ā hai / terī vafā hai* as having a stray.
+- An opening couplet doesn't settle the pattern by itself, and a doubtful pattern isn't pointed out.
 - If no rhyme is found, the refrain is the longest such run, and all of the poem's rhyming lines are flagged.
+- A word gathers only its uses as a rhyming word, under every refrain. A use in the middle of a line, in a flagged line or in the first line of a later couplet isn't one.
 - Lists are alphabetical, ignoring accents, capitals, apostrophes and marks such as ʿ, with "no refrain" and "no rhyme" last. Poems that share a rhyme are in order of poet, and then as they were loaded.
 - If any file can't be read or has a mistake, nothing is shown. Every mistake is printed with its file and line, and the exit code is 1. A file that isn't UTF-8 is named with no line.
 - Lines end in LF or CR LF. Any other line break, such as a lone CR, is a mistake in a heading or a row of sounds, and a `#` line that has one inside it isn't a comment. So a file that ends its lines that way is refused.

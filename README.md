@@ -42,6 +42,13 @@ The table has a row for each sound, with the spellings that rhyme with each othe
 - A letter on no row is a sound by itself. So list every sound that takes several letters, such as `ai` and `kh`. Where two spellings fit, the longer wins.
 - A capital counts as a small letter, unless the table lists it, as in `ṭ T`.
 
+## When to check a pattern yourself
+The text alone can't always settle a pattern, and the program doesn't say when one is doubtful. These examples give only the lines that should rhyme.
+
+- A poem with very few rhyming words may get a wrong refrain. In *bar nahīñ ātī / kahīñ ātī / nazar nahīñ ātī*, the second line is miscopied. But the poem gets the refrain *ātī* in place of *nahīñ ātī*, and no flag.
+- Such a poem may also get a false flag. *kī vafā hai / ye du'ā hai / terī vafā hai* is faultless. But it gets the refrain *vafā hai*, and its second line is flagged.
+- A slip that itself rhymes may shorten the pattern and go unflagged. *kahānī hai / zabānī hai / kabhī hai* gets the rhyme *-ī* in place of *-ānī*, so *kabhī* passes.
+
 NOTES.md says how a pattern is chosen when the lines disagree.
 
 ## What's proved
@@ -55,7 +62,7 @@ NOTES.md says how a pattern is chosen when the lines disagree.
 - A line's rhyming word is the word just before the refrain, or its last word if there's no refrain.
 - A poem gets a rhyme exactly when it has one: an ending that begins at a vowel, that more than half of its rhyming lines keep before one refrain, and that two different words have. The pattern that's chosen is such a one, so more lines keep it than are flagged.
 - With no rhyme, the refrain is the longest that more than half of the rhyming lines have.
-- If all of the rhyming lines but one keep such a pattern, that stray line can't cost the poem any word of its refrain. The proof leaves out one case: the stray is an opening line, the other lines have only two rhyming words, and the opening couplet rhymes by two sounds or more before a shorter refrain. NOTES.md's first question is about that case. It isn't proved that the stray is flagged, and one that shares the end of the rhyme may shorten the rhyme instead. Two strays can shorten the refrain.
+- If all of the rhyming lines but one keep such a pattern, that stray line can't cost the poem any word of its refrain. The proof leaves out one case: the stray is an opening line, the other lines have only two rhyming words, and the opening couplet rhymes by two sounds or more before a shorter refrain. The wrong refrain *ātī*, above, is such a case. It isn't proved that the stray is flagged, and one that shares the end of the rhyme may shorten the rhyme instead. Two strays can shorten the refrain.
 
 **The index**
 - Every poem is under its own refrain, its own rhyme and each of its rhyming words, and under no others. No two headings in a column have the same name.

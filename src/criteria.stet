@@ -52,7 +52,7 @@ pub spec fn has_one_stray_at_most(candidate: Pattern, lines: [List<Word>]) -> Bo
   }
 }
 
-// Only here can a stray line pass for one that rhymes, as the first question in NOTES.md explains.
+// Only here can a stray line pass for one that rhymes. README.md has an example.
 pub spec fn is_ambiguous(meant: Pattern, found: Pattern, lines: [List<Word>]) -> Bool {
   lines.size >= 2
     and not (is_kept(meant, lines[0]) and is_kept(meant, lines[1]))

@@ -80,6 +80,16 @@ test "half of the lines aren't enough, and a shared consonant isn't a rhyme" {
   expect find_pattern([]) == Pattern { refrain: [], rhyme: [] }
 }
 
+test "the poems that the text can't settle are read as README.md warns" {
+  expect found("bar nahīñ ātī / kahīñ ātī / nazar nahīñ ātī") == "ahīñ|ātī|..."
+  expect found("kī vafā hai / ye du'ā hai / terī vafā hai") == "ī|vafā hai|.!."
+  expect found("kahānī hai / zabānī hai / kabhī hai") == "ī|hai|..."
+}
+
+test "part of a hyphenated compound can be the refrain" {
+  expect found("ārzū-e-dil / justujū-e-dil") == "ū|e dil|.."
+}
+
 // With so few words, generated lines often share refrains and rhymes. Each letter is a sound.
 type Token = ka | ta | kata | pata | sata | tak | pak | a | k
 
