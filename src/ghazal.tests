@@ -48,3 +48,30 @@ test "a soft hyphen doesn't make a refrain of half a word" {
   [poem] = samples.read("poet: A\nvo jal\u{ad}te\nham chal\u{ad}te") else panic("one poem")
   expect poem.pattern == Pattern { refrain: [], rhyme: ["a", "l", "t", "e"] }
 }
+
+// Takes the lines that should rhyme. Returns "RHYME|REFRAIN|" and then each one's rhyming word, or
+// a ! if it's flagged.
+fn summary(rhyming: [Str]) -> Text {
+  file = "poet: A\n{rhyming[0]}\n{rhyming[1..].join("\nek\n")}"
+  [poem] = samples.read(file) else panic("one poem")
+  marks = poem.lines.filter(line => line.role is not :free).map(line => {
+    if line.role is :rhymes(word) { word.spelling } else { "!" }
+  })
+
+  "{poem.pattern.rhyme.join("")}|{poem.pattern.refrain.join(" ")}|{marks.join(" ")}"
+}
+
+test "a footnote mark or a couplet's number doesn't break the refrain" {
+  expect summary(["tujhe huā kyā hai", "dard kī davā kyā hai (1)", "ye mājrā kyā hai"])
+    == "ā|kyā hai|huā davā mājrā"
+  expect summary(["huā kyā hai", "davā kyā hai [1]", "mājrā kyā hai 2.", "vafā (۳) kyā hai"])
+    == "ā|kyā hai|huā davā mājrā vafā"
+}
+
+test "a digit that's joined to letters belongs to its word" {
+  expect summary(["huā kyā hai", "du3ā kyā hai", "davā kyā hai1"]) == "ā|kyā hai|huā du3ā !"
+}
+
+test "a line that holds only a number is still a line of verse" {
+  expect summary(["huā kyā hai", "davā kyā hai", "(2)"]) == "ā|kyā hai|huā davā !"
+}

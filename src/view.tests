@@ -72,6 +72,13 @@ test "opening a word gathers the couplets in which different poets rhyme on it" 
     == "Mīr jo tujh bin na jīne ko kahte the ham so is ahd ko ab vafā kar chale"
 }
 
+test "a line with a footnote mark is gathered, and shown with its mark" {
+  poem = "poet: A\ntujhe huā kyā hai\ndard kī davā kyā hai (1)\nek\nye mājrā kyā hai"
+  screen = frame_after("\r\r/dava\r\r", poem).text()
+  expect screen.contains("davā: 1 couplet by 1 poet")
+  expect screen.contains("│   dard kī davā kyā hai (1) ")
+}
+
 type Uses = List<(samples.Poet, samples.Refrain, Bool)> where it.size <= 5
 
 test "a word's page shows each of its couplets once, under its own poet" (drawn: Uses) {
