@@ -75,3 +75,57 @@ test "a digit that's joined to letters belongs to its word" {
 test "a line that holds only a number is still a line of verse" {
   expect summary(["huā kyā hai", "davā kyā hai", "(2)"]) == "ā|kyā hai|huā davā !"
 }
+
+// The zeros of the Latin, Arabic, Urdu, Devanagari, full-width and bold digits.
+const zeros: List<Char> = ['0', '٠', '۰', '०', '０', '𝟎']
+
+// What may stand between two digits. Unicode calls the last a letter, but it can't be seen.
+const separators: List<Text> = ["", ".", ",", "'", "-", " ", "\u{20e3}", "\u{ad}", "\u{3164}"]
+
+// What sets a number apart from the words on each side of it.
+const surrounds: List<(Text, Text)> = [(" ", " "), (" ", ". "), (" (", ") "), ("[", "]")]
+
+// A number to generate, and the line and the gap between words that it goes in.
+data Number { script: u8, digits: (u8, u8?), separator: u8, surround: u8, line: u8, gap: u8 }
+
+fn Number.written(self) -> Text {
+  zero = u32(zeros[@script % zeros.size])
+  digits =
+    [some(@digits.0), @digits.1].filter_map(value => { "{try Char.of(zero + (try value) % 10)}" })
+
+  (before, after) = surrounds[@surround % surrounds.size]
+  "{before}{digits.join(separators[@separator % separators.size])}{after}"
+}
+
+// What's made of a line, apart from where its rhyming word stands.
+fn judgment(line: Line) -> Text {
+  match line.role {
+    :free => "free"
+    :rhymes(word) => "{word.spelling}, written {line.parts().1}"
+    :flagged(fault) => fault.message
+  }
+}
+
+test "numbers apart from the words change nothing in a poem, and stay in their lines" (
+  draft: samples.Draft,
+  numbers: List<Number>,
+) {
+  file = samples.write([draft])
+  var lines: List<Text> = file.lines()[1..].map(line => "{line}")
+  for number in numbers {
+    edit line = lines[number.line % lines.size]
+    var gaps: List<Int> = [0, line.size]
+    for at, byte in line.bytes {
+      if byte == ' ' { gaps.push(at) }
+    }
+
+    gap = gaps[number.gap % gaps.size]
+    line.insert(gap, number.written())
+  }
+
+  [plain] = samples.read(file) else panic("one poem")
+  [numbered] = samples.read("poet: A\n{lines.join("\n")}") else panic("one poem")
+  expect numbered.pattern == plain.pattern
+  expect numbered.lines.map(judgment) == plain.lines.map(judgment)
+  expect numbered.lines.map(line => line.text) == lines
+}

@@ -180,6 +180,7 @@ table Piece    | written: Str | drawn: Str {
   hard_space   | "\u{a0}"     | "\u{a0}"
   apostrophe   | "’"          | "’"
   punctuation  | "-“…!#"      | "-“…!#"
+  number       | " (۳) 1."    | " (۳) 1."
   urdu         | "غزل"        | "غزل"
   wide         | "詩"         | "詩"
   escape_code  | "\x1b[2J"    | "?[2J"

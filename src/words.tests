@@ -28,10 +28,10 @@ test "words are in order, and every letter is in one" (line: Text) {
 }
 
 test "every short line divides into whole words, as NOTES.md says" {
-  marks = ["a", "b", "'", ".", "-", " "]
+  marks = ["a", "b", "3", "'", ".", "-", " "]
   for number in 0..marks.size.pow(5) {
     line = [0, 1, 2, 3, 4].map(place => marks[number / marks.size.pow(place) % marks.size])
-    is_letter_at = line.map(mark => mark == "a" or mark == "b")
+    is_letter_at = line.map(mark => mark == "a" or mark == "b" or mark == "3")
     var kept = ""
     for at, mark in line {
       joins = (mark == "'" or mark == ".")
@@ -40,6 +40,7 @@ test "every short line divides into whole words, as NOTES.md says" {
       kept.add(if is_letter_at[at] or joins { mark } else { " " })
     }
 
-    expect spellings(line.join("")).join(" ") == kept.words().list().join(" ")
+    expected = kept.words().filter(word => word.has('a') or word.has('b'))
+    expect spellings(line.join("")).join(" ") == expected.join(" ")
   }
 }
