@@ -1,7 +1,7 @@
 # Notes
 
 ## Open questions about the spec
-- **Is a number a word?** Here digits count as letters, since some Roman spellings use them. So a footnote mark, as in *davā kyā hai (1)*, breaks the refrain, and a poem whose couplets are numbered at their ends gets no pattern. The alternative is to ignore a word that's all digits.
+- **Does a dot alone set a number apart from a word?** Here it doesn't, since a dot or an apostrophe joins a word's parts, as in *ko.ī*. So *hai.1* and *1.dil* are each one word, like *hai1*, and *kyā hai.1* breaks a refrain. *hai. 1* and *hai.[1]* don't.
 - **Is a poem that's loaded twice one poem?** Here it's two, even if the same file is named twice, so its words show its couplets twice.
 
 ## Rules that must always hold
@@ -11,9 +11,11 @@
 4. A poem's pattern is one that more than half of its rhyming lines keep, so a stray line can't rob it of its refrain.
 5. No poem is lost: each is in the index, with or without a refrain, or else loading stops and says where the trouble is.
 6. Opening a word shows every couplet that rhymes on it, once, under the right poet.
+7. A number that stands apart from the words never changes a poem's refrain, rhyme, rhyming words or flags.
 
 ## Other rules
 - A word is a run of letters or digits, with perhaps an apostrophe or a dot between two of them. Other punctuation is ignored.
+- A word needs a letter. What has only digits, in any script, or an accent with no letter under it, is ignored as punctuation is. A line that holds only a number is still a line of verse.
 - Each part of a hyphenated compound is a word. So *kū-e-yār* rhymes on *yār*, and *ārzū-e-dil / justujū-e-dil* has the refrain *e dil*.
 - The table decides what rhymes, and doesn't make two spellings one word or one refrain. So *sadā* and *ṣadā* rhyme but stay two words, and a refrain that's spelled differently in one line is flagged there.
 - A rhyme begins at a vowel, lies within one word, and has to be kept by at least two different words. A vowel is a sound whose first spelling begins with a, e, i, o or u, with any accent.

@@ -30,6 +30,8 @@ A poem begins with its poet. Its lines follow in pairs, and blank lines may come
     jab tavaqqo hī uṭh ga'ī Ġhālib
     kyūñ kisī kā gila kare ko'ī
 
+A number such as (1), [12] or 3. is shown with its line, but is no part of the verse. A digit that's joined to letters belongs to its word, as in *du3ā*. A line that holds only a number still counts as a line of its couplet.
+
 The table has a row for each sound, with the spellings that rhyme with each other. Spaces, commas or `=` go between them.
 
     ā aa -a
@@ -73,6 +75,7 @@ The proofs are about calls that return, so they don't rule out a panic, or runni
 
 ## What's only tested
 - What the proofs take as given: which lines are comments, blanks or headings, reading the table of sounds, dividing lines into words and words into sounds, which sounds are vowels, which capitals and invisible characters are ignored, and how a refrain or a rhyme is spelled in its heading.
+- That a number changes nothing in a poem. Numbers in several scripts are put before, between and after the words of generated poems.
 - That a good file is accepted, and that each mistake in a bad one is reported with its line. Both kinds of file are tried with every kind of line break, and with an invisible character at each place.
 - Which pattern is chosen when several would do, beyond what's said above, and the reason that's given for a flag. The search is tried on real ghazals, and compared with a slow one on generated poems. In the case that the proof leaves out, tests show that a miscopied word of the refrain is still flagged.
 - The order of the lists, their counts of poems and poets, and finding an entry.

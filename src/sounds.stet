@@ -18,7 +18,10 @@ pub data Reading {
   sounds: List<Sound>,
 }
 
-pub fn is_letter(char: Char) -> Bool {
+pub fn is_letter(char: Char) -> Bool { unicode.is_letter(char) and not source.is_invisible(char) }
+
+// Besides its letters, a word may have accents, and digits as in du3ā.
+pub fn is_word_char(char: Char) -> Bool {
   if source.is_invisible(char) { return false }
   unicode.is_letter(char)
     or unicode.is_digit(char)
@@ -34,7 +37,7 @@ fn normalized(written: Str) -> Text {
 }
 
 pub fn is_vowel(sound: Str) -> Bool {
-  letter = unicode.nfd(sound).chars.first_where(is_letter) else return false
+  letter = unicode.nfd(sound).chars.first_where(is_word_char) else return false
   letter.lower_ascii() is 'a' | 'e' | 'i' | 'o' | 'u'
 }
 
@@ -63,7 +66,7 @@ pub fn Table.parse(file: Str) -> Table {
 // Returns the reason if the spelling can't be added.
 fn Table.add(edit self, spelling: Str, sound: Str) -> Text? {
   letters = spelling.trim_prefix("-")
-  if letters.is_empty() or not letters.chars.all(char => is_letter(char) or is_joiner(char)) {
+  if letters.is_empty() or not letters.chars.all(char => is_word_char(char) or is_joiner(char)) {
     return "\"{spelling}\" can't be part of a word"
   }
 

@@ -1,13 +1,14 @@
 // Finds the words in a line of verse.
 import unicode
-import ./sounds { Reading, Sound, Table, is_joiner, is_letter }
+import ./sounds { Reading, Sound, Table, is_joiner, is_letter, is_word_char }
 import ./source
 
 // `start` and `end` are the word's byte offsets in the line as it was written.
 pub data Word { spelling: Text, sounds: List<Sound>, start: Size, end: Size }
 
-// A word is a run of letters, which may have an apostrophe or a dot between two of them. All else
-// that can be seen comes between words, even a hyphen, so that "kū-e-yār" ends in the word "yār".
+// A word is a run of letters and digits, which may have an apostrophe or a dot between two of them.
+// It needs a letter, so a footnote's number isn't one. All else that can be seen comes between
+// words, even a hyphen, so that "kū-e-yār" ends in the word "yār".
 pub fn split(line: Str, sound_table: Table) -> List<Word> {
   // Each word is spelled and sounded as the text in its place is.
   claim every word in result {
@@ -25,7 +26,7 @@ pub fn split(line: Str, sound_table: Table) -> List<Word> {
 fn spans(line: Str) -> List<(Size, Size)> {
   var found = List<(Size, Size)>()
   for (at, char) in unicode.char_indices(line) {
-    if not is_letter(char) { continue }
+    if not is_word_char(char) { continue }
     end = at + char.utf8_size()
     if edit found.last() is some(span) and stays_in_word(line[span.1..at]) {
       span.1 = end
@@ -34,10 +35,11 @@ fn spans(line: Str) -> List<(Size, Size)> {
     }
   }
 
+  found.retain(((start, end)) => line[start..end].chars.any(is_letter))
   found
 }
 
-// `gap` is what stands between two letters.
+// `gap` is what stands between two letters or digits.
 fn stays_in_word(gap: Str) -> Bool {
   seen = source.visible(gap)
   seen.char_count() <= 1 and seen.chars.all(is_joiner)

@@ -21,6 +21,13 @@ test "words are in order, and every letter is in one" (line: Text) {
   var done = 0
   for word in split(line, Table.parse("")) {
     expect done <= word.start < word.end and not line[done..word.start].chars.any(is_letter)
+    expect line[word.start..word.end].chars.any(is_letter)
+
+    // No digit or accent that touches a word is left out of it.
+    for neighbor in [line[..word.start].char_list().last(), line[word.end..].char_list().first()] {
+      if neighbor is some(char) { expect not is_word_char(char) }
+    }
+
     done = word.end
   }
 
