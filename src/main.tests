@@ -1,7 +1,9 @@
 // These tests run the real main on a fake terminal. Time is simulated, so waiting takes no time.
+import file_details
 import sockets { FakeSignals }
 import system { FakeDisk, FakeEnv, FakeLog, FakeStdin, FakeStdout }
 import unix { FakeStderr, FakeTerminal }
+import ./samples
 
 fn disk_with_poems() -> FakeDisk {
   var disk = FakeDisk.new()
@@ -12,7 +14,7 @@ fn disk_with_poems() -> FakeDisk {
 }
 
 with Env = FakeEnv { arguments: ["sounds.txt", "a.txt", "b.txt"] },
-  Fs, Disk = disk_with_poems(),
+  Fs, Disk, FileInfo, FileControl = disk_with_poems(),
   Log = FakeLog.new(),
   Signals = FakeSignals.new(),
   Stderr = FakeStderr {},
@@ -74,4 +76,35 @@ test "a file with old Mac line endings isn't taken for one long comment, and lef
   Terminal.attached = false
   expect main() == 1
   expect Stderr.bytes.utf8_lossy().lines() == ["b.txt:1: a poem has to begin with \"poet: NAME\""]
+}
+
+fn load_named(arguments: List<Text>) -> Index? {
+  Env.arguments = arguments
+  load(cli.read<Options>("radif"))
+}
+
+// Loads the samples and then `others`, which may name a link to them or a copy of them.
+fn load_samples_and(others: List<Text>) -> Index {
+  Fs.write_file("samples/sounds.txt", samples.sounds_file)
+  for name in ["samples/ghazals.txt", "copy.txt"] { Fs.write_file(name, samples.poems_file) }
+  file_details.make_symlink("samples/ghazals.txt", "link.txt")
+  load_named(["samples/sounds.txt", "samples/ghazals.txt"] + others) else panic("they're good")
+}
+
+fn poems_under(index: Index, refrain: Str) -> Int? {
+  index.refrains.first_where(heading => heading.name == refrain)?.poems.size
+}
+
+test "a file that's named again, by another path or a link, is loaded once" {
+  index = load_samples_and(["./samples/ghazals.txt", "link.txt"])
+  expect poems_under(index, "kyā hai") == 3
+  gathering = index.gatherings["e'tibār"]
+  expect gathering.couplets.size == 2 and gathering.poet_count == 2
+  expect index.flagged.map(place => index.ghazals[place.poem].file)
+    == ["samples/ghazals.txt", "samples/ghazals.txt"]
+}
+
+test "a copy of a file is loaded too" {
+  index = load_samples_and(["copy.txt"])
+  expect poems_under(index, "kyā hai") == 6 and index.flagged.size == 4
 }
