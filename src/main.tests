@@ -108,3 +108,63 @@ test "a copy of a file is loaded too" {
   index = load_samples_and(["copy.txt"])
   expect poems_under(index, "kyā hai") == 6 and index.flagged.size == 4
 }
+
+// A folder, and what its poems.txt holds. The twins can't be told apart by their names or contents.
+table Folder | contents: Str {
+  twin       | "poet: Mīr\nyār\npār\n"
+  other_twin | "poet: Mīr\nyār\npār\n"
+  same_poet  | "poet: Mīr\ndār\nhār\n"
+  mistaken   | "poet: Mīr\nalone\n"
+}
+
+type Naming = direct | dotted | roundabout | absolute | symlink | hard_link | linked_folder
+
+fn name_of(folder: Folder, naming: Naming) -> Text {
+  match naming {
+    :direct => "{folder.name}/poems.txt"
+    :dotted => "./{folder.name}//poems.txt"
+    :roundabout => "twin/../{folder.name}/poems.txt"
+    :absolute => "/here/{folder.name}/poems.txt"
+    :symlink => "{folder.name}/soft.txt"
+    :hard_link => "{folder.name}/hard.txt"
+    :linked_folder => "{folder.name}/again/poems.txt"
+  }
+}
+
+type Names = List<(Folder, Naming)> where 1 <= it.size <= 8
+
+test "however files are named, each is loaded or reported once, as it was first named" (
+  names: Names,
+) {
+  for folder in Folder.all {
+    Fs.write_file("{folder.name}/poems.txt", folder.contents)
+    file_details.make_symlink("poems.txt", "./{folder.name}/soft.txt")
+    file_details.make_hard_link("./{folder.name}/poems.txt", "./{folder.name}/hard.txt")
+    file_details.make_symlink(".", "./{folder.name}/again")
+  }
+
+  var first_names = Map<Folder, Text>()
+  for (folder, naming) in names {
+    if not first_names.has(folder) { first_names[folder] = name_of(folder, naming) }
+  }
+
+  loaded = load_named(["sounds.txt"] + names.map(((folder, naming)) => name_of(folder, naming)))
+  if first_names.get(:mistaken) is some(name) {
+    expect loaded is none
+    expect Stderr.bytes.utf8_lossy() == "{name}:2: this line has no partner in its couplet\n"
+  } else {
+    expect loaded.map(index => index.ghazals.map(poem => poem.file)) == first_names.values()
+    expect Stderr.bytes.is_empty()
+  }
+}
+
+test "a file that can't be read is reported once, and so is each other such file" {
+  is_missing = each(true, false)
+  for name in ["a.txt", "b.txt"] {
+    if is_missing { _ = Fs.files.swap_remove(name) } else { Fs.denied.push(name) }
+  }
+
+  expect load_named(["sounds.txt", "a.txt", "b.txt", "a.txt"]) is none
+  reason = if is_missing { "no such file or folder" } else { "permission denied" }
+  expect Stderr.bytes.utf8_lossy() == "radif: a.txt: {reason}\nradif: b.txt: {reason}\n"
+}
