@@ -2,7 +2,7 @@
 
 ## Open questions about the spec
 - **Does a dot alone set a number apart from a word?** Here it doesn't, since a dot or an apostrophe joins a word's parts, as in *ko.ī*. So *hai.1* and *1.dil* are each one word, like *hai1*, and *kyā hai.1* breaks a refrain. *hai. 1* and *hai.[1]* don't.
-- **Is a poem that's loaded twice one poem?** Here it's two, even if the same file is named twice, so its words show its couplets twice.
+- **Should the table be skipped if it's named again among the poems,** as in `radif sounds.txt *.txt`? Here only files of poems count as repeats, so the table is read as one, and refused.
 
 ## Rules that must always hold
 1. Every line is shown exactly as it was written, flagged or not.
@@ -12,6 +12,7 @@
 5. No poem is lost: each is in the index, with or without a refrain, or else loading stops and says where the trouble is.
 6. Opening a word shows every couplet that rhymes on it, once, under the right poet.
 7. A number that stands apart from the words never changes a poem's refrain, rhyme, rhyming words or flags.
+8. Naming a file of poems again changes nothing, and no poem of any other file is lost.
 
 ## Other rules
 - A word is a run of letters or digits, with perhaps an apostrophe or a dot between two of them. Other punctuation is ignored.
@@ -26,6 +27,7 @@
 - If no rhyme is found, the refrain is the longest such run, and all of the poem's rhyming lines are flagged.
 - A word gathers only its uses as a rhyming word, under every refrain. A use in the middle of a line, in a flagged line or in the first line of a later couplet isn't one.
 - Lists are alphabetical, ignoring accents, capitals, apostrophes and marks such as ʿ, with "no refrain" and "no rhyme" last. Poems that share a rhyme are in order of poet, and then as they were loaded.
+- A file that's named more than once keeps the name and the place that it was first given, and its mistakes are reported once. A name that leads to no file is reported once for each way that it's spelled.
 - If any file can't be read or has a mistake, nothing is shown. Every mistake is printed with its file and line, and the exit code is 1. A file that isn't UTF-8 is named with no line.
 - Lines end in LF or CR LF. Any other line break, such as a lone CR, is a mistake in a heading or a row of sounds, and a `#` line that has one inside it isn't a comment. So a file that ends its lines that way is refused.
 - Characters that can't be seen, such as soft hyphens, direction marks and byte-order marks, are ignored in reading both kinds of file. They don't divide a word.

@@ -5,7 +5,7 @@ Works out the refrain (*radīf*) and rhyme (*qāfiya*) of each ghazal in a colle
     stet release -o out/radif
     out/radif samples/sounds.txt samples/ghazals.txt
 
-The first file is the table of sounds, and any number of files of poems may follow it. They're only read. 100,000 ghazals of eight couplets took about 8 seconds and 500 MB to load.
+The first file is the table of sounds, and any number of files of poems may follow it. They're only read. A file of poems is loaded once, however often it's named, by any path or link. A copy is another file, and is loaded too. 100,000 ghazals of eight couplets took about 8 seconds and 500 MB to load.
 
 | Key | What it does |
 |-|-|
@@ -56,7 +56,8 @@ NOTES.md says how a pattern is chosen when the lines disagree.
 ## What's proved
 **Loading**
 - If a file is accepted, its poems have all of its lines but the comments and blanks, unchanged, in order, under the right poet and with the right line numbers.
-- If loading succeeds, every poem of every file is in the index. Putting them in order loses, repeats and changes none.
+- Of the names that were found to lead to one file, just the first is kept, in its place, and no file is left without one. Finding which names those are is only tested.
+- If loading succeeds, each name that was kept has been read, and every poem of its file is in the index. Putting them in order loses, repeats and changes none.
 
 **A poem's pattern**
 - Working it out doesn't drop, move or change a line, or change its poet. Dividing a line to color its rhyming word loses nothing.
@@ -76,6 +77,7 @@ The proofs are about calls that return, so they don't rule out a panic, or runni
 ## What's only tested
 - What the proofs take as given: which lines are comments, blanks or headings, reading the table of sounds, dividing lines into words and words into sounds, which sounds are vowels, which capitals and invisible characters are ignored, and how a refrain or a rhyme is spelled in its heading.
 - That a number changes nothing in a poem. Numbers in several scripts are put before, between and after the words of generated poems.
+- Which names lead to the same file. Generated command lines mix paths, symbolic links, hard links and copies, and each file has to be loaded or reported once.
 - That a good file is accepted, and that each mistake in a bad one is reported with its line. Both kinds of file are tried with every kind of line break, and with an invisible character at each place.
 - Which pattern is chosen when several would do, beyond what's said above, and the reason that's given for a flag. The search is tried on real ghazals, and compared with a slow one on generated poems. In the case that the proof leaves out, tests show that a miscopied word of the refrain is still flagged.
 - The order of the lists, their counts of poems and poets, and finding an entry.

@@ -10,6 +10,7 @@ import ./app { App }
 import ./ghazal { Ghazal }
 import ./index { Index }
 import ./poems { Poem }
+import ./repeats { without_repeats }
 import ./sounds { Table }
 import ./source { Refused }
 import ./view
@@ -32,24 +33,27 @@ fn load(options: Options) -> Index? {
   // Every poem of every file reaches the index.
   claim if result is some(index) {
     any Table.parse(_) returned sound_table {
-      every file in options.poems {
-        any read_poems(named) returned found {
-          named == file and found is some(all) and has_all(index.ghazals, all, sound_table)
+      any without_repeats(given) returned distinct {
+        given == options.poems and every file in distinct {
+          any read_poems(named) returned found {
+            named == file and found is some(all) and has_all(index.ghazals, all, sound_table)
+          }
         }
       }
     }
   }
 
   sound_table = read_with(options.sounds, Table.parse)
+  names = without_repeats(options.poems)
   var files = List<List<Poem>?>()
-  for at, file in options.poems {
+  for at, file in names {
     invariant files.size == at
     invariant if sound_table is some(known) {
       any Table.parse(_) returned parsed { identical(parsed, known) }
     }
 
     invariant every done in 0..at {
-      any read_poems(named) returned found { named == options.poems[done] and found == files[done] }
+      any read_poems(named) returned found { named == names[done] and found == files[done] }
     }
 
     files.push(read_poems(file))

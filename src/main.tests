@@ -165,6 +165,6 @@ test "a file that can't be read is reported once, and so is each other such file
   }
 
   expect load_named(["sounds.txt", "a.txt", "b.txt", "a.txt"]) is none
-  reason = if is_missing { "no such file or folder" } else { "permission denied" }
+  reason = if is_missing { "no such file or folder" } else { "access is denied" }
   expect Stderr.bytes.utf8_lossy() == "radif: a.txt: {reason}\nradif: b.txt: {reason}\n"
 }

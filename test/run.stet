@@ -35,8 +35,10 @@ fn main() {
 
   io.save("sounds.txt", sounds_file)
   io.save("ghazals.txt", poems_file.repeat(copies))
-  :started(child) =
-    exec.start("{program} sounds.txt ghazals.txt", options) else panic("it didn't start")
+
+  // The second name mustn't double the counts.
+  :started(child) = exec.start("{program} sounds.txt ghazals.txt ./ghazals.txt", options)
+    else panic("it didn't start")
   terminal = Exec.stream(child, :input) else panic("it has no terminal")
   var screen = tui.Pane.new(80, 24, 0)
   wait_for(terminal, edit screen, "4,000 poems: hotā")

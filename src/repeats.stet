@@ -1,0 +1,49 @@
+// Tells which of the names on the command line lead to the same file.
+import cli
+import io
+
+// A file has one device and inode, by any path or link. A name that leads nowhere has neither.
+type Identity = on_disk(device: Int, inode: Int) | unknown(name: Text)
+
+pub fn without_repeats(files: [cli.File]) -> List<cli.File> {
+  claim any first_names(given, _) returned kept { given == files and result == kept }
+
+  first_names(files, files.map(identify))
+}
+
+fn first_names(files: [cli.File], identities: [Identity]) -> List<cli.File> {
+  proved require identities.size == files.size
+
+  // The first name of each file is kept, in its order, and no other.
+  claim result
+    == range_list(0, files.size).filter(at => is_first(identities, at)).map(at => files[at])
+
+  // No file is lost.
+  claim every identity in identities {
+    any at, file in files { identities[at] == identity and result.has(file) }
+  }
+
+  var seen = Set<Identity>(), kept = List<cli.File>()
+  for done, file in files {
+    invariant every identity: Identity { seen.has(identity) == identities[..done].has(identity) }
+    invariant kept
+      == range_list(0, done).filter(at => is_first(identities, at)).map(at => files[at])
+    invariant every identity in identities[..done] {
+      any at, first in files { identities[at] == identity and kept.has(first) }
+    }
+
+    if seen.add(identities[done]) { kept.push(file) }
+  }
+
+  kept
+}
+
+spec fn is_first(identities: [Identity], at: Int) -> Bool {
+  0 <= at < identities.size and not identities[..at].has(identities[at])
+}
+
+fn identify(file: cli.File) -> Identity {
+  // Whatever stops this will be reported when the file is read.
+  found = io.stat(file.path()) catch _ { none }
+  if found is some(stat) { :on_disk(stat.device, stat.inode) } else { :unknown(file.text()) }
+}
