@@ -168,3 +168,20 @@ test "a file that can't be read is reported once, and so is each other such file
   reason = if is_missing { "no such file or folder" } else { "access is denied" }
   expect Stderr.bytes.utf8_lossy() == "radif: a.txt: {reason}\nradif: b.txt: {reason}\n"
 }
+
+test "a file that isn't UTF-8 is reported once, at its first such line" {
+  Fs.files["bad.txt"] = concat(["# Mīr\n\npoet: Mīr\nyār\npār\ndu", [0x92], "ā\nvaf", [0xe9], "\n"])
+  Env.arguments = ["sounds.txt", "bad.txt", "bad.txt"]
+  expect main() == 1 and Stdout.out.is_empty()
+  expect Stderr.bytes.utf8_lossy().lines() == ["bad.txt:6: this line isn't UTF-8 text"]
+}
+
+test "a table that isn't UTF-8 is reported with its line, and so are the poems' mistakes" {
+  Fs.files["sounds.txt"] = concat(["ā aa\ne ", [0xe9], "\n"])
+  Fs.files["a.txt"] = copy "yār\npoet: Mīr\nyār\npār\n".bytes
+  expect main() == 1 and Stdout.out.is_empty()
+  expect Stderr.bytes.utf8_lossy().lines() == [
+    "sounds.txt:2: this line isn't UTF-8 text",
+    "a.txt:1: a poem has to begin with \"poet: NAME\"",
+  ]
+}
