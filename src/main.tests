@@ -185,3 +185,38 @@ test "a table that isn't UTF-8 is reported with its line, and so are the poems' 
     "a.txt:1: a poem has to begin with \"poet: NAME\"",
   ]
 }
+
+// Windows' quote and é, UTF-16's mark, a character that's cut off, one that's written too long, a
+// surrogate, and one that's past the end of Unicode.
+const bad_bytes: List<List<u8>> = [
+  [0x92],
+  [0xe9],
+  [0xff, 0xfe],
+  [0xe2, 0x80],
+  [0xc0, 0x8a],
+  [0xed, 0xa0, 0x80],
+  [0xf4, 0x90, 0x80, 0x80],
+]
+
+test "the first line that isn't UTF-8 is reported, whatever is around it in either file" (
+  earlier: List<(Text, Bool)>,
+  start: Text,
+  rest: List<u8>?,
+) {
+  name = each("sounds.txt", "a.txt")
+  var contents = List<u8>()
+  for (line, has_cr) in earlier {
+    contents.extend("{line.replace("\n", "")}{if has_cr { "\r\n" } else { "\n" }}")
+  }
+
+  contents.extend(start.replace("\n", ""))
+  contents.extend(each(bad_bytes))
+  if rest is some(bytes) { contents.extend(concat([" ", bytes])) }
+  Fs.files[name] = contents
+  Fs.files["b.txt"] = copy "poet: Mīr\nalone".bytes
+  expect main() == 1 and Stdout.out.is_empty()
+  expect Stderr.bytes.utf8_lossy().lines() == [
+    "{name}:{earlier.size + 1}: this line isn't UTF-8 text",
+    "b.txt:2: this line has no partner in its couplet",
+  ]
+}
