@@ -28,7 +28,7 @@
 - A word gathers only its uses as a rhyming word, under every refrain. A use in the middle of a line, in a flagged line or in the first line of a later couplet isn't one.
 - Lists are alphabetical, ignoring accents, capitals, apostrophes and marks such as ʿ, with "no refrain" and "no rhyme" last. Poems that share a rhyme are in order of poet, and then as they were loaded.
 - A file that's named more than once keeps the name and the place that it was first given, and its mistakes are reported once. A name that leads to no file is reported once for each way that it's spelled.
-- If any file can't be read or has a mistake, nothing is shown. Every mistake is printed with its file and line, and the exit code is 1. A file that isn't UTF-8 is named with no line.
+- If any file can't be read or has a mistake, nothing is shown. Every mistake is printed with its file and line, and the exit code is 1. A file that isn't UTF-8 gets just one message, for its first such line, even if that's a comment.
 - Lines end in LF or CR LF. Any other line break, such as a lone CR, is a mistake in a heading or a row of sounds, and a `#` line that has one inside it isn't a comment. So a file that ends its lines that way is refused.
 - Characters that can't be seen, such as soft hyphens, direction marks and byte-order marks, are ignored in reading both kinds of file. They don't divide a word.
 - Poets' names that differ only in capitals or spacing are one poet's.

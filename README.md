@@ -78,7 +78,7 @@ The proofs are about calls that return, so they don't rule out a panic, or runni
 - What the proofs take as given: which lines are comments, blanks or headings, reading the table of sounds, dividing lines into words and words into sounds, which sounds are vowels, which capitals and invisible characters are ignored, and how a refrain or a rhyme is spelled in its heading.
 - That a number changes nothing in a poem. Numbers in several scripts are put before, between and after the words of generated poems.
 - Which names lead to the same file. Generated command lines mix paths, symbolic links, hard links and copies, and each file has to be loaded or reported once.
-- That a good file is accepted, and that each mistake in a bad one is reported with its line. Both kinds of file are tried with every kind of line break, and with an invisible character at each place.
+- That a good file is accepted, and that each mistake in a bad one is reported with its line. Both kinds of file are tried with every kind of line break, with an invisible character at each place, and with bytes that aren't UTF-8, whose first line has to be reported.
 - Which pattern is chosen when several would do, beyond what's said above, and the reason that's given for a flag. The search is tried on real ghazals, and compared with a slow one on generated poems. In the case that the proof leaves out, tests show that a miscopied word of the refrain is still flagged.
 - The order of the lists, their counts of poems and poets, and finding an entry.
 - The screens and keys. Generated lines are checked to be drawn as they were written in all four places that show verse, and a line that's taller than the screen is read to its end in each. A word's page is checked to show each couplet under its own poet, and a flagged line to show its file and number however long the path. test/run.stet types into the built program with 52,000 ghazals loaded.

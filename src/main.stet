@@ -64,8 +64,8 @@ fn load(options: Options) -> Index? {
 
 fn read_poems(file: cli.File) -> List<Poem>? {
   claim if result is some(found) {
-    any io.read_text(path, _) returned contents {
-      path == file.path() and found == poems.parse(file.text(), contents)
+    any io.read(path, _) returned contents {
+      path == file.path() and found == poems.parse(file.text(), source.decode(contents))
     }
   }
 
@@ -105,12 +105,12 @@ fn index_all(take files: List<List<Poem>?>, sound_table: Table) -> Index? {
 }
 
 fn read_with<T: Owned>(file: cli.File, parse: fn(Str) -> T fails Refused) -> T? {
-  contents = io.read_text(file.path()) catch e {
+  contents = io.read(file.path()) catch e {
     io.print_error("radif: {e.unquoted()}")
     return none
   }
 
-  parse(contents) catch refused {
+  parse(source.decode(contents)) catch refused {
     for problem in refused.problems {
       io.print_error("{file.text()}:{problem.line_number}: {problem.message}")
     }

@@ -56,7 +56,7 @@ test "the problems of every file are reported, and nothing is shown" {
   expect Stderr.bytes.utf8_lossy().lines() == [
     "sounds.txt:2: \"ṣ\" is already a spelling of \"s\"",
     "a.txt:2: this line has no partner in its couplet",
-    "radif: b.txt: it isn't UTF-8 text",
+    "b.txt:1: this line isn't UTF-8 text",
   ]
 }
 

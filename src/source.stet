@@ -8,6 +8,17 @@ pub data Problem { line_number: Int, message: Text }
 // A file is refused with all of its problems, so that they can be mended in one go.
 pub data Refused { problems: List<Problem> }
 
+// Only the first bad line is reported, since a file in another encoding may have thousands.
+pub fn decode(file: [u8]) -> Str {
+  claim fails == (file.utf8() is none)
+  claim if succeeds { result.bytes == file }
+
+  if file.utf8() is some(text) { return text }
+  at = file.find_invalid_utf8() else panic("it isn't UTF-8")
+  line_number = file[..at].count(byte => byte == '\n') + 1
+  fail Refused { problems: [Problem { line_number, message: "this line isn't UTF-8 text" }] }
+}
+
 // Returns the lines that aren't comments, each with its number in the file and no line ending.
 pub fn lines(file: Str) -> List<Line> {
   claim every line in result {
