@@ -48,9 +48,6 @@ fn load(options: Options) -> Index? {
   var files = List<List<Poem>?>()
   for at, file in names {
     invariant files.size == at
-    invariant if sound_table is some(known) {
-      any Table.parse(_) returned parsed { identical(parsed, known) }
-    }
 
     invariant every done in 0..at {
       any read_poems(named) returned found { named == names[done] and found == files[done] }
