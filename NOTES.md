@@ -1,35 +1,43 @@
 # Notes
 
 ## Open questions about the spec
-- **Does a dot alone set a number apart from a word?** Here it doesn't, since a dot or an apostrophe joins a word's parts, as in *ko.ī*. So *hai.1* and *1.dil* are each one word, like *hai1*, and *kyā hai.1* breaks a refrain. *hai. 1* and *hai.[1]* don't.
-- **Should the table be skipped if it's named again among the poems,** as in `radif sounds.txt *.txt`? Here only files of poems count as repeats, so the table is read as one, and refused.
+- **May a rhyme or an accepted word have punctuation or a number around it?** Here it may, since both are ignored in a line. So `rhyme: -ānī?` and `accept: rāt (1)` each give one word, while `rhyme: ā-e` and `accept: kū-e-yār` are mistakes.
 
 ## Rules that must always hold
 1. Every line is shown exactly as it was written, flagged or not.
-2. A line that should rhyme is flagged if it breaks its poem's pattern, and only then. No other line is flagged.
+2. A line that should rhyme is flagged if it breaks its poem's pattern and the editor hasn't accepted it, and only then. No other line is flagged.
 3. A refrain is whole words, and the rhyme is the end of the word just before it.
-4. A poem's pattern is one that more than half of its rhyming lines keep, so a stray line can't rob it of its refrain.
+4. Where nothing is stated, a poem's pattern is one that more than half of its rhyming lines keep, so a stray line can't rob it of its refrain.
 5. No poem is lost: each is in the index, with or without a refrain, or else loading stops and says where the trouble is.
 6. Opening a word shows every couplet that rhymes on it, once, under the right poet.
 7. A number that stands apart from the words never changes a poem's refrain, rhyme, rhyming words or flags.
-8. Naming a file of poems again changes nothing, and no poem of any other file is lost.
+8. Naming a file of poems again, or the table among them, changes nothing, and no poem of any other file is lost.
+9. A poem is always listed under what's stated for it, and its lines are judged by that.
+10. Accepting a line changes no pattern and no other line. Every line that should rhyme either keeps the pattern, is flagged or is accepted.
+11. A poem with no notes gets the pattern, rhyming words and flags that its lines alone give it.
 
 ## Other rules
 - A word is a run of letters or digits, with perhaps an apostrophe or a dot between two of them. Other punctuation is ignored.
+- A dot joins a digit to a word too. So *hai.1* and *1.dil* are each one word, like *hai1*, and *kyā hai.1* breaks a refrain. *hai. 1* and *hai.[1]* don't.
 - A word needs a letter. What has only digits, in any script, or an accent with no letter under it, is ignored as punctuation is. A line that holds only a number is still a line of verse.
 - Each part of a hyphenated compound is a word. So *kū-e-yār* rhymes on *yār*, and *ārzū-e-dil / justujū-e-dil* has the refrain *e dil*.
 - The table decides what rhymes, and doesn't make two spellings one word or one refrain. So *sadā* and *ṣadā* rhyme but stay two words, and a refrain that's spelled differently in one line is flagged there.
-- A rhyme begins at a vowel, lies within one word, and has to be kept by at least two different words. A vowel is a sound whose first spelling begins with a, e, i, o or u, with any accent.
-- The rhyme is as long as the lines allow. A longer one that would flag more lines is taken only if both opening lines and three different words have it.
-- The refrain is any run of words that more than half of the rhyming lines end with, or none. If several have a rhyme before them, the one with the most different rhyming words wins, and then the longest. A shorter one takes that tie only if the opening couplet rhymes two different words before it, its rhyme has more sounds, and an opening line lacks the longer one's rhyme in its place.
+- A rhyme begins at a vowel and lies within one word. Unless it's stated, it has to be kept by at least two different words. A vowel is a sound whose first spelling begins with a, e, i, o or u, with any accent.
+- A rhyme that isn't stated is as long as the lines allow. A longer one that would flag more lines is taken only if both opening lines and three different words have it.
+- A refrain that isn't stated is any run of words that more than half of the rhyming lines end with, or none. If several have a rhyme before them, the one with the most different rhyming words wins, and then the longest. A shorter one takes that tie only if the opening couplet rhymes two different words before it, its rhyme has more sounds, and an opening line lacks the longer one's rhyme in its place.
 - That tie is all that tells a stray opening line from a faultless one. So *pe e'tibār kiyā / kā intizār kiyā / ne e'tibār kiyā* is read as faultless, and *kī vafā hai / ye du'ā hai / terī vafā hai* as having a stray.
 - An opening couplet doesn't settle the pattern by itself, and a doubtful pattern isn't pointed out.
-- If no rhyme is found, the refrain is the longest such run, and all of the poem's rhyming lines are flagged.
-- A word gathers only its uses as a rhyming word, under every refrain. A use in the middle of a line, in a flagged line or in the first line of a later couplet isn't one.
+- If no rhyme is found, the refrain is the stated one, or else the longest such run. All of the poem's rhyming lines are then flagged, unless they're accepted.
+- What's stated stands, even if no line keeps it. With only a refrain stated, the rhyme is sought just before it, and there may be none. With only a rhyme stated, the refrain is the one that would be found without the note.
+- An accepted word is colored as a rhyming word is, but what follows it isn't colored as a refrain, since it may not be one.
+- A bad note gets one message, even if several things are wrong with it. A second refrain or rhyme is a mistake even if the first was one too. A blank line or another note between a line and its `accept:` is a mistake.
+- If the table is refused, two mistakes in notes only show once it's mended: a rhyme that doesn't begin at a vowel, and an accepted word that its line lacks.
+- A word gathers only its uses as a rhyming word, under every refrain. A use in a flagged line or in the first line of a later couplet isn't one, and nor is one in the middle of a line, unless the editor accepted that word.
 - Lists are alphabetical, ignoring accents, capitals, apostrophes and marks such as ʿ, with "no refrain" and "no rhyme" last. Poems that share a rhyme are in order of poet, and then as they were loaded.
 - A file that's named more than once keeps the name and the place that it was first given, and its mistakes are reported once. A name that leads to no file is reported once for each way that it's spelled.
+- The table is skipped if any path or link names it again among the poems, as in `radif sounds.txt *.txt`. A copy of it is read as poems, and refused.
 - If any file can't be read or has a mistake, nothing is shown. Every mistake is printed with its file and line, and the exit code is 1. A file that isn't UTF-8 gets just one message, for its first such line, even if that's a comment.
-- Lines end in LF or CR LF. Any other line break, such as a lone CR, is a mistake in a heading or a row of sounds, and a `#` line that has one inside it isn't a comment. So a file that ends its lines that way is refused.
+- Lines end in LF or CR LF. Any other line break, such as a lone CR, is a mistake in a heading, a note or a row of sounds, and a `#` line that has one inside it isn't a comment. So a file that ends its lines that way is refused.
 - Characters that can't be seen, such as soft hyphens, direction marks and byte-order marks, are ignored in reading both kinds of file. They don't divide a word.
 - Poets' names that differ only in capitals or spacing are one poet's.
 - A line that's wider than the screen wraps. A tab in it is drawn as spaces, and any other control character as `?`. Invisible formatting characters take no room, and Unicode's line and paragraph separators start a new row.
