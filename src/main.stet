@@ -33,8 +33,8 @@ fn load(options: Options) -> Index? {
   // Every poem of every file reaches the index.
   claim if result is some(index) {
     any Table.parse(_) returned sound_table {
-      any without_repeats(given) returned distinct {
-        given == options.poems and every file in distinct {
+      any without_repeats(sounds, given) returned distinct {
+        sounds == options.sounds and given == options.poems and every file in distinct {
           any read_poems(named) returned found {
             named == file and found is some(all) and has_all(index.ghazals, all, sound_table)
           }
@@ -44,7 +44,7 @@ fn load(options: Options) -> Index? {
   }
 
   sound_table = read_with(options.sounds, Table.parse)
-  names = without_repeats(options.poems)
+  names = without_repeats(options.sounds, options.poems)
   var files = List<List<Poem>?>()
   for at, file in names {
     invariant files.size == at

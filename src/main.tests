@@ -158,6 +158,28 @@ test "however files are named, each is loaded or reported once, as it was first 
   }
 }
 
+test "the table is skipped if any path or link names it again among the poems" {
+  file_details.make_symlink("sounds.txt", "soft.txt")
+  file_details.make_hard_link("sounds.txt", "hard.txt")
+  var names: List<Text> = ["sounds.txt", "a.txt", "b.txt"]
+  names.insert(each(1..=3), each("sounds.txt", "./sounds.txt", "soft.txt", "hard.txt"))
+  expect load_named(names).map(index => index.ghazals.map(poem => poem.file)) == ["b.txt", "a.txt"]
+  expect Stderr.bytes.is_empty()
+}
+
+test "a copy of the table is read as poems" {
+  Fs.write_file("copy.txt", "ā aa")
+  expect load_named(["sounds.txt", "a.txt", "copy.txt"]) is none
+  expect Stderr.bytes.utf8_lossy() == "copy.txt:1: a poem has to begin with \"poet: NAME\"\n"
+}
+
+test "the table alone has no poems, and a missing one is reported once" {
+  Env.arguments = ["sounds.txt", "sounds.txt"]
+  expect main() == 1 and Log.lines.any(line => line.contains("no poems"))
+  _ = Fs.files.swap_remove("sounds.txt")
+  expect main() == 1 and Stderr.bytes.utf8_lossy() == "radif: sounds.txt: no such file or folder\n"
+}
+
 test "a file that can't be read is reported once, and so is each other such file" {
   is_missing = each(true, false)
   for name in ["a.txt", "b.txt"] {

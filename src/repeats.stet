@@ -5,41 +5,45 @@ import io
 // A file has one device and inode, by any path or link. A name that leads nowhere has neither.
 type Identity = on_disk(device: Int, inode: Int) | unknown(name: Text)
 
-pub fn without_repeats(files: [cli.File]) -> List<cli.File> {
-  claim any first_names(given, _) returned kept { given == files and result == kept }
+// Leaves out each name that leads to the table, or to an earlier one of `files`.
+pub fn without_repeats(sounds: cli.File, files: [cli.File]) -> List<cli.File> {
+  claim any first_names(given, _, _) returned kept { given == files and result == kept }
 
-  first_names(files, files.map(identify))
+  first_names(files, files.map(identify), identify(sounds))
 }
 
-fn first_names(files: [cli.File], identities: [Identity]) -> List<cli.File> {
+fn first_names(files: [cli.File], identities: [Identity], sounds: Identity) -> List<cli.File> {
   proved require identities.size == files.size
 
-  // The first name of each file is kept, in its order, and no other.
+  // The first name of each file but the table is kept, in its order, and no other.
   claim result
-    == range_list(0, files.size).filter(at => is_first(identities, at)).map(at => files[at])
+    == range_list(0, files.size).filter(at => is_new(identities, at, sounds)).map(at => files[at])
 
-  // No file is lost.
+  // No file of poems is lost.
   claim every identity in identities {
-    any at, file in files { identities[at] == identity and result.has(file) }
+    identity == sounds or any at, file in files { identities[at] == identity and result.has(file) }
   }
 
   var seen = Set<Identity>(), kept = List<cli.File>()
   for done, file in files {
     invariant every identity: Identity { seen.has(identity) == identities[..done].has(identity) }
     invariant kept
-      == range_list(0, done).filter(at => is_first(identities, at)).map(at => files[at])
+      == range_list(0, done).filter(at => is_new(identities, at, sounds)).map(at => files[at])
     invariant every identity in identities[..done] {
-      any at, first in files { identities[at] == identity and kept.has(first) }
+      identity == sounds
+        or any at, first in files { identities[at] == identity and kept.has(first) }
     }
 
-    if seen.add(identities[done]) { kept.push(file) }
+    if seen.add(identities[done]) and identities[done] != sounds { kept.push(file) }
   }
 
   kept
 }
 
-spec fn is_first(identities: [Identity], at: Int) -> Bool {
-  0 <= at < identities.size and not identities[..at].has(identities[at])
+spec fn is_new(identities: [Identity], at: Int, sounds: Identity) -> Bool {
+  0 <= at < identities.size
+    and not identities[..at].has(identities[at])
+    and identities[at] != sounds
 }
 
 fn identify(file: cli.File) -> Identity {
