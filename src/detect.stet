@@ -13,6 +13,32 @@ import ./words { Word }
 // Two words may share more than the rhyme by chance, as "zarā" and "bharā" do. Three seldom do.
 const words_to_rule_out_chance = 3
 
+// What the editor has stated of a poem's pattern. A refrain with no words says that there's none.
+pub data Stated { refrain: List<Text>?, rhyme: List<Sound>? }
+
+// What's stated stands, and the rest is worked out from `lines`, which are those that should rhyme.
+pub fn settle(stated: Stated, lines: [List<Word>]) -> Pattern {
+  claim if stated.refrain is some(refrain) { result.refrain == refrain }
+  claim if stated.rhyme is some(rhyme) { result.rhyme == rhyme }
+  claim if stated.refrain is none { result.refrain == find_pattern(lines).refrain }
+  claim if stated.refrain is none and stated.rhyme is none { result == find_pattern(lines) }
+
+  // Before a stated refrain too, a rhyme is found whenever there is one, and only then.
+  claim if stated.rhyme is none and not result.rhyme.is_empty() { could_be_pattern(result, lines) }
+  claim every other: Pattern {
+    if stated.rhyme is none and other.refrain == result.refrain and could_be_pattern(other, lines) {
+      not result.rhyme.is_empty()
+    }
+  }
+
+  match (stated.refrain, stated.rhyme) {
+    (some(refrain), some(rhyme)) => Pattern { refrain, rhyme }
+    (some(refrain), none) => find_rhyme(lines, refrain) else Pattern { refrain, rhyme: [] }
+    (none, some(rhyme)) => Pattern { refrain: find_pattern(lines).refrain, rhyme }
+    (none, none) => find_pattern(lines)
+  }
+}
+
 // `lines` holds just the lines that should rhyme, so the first two are the opening couplet.
 pub fn find_pattern(lines: [List<Word>]) -> Pattern {
   // A rhyme is found whenever there is one, and only then.

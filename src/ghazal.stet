@@ -1,6 +1,7 @@
 // A poem with its pattern worked out, and what that makes of each line.
 import unicode
-import ./detect
+import ./detect { Stated }
+import ./notes
 import ./pattern { Fault, Pattern, is_kept, should_rhyme }
 import ./poems { Poem, Verse }
 import ./sounds { Table }
@@ -51,17 +52,30 @@ pub fn Ghazal.of(poem: Poem, sound_table: Table) -> Ghazal {
     }
   }
 
-  // If it has a rhyme, more lines keep the pattern than are flagged.
-  claim if not result.pattern.rhyme.is_empty() {
+  // If a rhyme was found for it, more lines keep the pattern than are flagged.
+  claim if poem.stated(:rhyme) is none and not result.pattern.rhyme.is_empty() {
     result.lines.count(line => line.role is :rhymes(_))
       > result.lines.count(line => line.role is :flagged(_))
   }
 
+  // What's stated stands, whatever the lines are.
+  claim if poem.stated(:refrain) is some(text) {
+    result.pattern.refrain == notes.refrain_in(text, sound_table)
+  }
+
+  claim if poem.stated(:rhyme) is some(text) {
+    result.pattern.rhyme == notes.rhyme_in(text, sound_table)
+  }
+
   // So all that's claimed of the search holds of the poem.
-  claim result.pattern == detect.find_pattern(rhyming_lines(poem, sound_table))
+  claim result.pattern
+    == detect.settle(stated_for(poem, sound_table), rhyming_lines(poem, sound_table))
+  claim if poem.statements.is_empty() {
+    result.pattern == detect.find_pattern(rhyming_lines(poem, sound_table))
+  }
 
   rhyming = rhyming_lines(poem, sound_table)
-  found = detect.find_pattern(rhyming)
+  found = detect.settle(stated_for(poem, sound_table), rhyming)
   var lines = List<Line>()
   for position, verse in poem.lines {
     invariant lines.size == position
@@ -82,6 +96,13 @@ pub fn Ghazal.of(poem: Poem, sound_table: Table) -> Ghazal {
 
   poet_key = unicode.name_key(unicode.words(source.visible(poem.poet)).join(" "))
   Ghazal { poet: poem.poet, poet_key, file: poem.file, pattern: found, lines }
+}
+
+fn stated_for(poem: Poem, sound_table: Table) -> Stated {
+  Stated {
+    refrain: poem.stated(:refrain).map(text => notes.refrain_in(text, sound_table)),
+    rhyme: poem.stated(:rhyme).map(text => notes.rhyme_in(text, sound_table)),
+  }
 }
 
 // How many of a poem's first lines should rhyme.

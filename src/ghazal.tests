@@ -51,8 +51,8 @@ test "a soft hyphen doesn't make a refrain of half a word" {
 
 // Takes the lines that should rhyme. Returns "RHYME|REFRAIN|" and then each one's rhyming word, or
 // a ! if it's flagged.
-fn summary(rhyming: [Str]) -> Text {
-  file = "poet: A\n{rhyming[0]}\n{rhyming[1..].join("\nek\n")}"
+fn summary(rhyming: [Str], stated: Str = "") -> Text {
+  file = "poet: A\n{stated}\n{rhyming[0]}\n{rhyming[1..].join("\nek\n")}"
   [poem] = samples.read(file) else panic("one poem")
   marks = poem.lines.filter(line => line.role is not :free).map(line => {
     if line.role is :rhymes(word) { word.spelling } else { "!" }
@@ -128,4 +128,40 @@ test "numbers apart from the words change nothing in a poem, and stay in their l
   expect numbered.pattern == plain.pattern
   expect numbered.lines.map(judgment) == plain.lines.map(judgment)
   expect numbered.lines.map(line => line.text) == lines
+}
+
+test "stating a pattern mends each of the poems that README.md warns of" {
+  expect summary(["bar nahīñ ātī", "kahīñ ātī", "nazar nahīñ ātī"], "refrain: nahīñ ātī")
+    == "ar|nahīñ ātī|bar ! nazar"
+  expect summary(["kī vafā hai", "ye du'ā hai", "terī vafā hai"], "refrain: hai")
+    == "ā|hai|vafā du'ā vafā"
+  expect summary(["kahānī hai", "zabānī hai", "kabhī hai"], each("rhyme: -ānī", "Rhyme: aanii"))
+    == "ānī|hai|kahānī zabānī !"
+}
+
+test "what's stated stands, even if few lines or none keep it, or only one word has it" {
+  lines = ["huā kyā hai", "davā kyā thā", "vafā kyā thā"]
+  expect summary(lines, "rhyme: -ā\nrefrain: Kyā hai?") == "ā|kyā hai|huā ! !"
+  expect summary(lines, "refrain: Kyā hai?") == "|kyā hai|! ! !"
+  expect summary(lines, "refrain: meñ (1)\nrhyme: ār") == "ār|meñ|! ! !"
+  expect summary(["ārzū-e-dil", "justujū-e-dil"], "refrain: -\nrhyme: il") == "il||dil dil"
+}
+
+test "a rhyme is read as the end of a word" {
+  expect summary(["gila hai", "davā hai"], "rhyme: a") == "ā|hai|gila davā"
+}
+
+test "a stated rhyme doesn't move the refrain" {
+  expect summary(["ārzū-e-dil", "justujū-e-dil"], "rhyme: il") == "il|e dil|! !"
+}
+
+test "stating what would be found changes nothing" (draft: samples.Draft) {
+  (top, some(body)) = samples.write([draft]).cut('\n') else panic("it has lines")
+  [plain] = samples.read("{top}\n{body}") else panic("one poem")
+  (words_found, sounds_found) = (plain.pattern.refrain.join(" "), plain.pattern.rhyme.join("."))
+  refrain = "refrain: {if words_found.is_empty() { "-" } else { words_found }}"
+  rhyme = if sounds_found.is_empty() { "" } else { "rhyme: -{sounds_found}" }
+  [stated] = samples.read("{top}\n{each(refrain, rhyme, "{rhyme}\n{refrain}")}\n{body}")
+    else panic("one poem")
+  expect stated.pattern == plain.pattern and stated.lines.map(judgment) == plain.lines.map(judgment)
 }

@@ -138,7 +138,9 @@ test "finding a heading agrees with reading down the list" (written: List<Text>,
 // Where each word is listed, how many poets have it, and which lines are flagged.
 fn outline(sounds_file: Str, poems_file: Str) -> List<Text> {
   sound_table = Table.parse(sounds_file)
-  index = Index.new(poems.parse("a.txt", poems_file).map(poem => Ghazal.of(poem, sound_table)))
+  index = Index.new(
+    poems.parse("a.txt", poems_file, sound_table).map(poem => Ghazal.of(poem, sound_table))
+  )
   var rows = index.flagged.map(place => "flagged {index.line(place).number}")
   for refrain in index.refrains {
     for rhyme in refrain.below {
@@ -212,4 +214,11 @@ test "headings are in the order of what a reader types, and that finds them" (
   listed = headings.map(heading => typed[heading.name])
   expect listed.is_sorted()
   for letters in listed { expect find(headings, letters) == listed.find(letters) }
+}
+
+test "a poem with a stated pattern shares the headings of those that have it anyway" {
+  poem = "poet: A\nrhyme: -ā\nrefrain: Kyā hai?\nhuā kyā hai\ndavā kyā thā\nek\nvafā kyā thā"
+  refrain = Index.new(samples.read("{samples.poems_file}{poem}")).refrains[5]
+  expect (refrain.name, refrain.poems.size) == ("kyā hai", 4)
+  expect refrain.below.map(rhyme => (rhyme.name, rhyme.poems.size)) == [("-ā", 3), ("-ū", 1)]
 }

@@ -35,8 +35,11 @@ fn load(options: Options) -> Index? {
     any Table.parse(_) returned sound_table {
       any without_repeats(sounds, given) returned distinct {
         sounds == options.sounds and given == options.poems and every file in distinct {
-          any read_poems(named) returned found {
-            named == file and found is some(all) and has_all(index.ghazals, all, sound_table)
+          any read_poems(named, checked_by) returned found {
+            named == file
+              and checked_by == sound_table
+              and found is some(all)
+              and has_all(index.ghazals, all, sound_table)
           }
         }
       }
@@ -50,23 +53,26 @@ fn load(options: Options) -> Index? {
     invariant files.size == at
 
     invariant every done in 0..at {
-      any read_poems(named) returned found { named == names[done] and found == files[done] }
+      any read_poems(named, checked_by) returned found {
+        named == names[done] and checked_by == sound_table and found == files[done]
+      }
     }
 
-    files.push(read_poems(file))
+    files.push(read_poems(file, sound_table))
   }
 
   index_all(files, try sound_table)
 }
 
-fn read_poems(file: cli.File) -> List<Poem>? {
+fn read_poems(file: cli.File, sound_table: Table?) -> List<Poem>? {
   claim if result is some(found) {
     any io.read(path, _) returned contents {
-      path == file.path() and found == poems.parse(file.text(), source.decode(contents))
+      path == file.path()
+        and found == poems.parse(file.text(), source.decode(contents), sound_table)
     }
   }
 
-  read_with(file, contents => poems.parse(file.text(), contents))
+  read_with(file, contents => poems.parse(file.text(), contents, sound_table))
 }
 
 spec fn has_all(ghazals: [Ghazal], found: [Poem], sound_table: Table) -> Bool {

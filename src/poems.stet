@@ -1,20 +1,29 @@
 // Reads a file of poems. Each begins with a line such as "poet: Mīr", and its couplets follow.
+import ./notes { Kind, Note }
+import ./sounds { Table }
 import ./source { Line, Problem, Refused }
 
 pub data Poem {
   poet: Text,
   file: Text,
-  lines: List<Verse>,  // Two for each couplet.
+  statements: List<Note> = [],  // Its refrain, its rhyme, both or neither.
+  lines: List<Verse>,           // Two for each couplet.
 }
 
 // `text` is the line exactly as it's written, and `number` is where it is in the file.
 pub data Verse { text: Text, number: Int }
 
+pub fn Poem.stated(self, kind: Kind) -> Text? {
+  @statements.first_where(note => note.kind == kind)?.text
+}
+
 // What a line that isn't blank says.
-spec type Entry = poet(Text) | verse(Text, Int)
+spec type Entry = poet(Text) | note(Kind, Text) | verse(Text, Int)
 
 spec fn entry_of(line: Line) -> Entry {
-  if poet_named(line) is some(poet) { :poet(poet) } else { :verse(line.text, line.number) }
+  if poet_named(line) is some(poet) { return :poet(poet) }
+  if notes.on(line) is some(note) { return :note(note.kind, note.text) }
+  :verse(line.text, line.number)
 }
 
 spec fn entries_in(lines: [Line]) -> [Entry] {
@@ -22,11 +31,13 @@ spec fn entries_in(lines: [Line]) -> [Entry] {
 }
 
 spec fn written_out(poem: Poem) -> [Entry] {
-  [Entry.poet(poem.poet)] + poem.lines.map(verse => Entry.verse(verse.text, verse.number))
+  [Entry.poet(poem.poet)]
+    + poem.statements.map(note => Entry.note(note.kind, note.text))
+    + poem.lines.map(verse => Entry.verse(verse.text, verse.number))
 }
 
-// `file` is the name by which the editor knows the file.
-pub fn parse(file: Str, contents: Str) -> List<Poem> {
+// `file` is the name by which the editor knows the file. `sound_table` is none if it was refused.
+pub fn parse(file: Str, contents: Str, sound_table: Table?) -> List<Poem> {
   // Writing the poems out gives back the file, but for its comments and blank lines.
   claim if succeeds {
     result.flat_map(poem => written_out(poem)) == entries_in(source.lines(contents))
@@ -39,8 +50,14 @@ pub fn parse(file: Str, contents: Str) -> List<Poem> {
   lines = source.lines(contents)
   var found = List<Poem>(), problems = List<Problem>()
   first = next_heading(lines, 0)
-  if lines[..first].first_where(line => not is_blank(line)) is some(stray) {
+  if lines[..first].first_where(is_verse) is some(stray) {
     problems.push(problem(stray, "a poem has to begin with \"poet: NAME\""))
+  }
+
+  for line in lines[..first] {
+    if notes.on(line) is not none {
+      problems.push(problem(line, "a note has to come after \"poet: NAME\""))
+    }
   }
 
   var start = first
@@ -51,33 +68,69 @@ pub fn parse(file: Str, contents: Str) -> List<Poem> {
 
     end = next_heading(lines, start + 1)
     proof entries_join(lines[..start], lines[start], lines[start + 1..end])
-    found.push(parse_poem(file, lines[start], lines[start + 1..end], edit problems))
+    found.push(parse_poem(file, lines[start], lines[start + 1..end], sound_table, edit problems))
     start = end
   }
 
-  if not problems.is_empty() { fail Refused { problems } }
+  if not problems.is_empty() {
+    fail Refused { problems: problems.sorted_by(mistake => mistake.line_number) }
+  }
+
   found
 }
 
-fn parse_poem(file: Str, top: Line, body: [Line], edit problems: List<Problem>) -> Poem {
+fn parse_poem(
+  file: Str,
+  top: Line,
+  body: [Line],
+  sound_table: Table?,
+  edit problems: List<Problem>,
+) -> Poem {
   proved require every line in body { poet_named(line) is none }
-  claim written_out(result) == [entry_of(top)] + entries_in(body) and result.file == file
-  claim problems.size >= (old problems).size
+  claim if problems.is_empty() { written_out(result) == [entry_of(top)] + entries_in(body) }
+  claim result.file == file and problems.size >= (old problems).size
 
   poet = poet_named(top) else panic("a poem begins at a heading")
   if poet.is_empty() { problems.push(problem(top, "the poet's name is missing")) }
   if source.has_line_break(top.text) { problems.push(problem(top, source.line_break_message)) }
-  if body.all(is_blank) { problems.push(problem(top, "this poem has no couplets")) }
+  if not body.any(is_verse) { problems.push(problem(top, "this poem has no couplets")) }
 
   // A line that's missing would pair up all of the later ones wrongly, so it isn't guessed at.
   for stanza in body.split_where(is_blank) {
-    if stanza.size % 2 == 1 {
-      problems.push(problem(stanza[stanza.size - 1], "this line has no partner in its couplet"))
+    if stanza.count(is_verse) % 2 == 1 and stanza.last_where(is_verse) is some(last) {
+      problems.push(problem(last, "this line has no partner in its couplet"))
     }
   }
 
-  verses = body.filter(line => not is_blank(line))
-  Poem { poet, file, lines: verses.map(line => Verse { text: line.text, number: line.number }) }
+  var poem = Poem { poet, file, lines: [] }
+  for line in body {
+    if notes.on(line) is some(note) {
+      if poem.check(line, note, sound_table) is some(message) {
+        problems.push(problem(line, message))
+      }
+
+      if poem.stated(note.kind) is none { poem.statements.push(note) }
+    } else if not is_blank(line) {
+      poem.lines.push(Verse { text: line.text, number: line.number })
+    }
+  }
+
+  poem
+}
+
+// Returns the first thing that's wrong with a note, if the poem has been read as far as its line.
+fn Poem.check(self, line: Line, note: Note, sound_table: Table?) -> Text? {
+  if source.has_line_break(line.text) { return source.line_break_message }
+  if note.text.is_empty() { return "this note has nothing after its colon" }
+  if not @lines.is_empty() {
+    return "a {note.kind.name} has to be stated before the poem's first line"
+  }
+
+  if @stated(note.kind) is not none { return "this poem's {note.kind.name} is already stated" }
+  match note.kind {
+    :refrain => notes.check_refrain(note.text)
+    :rhyme => notes.check_rhyme(note.text, sound_table)
+  }
 }
 
 // Returns the position of the first heading from `start` on, or else the end.
@@ -91,9 +144,12 @@ fn next_heading(lines: [Line], start: Size) -> Size {
 }
 
 fn poet_named(line: Line) -> Str? {
-  (label, some(name)) = source.trim(line.text).cut(':') else return none
-  if source.visible(label).equals_no_case_ascii("poet") { source.trim(name) } else { none }
+  (label, name) = try source.labeled(line.text)
+  if label == "poet" { name } else { none }
 }
+
+// `line` isn't a heading.
+fn is_verse(line: Line) -> Bool { not is_blank(line) and notes.on(line) is none }
 
 fn is_blank(line: Line) -> Bool { source.trim(line.text).is_empty() }
 

@@ -1,21 +1,23 @@
 import ./samples
 
+fn read(contents: Str) -> List<Poem> { parse("a.txt", contents, Table.parse(samples.sounds_file)) }
+
 test "a heading begins each poem, and blank lines between couplets are optional" {
-  found = parse("a.txt", "# Two poems\n\npoet: Mīr\na\nb\n\n \nc\nd\n Poet:Dāġh \ne\nf\ng\nh")
+  found = read("# Two poems\n\npoet: Mīr\na\nb\n\n \nc\nd\n Poet:Dāġh \ne\nf\ng\nh")
   expect found.map(poem => poem.poet) == ["Mīr", "Dāġh"]
   expect found.map(poem => poem.lines.map(line => line.number)) == [[4, 5, 8, 9], [11, 12, 13, 14]]
   expect found.all(poem => poem.file == "a.txt")
 }
 
 test "a line keeps its spaces, capitals, accents and punctuation" {
-  expect parse("a.txt", "poet: Mīr\r\n  Ya\u{304}r,  hai! \r\n\t'b'\r\n")[0].lines
+  expect read("poet: Mīr\r\n  Ya\u{304}r,  hai! \r\n\t'b'\r\n")[0].lines
     == [Verse { text: "  Ya\u{304}r,  hai! ", number: 2 }, Verse { text: "\t'b'", number: 3 }]
 }
 
-test "a file may have no poems" { expect parse("a.txt", each("", "# Soon\n\n")).is_empty() }
+test "a file may have no poems" { expect read(each("", "# Soon\n\n")).is_empty() }
 
 test "every mistake in a file is reported with its line" {
-  expect parse("a.txt", "\nstray\npoet:\na\nb\npoet: A\npoet: B\na\nb\nc\n\nd\n") fails Refused {
+  expect read("\nstray\npoet:\na\nb\npoet: A\npoet: B\na\nb\nc\n\nd\n") fails Refused {
     problems: [
       Problem { line_number: 2, message: "a poem has to begin with \"poet: NAME\"" },
       Problem { line_number: 3, message: "the poet's name is missing" },
@@ -43,22 +45,21 @@ test "what's written is read back" (written: List<(Text, List<(Text, Text)>)>) {
 
   breaks = ["\r", "\x0b", "\x0c", "\u{85}", "\u{2028}", "\u{2029}"]
   if written.any(((name, _)) => breaks.any(mark => name.contains(mark))) {
-    expect parse("a.txt", contents) fails Refused { .. }
+    expect read(contents) fails Refused { .. }
     return
   }
 
-  expect parse("a.txt", contents).map(poem => (poem.poet, poem.lines.map(line => line.text)))
-    == expected
+  expect read(contents).map(poem => (poem.poet, poem.lines.map(line => line.text))) == expected
 }
 
 test "any file is refused, or gives whole couplets" (contents: Text) {
-  found = parse("a.txt", each(contents, "poet: A\n{contents}")) catch _ { return }
+  found = read(each(contents, "poet: A\n{contents}")) catch _ { return }
   expect found.all(poem => poem.lines.size >= 2 and poem.lines.size % 2 == 0)
 }
 
 test "a poem whose lines end in a lone CR isn't taken for a poet's name" {
   joined = "poet: Mīr\rsadā kar chale\rvafā kar chale\r" + "poet: Dāġh\nyār kiyā\npār kiyā\n"
-  expect parse("a.txt", joined) fails Refused {
+  expect read(joined) fails Refused {
     problems: [Problem { line_number: 1, message: "lines have to end in LF or CR LF" }],
   }
 }
@@ -69,7 +70,7 @@ test "however its lines end, a file is refused or loses no verse" {
   ]
   ending = each(samples.Ending.all)
   file = samples.with_endings(lines, ending, each(0..lines.size), each(1..=lines.size))
-  found = parse("a.txt", file) catch _ {
+  found = read(file) catch _ {
     expect ending is not :lf | :cr_lf
     return
   }
@@ -81,5 +82,69 @@ test "however its lines end, a file is refused or loses no verse" {
 
 test "files that were joined with their byte-order marks keep their poems apart" {
   joined = ["A", "B", "C"].map(poet => "\u{feff}poet: {poet}\nyār\npār\n").join("")
-  expect parse("a.txt", joined).map(poem => poem.poet) == ["A", "B", "C"]
+  expect read(joined).map(poem => poem.poet) == ["A", "B", "C"]
+}
+
+test "a refrain and a rhyme may be stated in either order, and aren't verse" {
+  (refrain, rhyme) = (" Refrain:kyā hai ", "RHY\u{ad}ME: -ā")
+  statements = each("{refrain}\n{rhyme}", "{rhyme}\n\n# Why\n{refrain}\n")
+  [poem] = read("poet: A\n{statements}\nhuā\nrhyme : davā") else panic("one poem")
+  expect poem.stated(:refrain) == "kyā hai" and poem.stated(:rhyme) == "-ā"
+  expect poem.lines.map(line => line.text) == ["huā", "rhyme : davā"]
+}
+
+// Takes a file with a slash between its lines, and returns its messages.
+fn mistakes(file: Str, sound_table: Table? = Table.parse(samples.sounds_file)) -> List<Text> {
+  _ = parse("a.txt", file.replace(" / ", "\n"), sound_table) catch refused {
+    return refused.problems.map(found => "{found.line_number}: {found.message}")
+  }
+
+  []
+}
+
+test "each note before any poet gets one message, and doesn't hide a stray line" {
+  expect mistakes("rhyme: yār / refrain: / stray / poet: A / a / b") == [
+    "1: a note has to come after \"poet: NAME\"",
+    "2: a note has to come after \"poet: NAME\"",
+    "3: a poem has to begin with \"poet: NAME\"",
+  ]
+}
+
+test "a refrain or a rhyme is stated once, before the first line" {
+  kind = each("refrain", "rhyme")
+  late = "a {kind} has to be stated before the poem's first line"
+  expect mistakes("poet: A / a / {kind}: ā / b / {kind}: ā") == ["3: {late}", "5: {late}"]
+  expect mistakes("poet: A / {kind}: \u{200e} / {kind}: ā / a / b")
+    == ["2: this note has nothing after its colon", "3: this poem's {kind} is already stated"]
+  expect mistakes("poet: A / {kind}: ā / a / b / poet: A / {kind}: ā / a / b").is_empty()
+}
+
+test "a refrain needs a word, unless it's a hyphen" {
+  expect mistakes("poet: A / refrain: {each("--", "–", "?", "(1)", "- -")} / a / b")
+    == ["2: a refrain needs a word, or else \"-\" for none"]
+  expect mistakes("poet: A / refrain: {each("-", "\u{200e}- ", "-e-dil")} / a / b").is_empty()
+}
+
+test "a rhyme is one word, and begins at a vowel" {
+  expect mistakes("poet: A / rhyme: {each("-", "1", "ā nī", "-ā-e", "ā,ī")} / a / b")
+    == ["2: a rhyme has to be written as one word"]
+  expect mistakes("poet: A / rhyme: {each("yār", "-nī", "3ā")} / a / b")
+    == ["2: a rhyme has to begin at a vowel"]
+  expect mistakes("poet: A / rhyme: {each("-Ār", "a.i", "ā'ī", "ānī?")} / a / b").is_empty()
+}
+
+test "the table says what a vowel is, so that waits if the table was refused" {
+  expect mistakes("poet: A / rhyme: yā / a / b", Table.parse("ī y")).is_empty()
+  expect mistakes("poet: A / rhyme: yā / refrain: ? / a / b", none)
+    == ["3: a refrain needs a word, or else \"-\" for none"]
+}
+
+test "a note is no part of a couplet" {
+  expect mistakes("poet: A / refrain: hai") == ["1: this poem has no couplets"]
+  expect mistakes("poet: A / rhyme: b / a")
+    == ["2: a rhyme has to begin at a vowel", "3: this line has no partner in its couplet"]
+}
+
+test "a poem whose lines end in a lone CR isn't taken for a refrain" {
+  expect mistakes("poet: A / refrain: hai\ra\rb / c / d") == ["2: lines have to end in LF or CR LF"]
 }

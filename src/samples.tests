@@ -8,7 +8,7 @@ pub const poems_file: Str = embed "../samples/ghazals.txt"
 
 pub fn read(contents: Str) -> List<Ghazal> {
   sound_table = Table.parse(sounds_file)
-  poems.parse("ghazals.txt", contents).map(poem => Ghazal.of(poem, sound_table))
+  poems.parse("ghazals.txt", contents, sound_table).map(poem => Ghazal.of(poem, sound_table))
 }
 
 // A poem to generate. With so few choices, poets often share refrains, rhymes and words.

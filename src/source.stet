@@ -47,7 +47,7 @@ fn is_comment(line: Str) -> Bool { trim(line).starts_with("#") and not has_line_
 pub const line_break_message = "lines have to end in LF or CR LF"
 
 // Lines that end in some other way, such as a lone CR, are read as one. If that were taken for a
-// comment, a heading or a row of sounds, all but the first would be lost.
+// comment, a heading, a note or a row of sounds, all but the first would be lost.
 pub fn has_line_break(line: Str) -> Bool {
   trim(line).chars.any(char => {
     char is '\r' | '\x0b' | '\x0c' | '\u{85}' | '\u{2028}' | '\u{2029}'
@@ -64,6 +64,12 @@ pub fn visible(text: Str) -> Text {
 
 pub fn trim(text: Str) -> Str {
   unicode.trim_where(text, char => char.is_space() or is_invisible(char))
+}
+
+// Divides a line such as "Poet: Mīr" into its label, in small letters, and what follows the colon.
+pub fn labeled(line: Str) -> (Text, Str)? {
+  (label, some(rest)) = trim(line).cut(':') else return none
+  (visible(label).lower_ascii(), trim(rest))
 }
 
 expect lines("\u{feff}a \r\n # note\n\nb # c") == [

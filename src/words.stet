@@ -23,6 +23,9 @@ pub fn split(line: Str, sound_table: Table) -> List<Word> {
   })
 }
 
+// The table doesn't affect how many words there are.
+pub fn count(line: Str) -> Size { spans(line).size }
+
 fn spans(line: Str) -> List<(Size, Size)> {
   var found = List<(Size, Size)>()
   for (at, char) in unicode.char_indices(line) {
