@@ -13,6 +13,8 @@ pub data Ghazal {
   poet_key: Text,  // Names that differ only in their capitals or spacing are one poet's.
   file: Text,
   pattern: Pattern,
+  is_refrain_stated: Bool,
+  is_rhyme_stated: Bool,
   lines: List<Line>,
 }
 
@@ -59,6 +61,8 @@ pub fn Ghazal.of(poem: Poem, sound_table: Table) -> Ghazal {
   }
 
   // What's stated stands, whatever the lines are.
+  claim result.is_refrain_stated == (poem.stated(:refrain) is not none)
+    and result.is_rhyme_stated == (poem.stated(:rhyme) is not none)
   claim if poem.stated(:refrain) is some(text) {
     result.pattern.refrain == notes.refrain_in(text, sound_table)
   }
@@ -75,7 +79,8 @@ pub fn Ghazal.of(poem: Poem, sound_table: Table) -> Ghazal {
   }
 
   rhyming = rhyming_lines(poem, sound_table)
-  found = detect.settle(stated_for(poem, sound_table), rhyming)
+  stated = stated_for(poem, sound_table)
+  found = detect.settle(stated, rhyming)
   var lines = List<Line>()
   for position, verse in poem.lines {
     invariant lines.size == position
@@ -95,7 +100,15 @@ pub fn Ghazal.of(poem: Poem, sound_table: Table) -> Ghazal {
   }
 
   poet_key = unicode.name_key(unicode.words(source.visible(poem.poet)).join(" "))
-  Ghazal { poet: poem.poet, poet_key, file: poem.file, pattern: found, lines }
+  Ghazal {
+    poet: poem.poet,
+    poet_key,
+    file: poem.file,
+    pattern: found,
+    is_refrain_stated: stated.refrain is not none,
+    is_rhyme_stated: stated.rhyme is not none,
+    lines,
+  }
 }
 
 fn stated_for(poem: Poem, sound_table: Table) -> Stated {

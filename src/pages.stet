@@ -3,7 +3,7 @@ import unicode
 import extra/term_ui as ui
 import extra/tui { Run }
 import ./app { App, Page }
-import ./pattern { Pattern }
+import ./ghazal { Ghazal }
 import ./index { Index, Place, refrain_name, rhyme_name }
 import ./scrolling
 import ./verse { bold, dim }
@@ -40,7 +40,7 @@ fn word_page(index: Index, edit app: App, name: Str, spelling: Str, chosen: Size
 fn poem_page(index: Index, edit app: App, name: Str, chosen: Place) {
   poem = index.ghazals[chosen.poem]
   ui.panel(poem.poet, padding: (1, 0), () => {
-    pattern_line(poem.pattern)
+    pattern_line(poem)
     ui.separator()
     row = scrolling.list(name, row_of(poem.lines.size - 1) + 1, row_of(chosen.line), at => {
       if is_gap(at) { ui.label("") } else { verse.line(poem.lines[line_at(at)]) }
@@ -75,7 +75,7 @@ fn flagged_page(index: Index, edit app: App, name: Str, chosen: Size) {
       poem = index.ghazals[place.poem]
       ui.label(poem.poet, style: bold)
       source_line(index, place, :left)
-      pattern_line(poem.pattern)
+      pattern_line(poem)
       verse.line(index.line(place))
       ui.label("")
     }))
@@ -94,13 +94,19 @@ fn source_line(index: Index, place: Place, align: ui.Align) {
   })
 }
 
-fn pattern_line(found: Pattern) {
+fn pattern_line(poem: Ghazal) {
   ui.styled_text([
     Run { text: "Rhyme ", style: dim },
-    Run { text: or_none(rhyme_name(found.rhyme)), style: verse.word_style },
+    Run { text: or_none(rhyme_name(poem.pattern.rhyme)), style: verse.word_style },
+    stated_mark(poem.is_rhyme_stated),
     Run { text: "   Refrain ", style: dim },
-    Run { text: or_none(refrain_name(found.refrain)), style: verse.refrain_style },
+    Run { text: or_none(refrain_name(poem.pattern.refrain)), style: verse.refrain_style },
+    stated_mark(poem.is_refrain_stated),
   ])
+}
+
+fn stated_mark(is_stated: Bool) -> Run {
+  Run { text: if is_stated { " (stated)" } else { "" }, style: dim }
 }
 
 fn or_none(name: Str) -> Text {

@@ -232,6 +232,29 @@ test "f lists every flagged line with its place in the file, and Enter shows it 
     == "! kuchh hamārī ḳhabar nahīñ aati └ doesn't end with the refrain"
 }
 
+test "(stated) follows each part that was stated, and a note isn't shown as a line" {
+  (stated, shown) = each(
+    ("refrain: hai", "Rhyme -ī   Refrain hai (stated)"),
+    ("Rhyme: aanii", "Rhyme -ānī (stated)   Refrain hai"),
+    ("refrain: -\nrhyme: ai", "Rhyme -ai (stated)   Refrain (none) (stated)"),
+    ("refrain: thā", "Rhyme (none)   Refrain thā (stated)"),
+  )
+  poem = "poet: A\n{stated}\nkahānī hai\nzabānī hai\nek\nkabhī hai\ndo\ndil"
+  screen = frame_after(each("\t\r", "f"), poem).text()
+  expect screen.contains("│ {shown}  ") and not screen.contains(stated.lines()[0])
+}
+
+test "a poem is listed under what's stated for it" {
+  poem = "poet: A\nrefrain: -\nrhyme: il\nārzū-e-dil\njustujū-e-dil"
+  screen = frame_after("\r\r", poem).text()
+  expect screen.contains("1 poem: (no refrain) › -il › dil") and screen.contains("f 0 flagged")
+  expect frame_after("\r\r\r", poem).text().contains("dil: 1 couplet by 1 poet")
+
+  unkept = "poet: A\nrefrain: Kyā hai?\nhuā kyā hai\ndavā kyā thā\nek\nvafā kyā thā"
+  listed = frame_after("\r", unkept).text()
+  expect listed.contains("1 poem: kyā hai › (no rhyme)") and listed.contains("f 3 flagged")
+}
+
 // The second line of this poem is flagged, and is line 3 of its file.
 fn flagged_screen(keys: Str, poet: Str, file: Str, columns: Int) -> Text {
   [poem] = samples.read("poet: {poet}\nyār\nghar\nek\npār") else panic("one poem")
