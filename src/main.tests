@@ -60,6 +60,23 @@ test "the problems of every file are reported, and nothing is shown" {
   ]
 }
 
+test "each bad note gets one message, and stops the load" {
+  lines: List<Str> = [
+    "poet: A", "rhyme: yār", "refrain: hai", "refrain: kā", "huā hai", "davā hai", "accept: vafā",
+    "ham haiñ bezār", "accept: bezār", "burā hai", "accept:",
+  ]
+  Fs.write_file("sounds.txt", samples.sounds_file)
+  Fs.write_file("a.txt", lines.join("\n"))
+  expect main() == 1 and Stdout.out.is_empty()
+  expect Stderr.bytes.utf8_lossy().lines() == [
+    "a.txt:2: a rhyme has to begin at a vowel",
+    "a.txt:4: this poem's refrain is already stated",
+    "a.txt:7: the line above doesn't have this word",
+    "a.txt:9: an accept has to be directly under a line that should rhyme",
+    "a.txt:11: this note has nothing after its colon",
+  ]
+}
+
 test "one missing file stops the load, so that its poems aren't quietly left out" {
   _ = Fs.files.swap_remove(each("sounds.txt", "a.txt", "b.txt"))
   expect main() == 1 and Stdout.out.is_empty()

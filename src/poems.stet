@@ -1,5 +1,6 @@
 // Reads a file of poems. Each begins with a line such as "poet: Mīr", and its couplets follow.
 import ./notes { Kind, Note }
+import ./pattern { should_rhyme }
 import ./sounds { Table }
 import ./source { Line, Problem, Refused }
 
@@ -11,7 +12,11 @@ pub data Poem {
 }
 
 // `text` is the line exactly as it's written, and `number` is where it is in the file.
-pub data Verse { text: Text, number: Int }
+pub data Verse {
+  text: Text,
+  number: Int,
+  accept: Text? = none,  // What the note under it says.
+}
 
 pub fn Poem.stated(self, kind: Kind) -> Text? {
   @statements.first_where(note => note.kind == kind)?.text
@@ -33,7 +38,12 @@ spec fn entries_in(lines: [Line]) -> [Entry] {
 spec fn written_out(poem: Poem) -> [Entry] {
   [Entry.poet(poem.poet)]
     + poem.statements.map(note => Entry.note(note.kind, note.text))
-    + poem.lines.map(verse => Entry.verse(verse.text, verse.number))
+    + poem.lines.flat_map(verse => with_its_note(verse))
+}
+
+spec fn with_its_note(verse: Verse) -> [Entry] {
+  line = Entry.verse(verse.text, verse.number)
+  if verse.accept is some(text) { [line, Entry.note(:accept, text)] } else { [line] }
 }
 
 // `file` is the name by which the editor knows the file. `sound_table` is none if it was refused.
@@ -102,16 +112,23 @@ fn parse_poem(
     }
   }
 
-  var poem = Poem { poet, file, lines: [] }
+  var poem = Poem { poet, file, lines: [] }, position = 0, is_under_rhyming = false
   for line in body {
     if notes.on(line) is some(note) {
-      if poem.check(line, note, sound_table) is some(message) {
+      if poem.check(line, note, is_under_rhyming, sound_table) is some(message) {
         problems.push(problem(line, message))
       }
 
-      if poem.stated(note.kind) is none { poem.statements.push(note) }
-    } else if not is_blank(line) {
+      poem.add(note)
+      is_under_rhyming = false
+    } else if is_blank(line) {
+      // A couplet begins here, so a line that's missing doesn't make later notes look misplaced.
+      position += position % 2
+      is_under_rhyming = false
+    } else {
       poem.lines.push(Verse { text: line.text, number: line.number })
+      is_under_rhyming = should_rhyme(position)
+      position += 1
     }
   }
 
@@ -119,17 +136,26 @@ fn parse_poem(
 }
 
 // Returns the first thing that's wrong with a note, if the poem has been read as far as its line.
-fn Poem.check(self, line: Line, note: Note, sound_table: Table?) -> Text? {
+fn Poem.check(self, line: Line, note: Note, is_under_rhyming: Bool, sound_table: Table?) -> Text? {
   if source.has_line_break(line.text) { return source.line_break_message }
   if note.text.is_empty() { return "this note has nothing after its colon" }
-  if not @lines.is_empty() {
-    return "a {note.kind.name} has to be stated before the poem's first line"
-  }
-
-  if @stated(note.kind) is not none { return "this poem's {note.kind.name} is already stated" }
   match note.kind {
+    :accept if is_under_rhyming =>
+      notes.check_accept(note.text, @lines[@lines.size - 1].text, sound_table)
+    :accept => "an accept has to be directly under a line that should rhyme"
+    _ if not @lines.is_empty() => "a {note.kind.name} has to be stated before the poem's first line"
+    _ if @stated(note.kind) is not none => "this poem's {note.kind.name} is already stated"
     :refrain => notes.check_refrain(note.text)
     :rhyme => notes.check_rhyme(note.text, sound_table)
+  }
+}
+
+// A bad statement is kept too, so that a second of its kind is reported.
+fn Poem.add(edit self, note: Note) {
+  if note.kind is :accept {
+    if edit @lines.last() is some(verse) { verse.accept = note.text }
+  } else if @stated(note.kind) is none {
+    @statements.push(note)
   }
 }
 

@@ -145,6 +145,41 @@ test "a note is no part of a couplet" {
     == ["2: a rhyme has to begin at a vowel", "3: this line has no partner in its couplet"]
 }
 
+test "an accept belongs to the line above it, even between the opening lines" {
+  [poem] = read("poet: A\nye dil\n# Why\n Accept:Dil\nghar\n\nek\nrāt hai\naccept: rāt")
+    else panic("one poem")
+  expect poem.lines.map(line => (line.text, line.accept else "none"))
+    == [("ye dil", "Dil"), ("ghar", "none"), ("ek", "none"), ("rāt hai", "rāt")]
+}
+
+test "an accept has to be directly under a line that should rhyme" {
+  (body, number) = each(
+    ("accept: a / a / a", 2),
+    ("rhyme: a / accept: a / a / a", 3),
+    ("a / a /  / accept: a", 5),
+    ("a / accept: a / accept: a / a", 4),
+    ("a / a / a / accept: a / a", 5),
+    ("a / a / poet: B / accept: a / a / a", 5),
+  )
+  expect mistakes("poet: A / {body}")
+    == ["{number}: an accept has to be directly under a line that should rhyme"]
+}
+
+test "an accept gives one word of its line, as the index would spell it" {
+  top = "poet: A / yār / kū-e-Du’ā 1 / accept:"
+  expect mistakes("{top} {each("du'ā", "DU‘a\u{304}", "kū", "du'ā (1)")}").is_empty()
+  expect mistakes("{top} {each("yār", "du'aa", "duā", "ā")}")
+    == ["4: the line above doesn't have this word"]
+  expect mistakes("{top} {each("kū-e", "e du'ā", "1", "-")}", each(Table.parse(""), none))
+    == ["4: an accept has to give just one word"]
+  expect mistakes("{top} yār", none).is_empty()
+}
+
+test "a line that's missing doesn't make a later accept look misplaced" {
+  expect mistakes("poet: A / a / accept: a /  / b / c / accept: c")
+    == ["2: this line has no partner in its couplet"]
+}
+
 test "a poem whose lines end in a lone CR isn't taken for a refrain" {
   expect mistakes("poet: A / refrain: hai\ra\rb / c / d") == ["2: lines have to end in LF or CR LF"]
 }
