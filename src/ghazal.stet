@@ -25,9 +25,17 @@ pub type Role =
   | free  // The first line of a later couplet may end in any way.
   | rhymes(RhymingWord)
   | flagged(Fault)
+  | accepted(RhymingWord)  // It would be flagged, but the editor has given it a word.
 
 // `start` and `end` are byte offsets in the line.
 pub data RhymingWord { spelling: Text, start: Size, end: Size }
+
+pub fn Line.rhyming_word(self) -> read RhymingWord? {
+  match @role {
+    :rhymes(word) | :accepted(word) => word
+    :free | :flagged(_) => none
+  }
+}
 
 pub fn Ghazal.of(poem: Poem, sound_table: Table) -> Ghazal {
   // No line is dropped, moved or changed.
@@ -38,26 +46,38 @@ pub fn Ghazal.of(poem: Poem, sound_table: Table) -> Ghazal {
     line.text == poem.lines[at].text and line.number == poem.lines[at].number
   }
 
-  // Just the first lines of later couplets are free. Any other is flagged if it breaks the pattern.
+  // Just the first lines of later couplets are free. If any other breaks the pattern, it's accepted
+  // if it has a note, and flagged if it hasn't.
   claim every at, line in result.lines { (line.role is :free) == (at >= 2 and at % 2 == 0) }
   claim every at, line in result.lines {
     if line.role is not :free {
-      (line.role is :flagged(_))
-        == not is_kept(result.pattern, words.split(poem.lines[at].text, sound_table))
+      (line.role is :rhymes(_))
+        == is_kept(result.pattern, words.split(poem.lines[at].text, sound_table))
     }
   }
 
-  // A line's rhyming word is the one just before the refrain.
+  claim every at, line in result.lines {
+    if line.role is :flagged(_) { poem.lines[at].accept is none }
+  }
+
+  claim every at, line in result.lines {
+    if line.role is :accepted(word) {
+      poem.lines[at].accept is some(text)
+        and is_given(word, text, words.split(poem.lines[at].text, sound_table), sound_table)
+    }
+  }
+
+  // In a line that keeps the pattern, the rhyming word is the one just before the refrain.
   claim every at, line in result.lines {
     if line.role is :rhymes(word) {
       is_before_refrain(word, words.split(poem.lines[at].text, sound_table), result.pattern)
     }
   }
 
-  // If a rhyme was found for it, more lines keep the pattern than are flagged.
+  // If a rhyme was found for it, more lines keep the pattern than break it.
   claim if poem.stated(:rhyme) is none and not result.pattern.rhyme.is_empty() {
     result.lines.count(line => line.role is :rhymes(_))
-      > result.lines.count(line => line.role is :flagged(_))
+      > result.lines.count(line => line.role is :flagged(_) | :accepted(_))
   }
 
   // What's stated stands, whatever the lines are.
@@ -87,11 +107,11 @@ pub fn Ghazal.of(poem: Poem, sound_table: Table) -> Ghazal {
     invariant lines.count(line => line.role is :rhymes(_))
       == rhyming[..rhyming_among(position)].count(line => is_kept(found, line))
     invariant lines.count(line => line.role is :rhymes(_))
-        + lines.count(line => line.role is :flagged(_))
+        + lines.count(line => line.role is :flagged(_) | :accepted(_))
       == rhyming_among(position)
 
     role: Role = if should_rhyme(position) {
-      role_of(rhyming[(position + 1) / 2], found)
+      role_of(rhyming[(position + 1) / 2], found, verse.accept, sound_table)
     } else {
       :free
     }
@@ -145,27 +165,43 @@ spec fn is_before_refrain(word: RhymingWord, line: [Word], found: Pattern) -> Bo
     and (word.spelling, word.start, word.end) == (line[at].spelling, line[at].start, line[at].end)
 }
 
-fn role_of(line: [Word], found: Pattern) -> Role {
-  claim result is not :free and (result is :flagged(_)) == not is_kept(found, line)
-  claim if result is :rhymes(word) { is_before_refrain(word, line, found) }
-
-  match found.judge(line) {
-    :keeps(at) => {
-      word = line[at]
-      :rhymes(RhymingWord { spelling: word.spelling, start: word.start, end: word.end })
-    }
-    :breaks(fault) => :flagged(fault)
+spec fn is_given(word: RhymingWord, text: Str, line: [Word], sound_table: Table) -> Bool {
+  any at, other in line {
+    notes.is_accepted(text, line, at, sound_table)
+      and (word.spelling, word.start, word.end) == (other.spelling, other.start, other.end)
   }
 }
 
-// Divides the line into what comes before the rhyming word, that word, and what follows, which is
-// the refrain. A line with no rhyming word is all in the first part.
+fn role_of(line: [Word], found: Pattern, accept: Text?, sound_table: Table) -> Role {
+  claim result is not :free and (result is :rhymes(_)) == is_kept(found, line)
+  claim if result is :rhymes(word) { is_before_refrain(word, line, found) }
+  claim if result is :flagged(_) { accept is none }
+  claim if result is :accepted(word) {
+    accept is some(text) and is_given(word, text, line, sound_table)
+  }
+
+  match found.judge(line) {
+    :keeps(at) => :rhymes(RhymingWord.of(line[at]))
+    :breaks(fault) => {
+      text = accept else return :flagged(fault)
+      at = notes.find_accepted(text, line, sound_table) else panic("the note was checked")
+      :accepted(RhymingWord.of(line[at]))
+    }
+  }
+}
+
+fn RhymingWord.of(word: Word) -> RhymingWord {
+  RhymingWord { spelling: word.spelling, start: word.start, end: word.end }
+}
+
+// Divides the line into what comes before the rhyming word, that word, and what follows. A line
+// with no rhyming word is all in the first part.
 pub fn Line.parts(self) -> (Str, Str, Str) {
   claim result.0.bytes + result.1.bytes + result.2.bytes == @text.bytes
-  claim if @role is :rhymes(word) {
+  claim if @role is :rhymes(word) | :accepted(word) {
     result.0.size == word.start and result.1.size == word.end - word.start
   }
 
-  :rhymes(word) = @role else return (@text, "", "")
+  word = @rhyming_word() else return (@text, "", "")
   (@text[..word.start], @text[word.start..word.end], @text[word.end..])
 }

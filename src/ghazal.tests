@@ -50,12 +50,16 @@ test "a soft hyphen doesn't make a refrain of half a word" {
 }
 
 // Takes the lines that should rhyme. Returns "RHYME|REFRAIN|" and then each one's rhyming word, or
-// a ! if it's flagged.
+// a ! if it's flagged. An accepted word has a ~ before it.
 fn summary(rhyming: [Str], stated: Str = "") -> Text {
   file = "poet: A\n{stated}\n{rhyming[0]}\n{rhyming[1..].join("\nek\n")}"
   [poem] = samples.read(file) else panic("one poem")
   marks = poem.lines.filter(line => line.role is not :free).map(line => {
-    if line.role is :rhymes(word) { word.spelling } else { "!" }
+    match line.role {
+      :rhymes(word) => word.spelling
+      :accepted(word) => "~{word.spelling}"
+      else => "!"
+    }
   })
 
   "{poem.pattern.rhyme.join("")}|{poem.pattern.refrain.join(" ")}|{marks.join(" ")}"
@@ -103,6 +107,7 @@ fn judgment(line: Line) -> Text {
     :free => "free"
     :rhymes(word) => "{word.spelling}, written {line.parts().1}"
     :flagged(fault) => fault.message
+    :accepted(word) => "{word.spelling}, accepted"
   }
 }
 
@@ -164,4 +169,48 @@ test "stating what would be found changes nothing" (draft: samples.Draft) {
   [stated] = samples.read("{top}\n{each(refrain, rhyme, "{rhyme}\n{refrain}")}\n{body}")
     else panic("one poem")
   expect stated.pattern == plain.pattern and stated.lines.map(judgment) == plain.lines.map(judgment)
+}
+
+test "a line that would be flagged is accepted, and one that wouldn't is left alone" {
+  expect summary([
+    "phir mujhe dīda-e-tar yād āyā",
+    "dil jigar tishna-e-fariyād āyā\naccept: fariyād",
+    "phir tirā vaqt-e-safar yād āyā",
+  ]) == "ar|yād āyā|tar ~fariyād safar"
+  expect summary(["ye dil kyā hai\naccept: Dil", "davā kyā hai", "vafā kyā hai\naccept: kyā"])
+    == "ā|kyā hai|~dil davā vafā"
+}
+
+test "a line is accepted if it breaks what's stated, or its poem has no rhyme" {
+  expect summary(["zabānī hai", "kabhī hai\naccept: kabhī"], "rhyme: ānī")
+    == "ānī|hai|zabānī ~kabhī"
+  expect summary(["dil hai\naccept: dil", "ghar hai"]) == "|hai|~dil !"
+}
+
+test "if a line has the accepted word twice, the last is meant" {
+  [poem] = samples.read("poet: A\ndil hī to Dil, hai\naccept: dil\nghar") else panic("one poem")
+  expect poem.lines[0].parts() == ("dil hī to ", "Dil", ", hai")
+}
+
+test "accepting any lines changes no pattern and no other line" (
+  draft: samples.Draft,
+  choices: List<u8?>,
+) {
+  stated = each("", "refrain: hai", "rhyme: ār")
+  lines = samples.write([draft]).lines()[1..].map(line => "{line}")
+  [plain] = samples.read("poet: A\n{stated}\n{lines.join("\n")}") else panic("one poem")
+  var file = "poet: A\n{stated}\n", expected = plain.lines.map(judgment)
+  for at, line in lines {
+    file.add("{line}\n")
+    if plain.lines[at].role is not :free and choices.get(at) is some(some(choice)) {
+      spellings = line.words().list()
+      word = spellings[choice % spellings.size]
+      file.add("accept: {word}\n")
+      if plain.lines[at].role is :flagged(_) { expected[at] = "{word}, accepted" }
+    }
+  }
+
+  [noted] = samples.read(file) else panic("one poem")
+  expect noted.pattern == plain.pattern and noted.lines.map(judgment) == expected
+  expect noted.lines.map(line => line.text) == lines
 }

@@ -120,7 +120,7 @@ fn gather(ghazals: [Ghazal]) -> Map<Text, Gathering> {
     for at, line in current.lines {
       invariant is_gathered_up_to(gatherings, ghazals, poem, at)
 
-      :rhymes(word) = line.role else continue
+      word = line.rhyming_word() else continue
       edit gathering = gatherings.get_or_insert(word.spelling, Gathering {})
       gathering.add(Place { poem, line: at }, ghazals)
     }
@@ -239,16 +239,21 @@ fn group_by_word(ghazals: [Ghazal], poems: [Place]) -> Map<Text, List<Place>> {
     invariant every earlier in poems[..done] { is_grouped(groups, ghazals, earlier.poem) }
 
     lines = ghazals[opening.poem].lines
-    if not lines.any(line => line.role is :rhymes(_)) { groups.get_or_insert("", []).push(opening) }
+    if not lines.any(line => line.rhyming_word() is not none) {
+      groups.get_or_insert("", []).push(opening)
+    }
+
     for at, line in lines {
       invariant has_only_users(groups, poems, ghazals)
       invariant every earlier in poems[..done] { is_grouped(groups, ghazals, earlier.poem) }
       invariant if has_no_word(ghazals, opening.poem) { has_user(groups, "", opening.poem) }
       invariant every before in lines[..at] {
-        if before.role is :rhymes(word) { has_user(groups, word.spelling, opening.poem) }
+        if before.role is :rhymes(word) | :accepted(word) {
+          has_user(groups, word.spelling, opening.poem)
+        }
       }
 
-      :rhymes(word) = line.role else continue
+      word = line.rhyming_word() else continue
       edit users = groups.get_or_insert(word.spelling, [])
       if users.last()?.poem != opening.poem { users.push(Place { poem: opening.poem, line: at }) }
     }

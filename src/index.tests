@@ -222,3 +222,17 @@ test "a poem with a stated pattern shares the headings of those that have it any
   expect (refrain.name, refrain.poems.size) == ("kyā hai", 4)
   expect refrain.below.map(rhyme => (rhyme.name, rhyme.poems.size)) == [("-ā", 3), ("-ū", 1)]
 }
+
+test "a poem is listed under an accepted word, which gathers the couplet" {
+  index = Index.new(samples.read("{samples.licensed_poem}\npoet: A\nfariyād\nshād"))
+  refrain = index.refrains[0]
+  expect refrain.name == "yād āyā" and names(refrain.below) == ["-ar"]
+  expect names(refrain.below[0].below) == ["fariyād", "safar", "tar"] and index.flagged.is_empty()
+  expect poets(index, gathered(index, "fariyād").couplets) == ["A", "Ġhālib"]
+}
+
+test "a poem whose only words are accepted is under them, and its couplet is gathered once" {
+  index = Index.new(samples.read("poet: A\nye dil\naccept: dil\ndil hai\naccept: dil"))
+  expect names(index.refrains[0].below[0].below) == ["dil"]
+  expect gathered(index, "dil").couplets.size == 1
+}

@@ -19,7 +19,7 @@ spec fn lists_flagged(places: [Place], ghazals: [Ghazal]) -> Bool {
 spec fn rhymes_on(ghazals: [Ghazal], place: Place, spelling: Text) -> Bool {
   place.poem < ghazals.size
     and place.line < ghazals[place.poem].lines.size
-    and ghazals[place.poem].lines[place.line].role is :rhymes(word)
+    and ghazals[place.poem].lines[place.line].role is :rhymes(word) | :accepted(word)
     and word.spelling == spelling
 }
 
@@ -52,7 +52,7 @@ spec fn is_gathered(
 ) -> Bool {
   if 0 <= poem < ghazals.size
       and 0 <= at < ghazals[poem].lines.size
-      and ghazals[poem].lines[at].role is :rhymes(word) {
+      and ghazals[poem].lines[at].role is :rhymes(word) | :accepted(word) {
     gatherings.get(word.spelling) is some(gathering) and has_couplet(gathering.couplets, poem, at)
   }
 }
@@ -103,7 +103,9 @@ spec fn lists_words(words: [Heading], poems: [Place], ghazals: [Ghazal]) -> Bool
       opening.poem < ghazals.size
         and (if has_no_word(ghazals, opening.poem) { is_under("", words, opening.poem) })
         and every line in ghazals[opening.poem].lines {
-          if line.role is :rhymes(word) { is_under(word.spelling, words, opening.poem) }
+          if line.role is :rhymes(word) | :accepted(word) {
+            is_under(word.spelling, words, opening.poem)
+          }
         }
     }
 }
@@ -117,5 +119,6 @@ spec fn is_under(name: Text, words: [Heading], poem: Int) -> Bool {
 }
 
 spec fn has_no_word(ghazals: [Ghazal], poem: Int) -> Bool {
-  0 <= poem < ghazals.size and every line in ghazals[poem].lines { line.role is not :rhymes(_) }
+  0 <= poem < ghazals.size
+    and every line in ghazals[poem].lines { line.role is :free | :flagged(_) }
 }

@@ -52,7 +52,7 @@ fn poem_page(index: Index, edit app: App, name: Str, chosen: Place) {
     source_line(index, chosen, :right)
   })
 
-  if index.line(chosen).role is :rhymes(word)
+  if index.line(chosen).rhyming_word() is some(word)
       and ui.is_pressed(:enter, help: "open {word.spelling}") {
     app.open(:word(word.spelling))
   }

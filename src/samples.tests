@@ -6,6 +6,16 @@ import ./sounds { Table }
 pub const sounds_file: Str = embed "../samples/sounds.txt"
 pub const poems_file: Str = embed "../samples/ghazals.txt"
 
+pub const licensed_poem = """
+  poet: Ġhālib
+  phir mujhe dīda-e-tar yād āyā
+  dil jigar tishna-e-fariyād āyā
+  accept: fariyād
+
+  dam liyā thā na qayāmat ne hanūz
+  phir tirā vaqt-e-safar yād āyā
+  """
+
 pub fn read(contents: Str) -> List<Ghazal> {
   sound_table = Table.parse(sounds_file)
   poems.parse("ghazals.txt", contents, sound_table).map(poem => Ghazal.of(poem, sound_table))

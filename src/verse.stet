@@ -8,6 +8,7 @@ import ./index { Index, Place }
 pub const word_style = Style { color: :yellow, bold: true }
 pub const refrain_style = Style { color: :cyan, italic: true }
 pub const flag_style = Style { color: :red }
+const accepted_style = Style { color: :green }
 pub const bold = Style { bold: true }
 pub const dim = Style { dim: true }
 
@@ -17,18 +18,26 @@ pub fn couplet(index: Index, place: Place) {
   for at in first..=first + 1 { line(index.line(Place { ..place, line: at })) }
 }
 
-// A flag goes in the margin and its reason below, so that the line itself is left alone.
+// A mark goes in the margin and its reason below, so that the line itself is left alone.
 pub fn line(shown: Line) {
   (before, word, after) = shown.parts()
+  (mark, reason, style): (Str, Str, Style) = match shown.role {
+    :flagged(fault) => ("!", fault.message, flag_style)
+    :accepted(_) => ("~", "accepted by the editor", accepted_style)
+    :free | :rhymes(_) => ("", "", Style {})
+  }
+
+  // What follows an accepted word may not be the refrain.
+  after_style = if shown.role is :rhymes(_) { refrain_style } else { Style {} }
   ui.row(() => {
-    ui.label(if shown.role is :flagged(_) { "!" } else { "" }, style: flag_style, width: :fixed(2))
+    ui.label(mark, style: style, width: :fixed(2))
     ui.column(width: :fill, () => {
       ui.styled_text([
         Run { text: unbroken(before) },
         Run { text: word, style: word_style },
-        Run { text: unbroken(after), style: refrain_style },
+        Run { text: unbroken(after), style: after_style },
       ])
-      if shown.role is :flagged(fault) { ui.text("└ {fault.message}", style: flag_style) }
+      if not reason.is_empty() { ui.text("└ {reason}", style: style) }
     })
   })
 }

@@ -255,6 +255,22 @@ test "a poem is listed under what's stated for it" {
   expect listed.contains("1 poem: kyā hai › (no rhyme)") and listed.contains("f 3 flagged")
 }
 
+// Opens the word "fariyād" in the licensed poem.
+const fariyad = "\r\r\r"
+
+test "an accepted line has ~ beside it and says so, wherever it's shown" {
+  screen = frame_after(each("", "\t\r", fariyad), samples.licensed_poem).text()
+  expect screen.contains("│   phir mujhe dīda-e-tar yād āyā ")
+  expect screen.contains("│ ~ dil jigar tishna-e-fariyād āyā ")
+  expect screen.count("└ accepted by the editor") == 1
+  expect not screen.contains("!") and not screen.contains("accept:")
+}
+
+test "an accepted word opens from the index, and from its line" {
+  screen = frame_after(each(fariyad, "\t\r{down}\r"), samples.licensed_poem).text()
+  expect screen.contains("fariyād: 1 couplet by 1 poet")
+}
+
 // The second line of this poem is flagged, and is line 3 of its file.
 fn flagged_screen(keys: Str, poet: Str, file: Str, columns: Int) -> Text {
   [poem] = samples.read("poet: {poet}\nyār\nghar\nek\npār") else panic("one poem")

@@ -46,6 +46,6 @@ spec fn is_grouped(groups: Map<Text, List<Place>>, ghazals: [Ghazal], poem: Int)
   0 <= poem < ghazals.size
     and (if has_no_word(ghazals, poem) { has_user(groups, "", poem) })
     and every line in ghazals[poem].lines {
-      if line.role is :rhymes(word) { has_user(groups, word.spelling, poem) }
+      if line.role is :rhymes(word) | :accepted(word) { has_user(groups, word.spelling, poem) }
     }
 }
