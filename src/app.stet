@@ -1,11 +1,12 @@
 // Where the reader is in the index. This module knows nothing about the screen.
+import ./ghazal { Ruling }
 import ./index { Heading, Index, Place, find }
 
 // Each of these is a column of the index.
 pub type Level = refrain | rhyme | word
 
 // What a page shows. A word is known by its spelling, and a poem by its position in the index.
-pub type Subject = word(Text) | poem(Size) | flagged
+pub type Subject = word(Text) | poem(Size) | lines(Ruling)
 
 pub data Page { subject: Subject, chosen: Size = 0 }
 

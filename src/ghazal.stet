@@ -30,6 +30,15 @@ pub type Role =
 // `start` and `end` are byte offsets in the line.
 pub data RhymingWord { spelling: Text, start: Size, end: Size }
 
+// What becomes of a line that breaks its poem's pattern.
+pub type Ruling = flagged | accepted
+
+pub table has_ruling(role: Role, ruling: Ruling) -> Bool {
+  :flagged(_)  | :flagged  => true
+  :accepted(_) | :accepted => true
+  _            | _         => false
+}
+
 pub fn Line.rhyming_word(self) -> read RhymingWord? {
   match @role {
     :rhymes(word) | :accepted(word) => word

@@ -2,7 +2,7 @@
 part index_rules, proofs/index
 
 import unicode
-import ./ghazal { Ghazal, Line }
+import ./ghazal { Ghazal, Line, Role, Ruling, has_ruling }
 import ./sounds { Sound, is_vowel }
 
 // A line of a poem, by their positions in the index.
@@ -23,8 +23,9 @@ pub type Index {
   pub readonly refrains: List<Heading>,
   pub readonly gatherings: Map<Text, Gathering>,  // The keys are the rhyming words' spellings.
   pub readonly flagged: List<Place>,
+  pub readonly accepted: List<Place>,
 }
-  claim lists_flagged(@flagged, @ghazals)
+  claim lists_ruled(@flagged, @ghazals, :flagged) and lists_ruled(@accepted, @ghazals, :accepted)
 
   // A word has every couplet that rhymes on it, once, and no others.
   claim has_only_its_couplets(@gatherings, @ghazals) and has_each_once(@gatherings)
@@ -48,8 +49,9 @@ pub fn Index.new(take ghazals: List<Ghazal>) -> Index {
   openings = List.filled_by(sorted.size, poem => Place { poem, line: 0 })
   refrains = refrain_headings(sorted, openings)
   gatherings = gather(sorted)
-  flagged = flagged_lines(sorted)
-  Index { ghazals: sorted, refrains, gatherings, flagged }
+  flagged = ruled_lines(sorted, :flagged)
+  accepted = ruled_lines(sorted, :accepted)
+  Index { ghazals: sorted, refrains, gatherings, flagged, accepted }
 }
 
 pub fn Index.line(self, place: Place) -> read Line { @ghazals[place.poem].lines[place.line] }
@@ -92,18 +94,18 @@ fn by_poet(take ghazals: List<Ghazal>) -> List<Ghazal> {
   sorted
 }
 
-fn flagged_lines(ghazals: [Ghazal]) -> List<Place> {
-  claim every place in result { is_flagged(ghazals, place) }
+fn ruled_lines(ghazals: [Ghazal], ruling: Ruling) -> List<Place> {
+  claim every place in result { is_ruled(ghazals, place, ruling) }
   claim every poem, current in ghazals {
     every at, line in current.lines {
-      if line.role is :flagged(_) { result.has(Place { poem, line: at }) }
+      if has_ruling(line.role, ruling) { result.has(Place { poem, line: at }) }
     }
   }
 
   var found = List<Place>()
   for poem, current in ghazals {
     for at, line in current.lines {
-      if line.role is :flagged(_) { found.push(Place { poem, line: at }) }
+      if has_ruling(line.role, ruling) { found.push(Place { poem, line: at }) }
     }
   }
 

@@ -1,17 +1,23 @@
 // What the index has to hold, in terms that its claims use.
 part of index
 
-spec fn is_flagged(ghazals: [Ghazal], place: Place) -> Bool {
-  place.poem < ghazals.size
-    and place.line < ghazals[place.poem].lines.size
-    and ghazals[place.poem].lines[place.line].role is :flagged(_)
+spec fn is_role_for(role: Role, ruling: Ruling) -> Bool {
+  if ruling is :flagged { role is :flagged(_) } else { role is :accepted(_) }
 }
 
-// It has every flagged line, and no others.
-spec fn lists_flagged(places: [Place], ghazals: [Ghazal]) -> Bool {
-  (every place in places { is_flagged(ghazals, place) }) and every poem, current in ghazals {
+spec fn is_ruled(ghazals: [Ghazal], place: Place, ruling: Ruling) -> Bool {
+  place.poem < ghazals.size
+    and place.line < ghazals[place.poem].lines.size
+    and is_role_for(ghazals[place.poem].lines[place.line].role, ruling)
+}
+
+// It has every flagged line or every accepted one, and no others.
+spec fn lists_ruled(places: [Place], ghazals: [Ghazal], ruling: Ruling) -> Bool {
+  (every place in places { is_ruled(ghazals, place, ruling) }) and every poem, current in ghazals {
     every at, line in current.lines {
-      if line.role is :flagged(_) { places.any(place => place.poem == poem and place.line == at) }
+      if is_role_for(line.role, ruling) {
+        places.any(place => place.poem == poem and place.line == at)
+      }
     }
   }
 }

@@ -184,6 +184,18 @@ test "the table is skipped if any path or link names it again among the poems" {
   expect Stderr.bytes.is_empty()
 }
 
+test "accepting a line of the samples takes it from the flagged lines to the accepted ones" {
+  var lines = samples.poems_file.lines()
+  lines.insert(135, "accept: rāt")
+  Fs.write_file("sounds.txt", samples.sounds_file)
+  Fs.write_file("copy.txt", lines.join("\n"))
+  index = load_named(["sounds.txt", "copy.txt", "sounds.txt"]) else panic("they're good")
+  expect index.flagged.map(place => index.line(place).number) == [142]
+  expect index.accepted.map(place => index.line(place).number) == [135]
+  gathering = index.gatherings["rāt"]
+  expect gathering.couplets.size == 1 and gathering.poet_count == 1
+}
+
 test "a copy of the table is read as poems" {
   Fs.write_file("copy.txt", "ā aa")
   expect load_named(["sounds.txt", "a.txt", "copy.txt"]) is none

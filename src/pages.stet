@@ -3,7 +3,7 @@ import unicode
 import extra/term_ui as ui
 import extra/tui { Run }
 import ./app { App, Page }
-import ./ghazal { Ghazal }
+import ./ghazal { Ghazal, Ruling }
 import ./index { Index, Place, refrain_name, rhyme_name }
 import ./scrolling
 import ./verse { bold, dim }
@@ -14,7 +14,7 @@ pub fn show(index: Index, edit app: App, page: Page) {
   match page.subject {
     :word(spelling) => word_page(index, edit app, name, spelling, page.chosen)
     :poem(poem) => poem_page(index, edit app, name, Place { poem, line: page.chosen })
-    :flagged => flagged_page(index, edit app, name, page.chosen)
+    :lines(ruling) => lines_page(index, edit app, name, ruling, page.chosen)
   }
 
   if ui.is_pressed(:escape, help: "back") or ui.is_pressed(:left) { app.close_page() }
@@ -66,12 +66,18 @@ fn row_of(line: Size) -> Size { line + line / 2 }
 // For a gap, this is the line below it.
 fn line_at(row: Size) -> Size { row - row / 3 }
 
-fn flagged_page(index: Index, edit app: App, name: Str, chosen: Size) {
-  flagged = index.flagged
-  ui.panel(flagged.size.with_noun("flagged line", "flagged lines"), padding: (1, 0), () => {
-    if flagged.is_empty() { ui.text("Every poem keeps its pattern.") }
-    app.choose_on_page(scrolling.list(name, flagged.size, chosen, at => {
-      place = flagged[at]
+fn lines_page(index: Index, edit app: App, name: Str, ruling: Ruling, chosen: Size) {
+  places = if ruling is :flagged { index.flagged[..] } else { index.accepted[..] }
+  title = places.size.with_noun("{ruling.name} line", "{ruling.name} lines")
+  ui.panel(title, padding: (1, 0), () => {
+    if index.flagged.is_empty() and index.accepted.is_empty() {
+      ui.text("Every poem keeps its pattern.")
+    } else if places.is_empty() {
+      ui.text("No line is {ruling.name}.")
+    }
+
+    app.choose_on_page(scrolling.list(name, places.size, chosen, at => {
+      place = places[at]
       poem = index.ghazals[place.poem]
       ui.label(poem.poet, style: bold)
       source_line(index, place, :left)
@@ -81,8 +87,8 @@ fn flagged_page(index: Index, edit app: App, name: Str, chosen: Size) {
     }))
   })
 
-  if not flagged.is_empty() and ui.is_pressed(:enter, help: "read the poem") {
-    app.open_poem(flagged[chosen])
+  if not places.is_empty() and ui.is_pressed(:enter, help: "read the poem") {
+    app.open_poem(places[chosen])
   }
 }
 

@@ -43,7 +43,11 @@ fn index_keys(index: Index, edit app: App) {
 
   if ui.is_pressed(:char('/'), help: "find") { app.start_finding() }
   if ui.is_pressed(:char('f'), help: "{index.flagged.size.with_commas()} flagged") {
-    app.open(:flagged)
+    app.open(:lines(:flagged))
+  }
+
+  if ui.is_pressed(:char('a'), help: "{index.accepted.size.with_commas()} accepted") {
+    app.open(:lines(:accepted))
   }
 
   keep_focus_on(if app.is_in_poems { "poems" } else { app.level.name })

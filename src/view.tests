@@ -28,8 +28,8 @@ fn frame_after(keys: Str, poems: Str = samples.poems_file, size: (Int, Int) = (8
 fn screen_after(keys: Str) -> Text { frame_after(keys).text() }
 
 // Returns the words of the selected item.
-fn selected_after(keys: Str) -> Text {
-  ui.highlighted_text(frame_after(keys)).words().list().join(" ")
+fn selected_after(keys: Str, poems: Str = samples.poems_file) -> Text {
+  ui.highlighted_text(frame_after(keys, poems)).words().list().join(" ")
 }
 
 test "a refrain shows every poem that shares it" {
@@ -271,6 +271,21 @@ test "an accepted word opens from the index, and from its line" {
   expect screen.contains("fariyād: 1 couplet by 1 poet")
 }
 
+test "a lists every accepted line as f lists the flagged ones, and Enter shows it in its poem" {
+  poem =
+    "poet: A\nrhyme: ā\nye dil kyā hai\naccept: Dil\ndavā kyā hai\nek\nvafā kyā hai\naccept: kyā"
+  line = "~ ye dil kyā hai └ accepted by the editor"
+  expect frame_after("", poem).text().contains("f 0 flagged  a 1 accepted")
+  expect frame_after("a", poem).text().contains("1 accepted line ")
+  expect selected_after("a", poem) == "A ghazals.txt:3 Rhyme -ā (stated) Refrain kyā hai {line}"
+  expect selected_after("a\r", poem) == line
+}
+
+test "an empty list doesn't say that every poem keeps its pattern if one doesn't" {
+  expect frame_after("f\r", samples.licensed_poem).text().contains("No line is flagged.")
+  expect screen_after("a\r").contains("No line is accepted.")
+}
+
 // The second line of this poem is flagged, and is line 3 of its file.
 fn flagged_screen(keys: Str, poet: Str, file: Str, columns: Int) -> Text {
   [poem] = samples.read("poet: {poet}\nyār\nghar\nek\npār") else panic("one poem")
@@ -331,6 +346,7 @@ table Press | keys: Str {
   escape    | "\x1b"
   find      | "/"
   flagged   | "f"
+  accepted  | "a"
   letter    | "d"
 }
 
@@ -339,7 +355,9 @@ test "no keys can leave the reader lost, on a screen of any size" (
   presses: List<Press>,
   size: (u8, u8),
 ) {
-  index = Index.new(samples.read("poet: A\nyār\npār\n{samples.write(drafts)}"))
+  index = Index.new(
+    samples.read("poet: A\nyār\npār\n{each("", samples.licensed_poem)}\n{samples.write(drafts)}")
+  )
   var app = App.new(), session = ui.Session.new((Int(size.0) % 100, Int(size.1) % 40))
   for press in presses {
     session.send_keys(press.keys, uses_alt: false)
