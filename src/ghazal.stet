@@ -83,6 +83,15 @@ pub fn Ghazal.of(poem: Poem, sound_table: Table) -> Ghazal {
     }
   }
 
+  // A line's role depends on no other line's accept, and the pattern depends on none at all.
+  claim every at, line in result.lines {
+    if line.role is not :free {
+      verse = poem.lines[at]
+      line.role
+        == role_of(words.split(verse.text, sound_table), result.pattern, verse.accept, sound_table)
+    }
+  }
+
   // If a rhyme was found for it, more lines keep the pattern than break it.
   claim if poem.stated(:rhyme) is none and not result.pattern.rhyme.is_empty() {
     result.lines.count(line => line.role is :rhymes(_))
@@ -141,6 +150,9 @@ pub fn Ghazal.of(poem: Poem, sound_table: Table) -> Ghazal {
 }
 
 fn stated_for(poem: Poem, sound_table: Table) -> Stated {
+  claim (result.refrain is none) == (poem.stated(:refrain) is none)
+  claim (result.rhyme is none) == (poem.stated(:rhyme) is none)
+
   Stated {
     refrain: poem.stated(:refrain).map(text => notes.refrain_in(text, sound_table)),
     rhyme: poem.stated(:rhyme).map(text => notes.rhyme_in(text, sound_table)),

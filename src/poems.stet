@@ -113,20 +113,26 @@ fn parse_poem(
   }
 
   var poem = Poem { poet, file, lines: [] }, position = 0, is_under_rhyming = false
-  for line in body {
+  for at, line in body {
+    invariant if is_under_rhyming { poem.lines.last() is some(verse) and verse.accept is none }
+    invariant if problems.is_empty() {
+      written_out(poem) == [entry_of(top)] + entries_in(body[..at])
+    }
+
+    proof one_more_entry(body, at)
     if notes.on(line) is some(note) {
       if poem.check(line, note, is_under_rhyming, sound_table) is some(message) {
         problems.push(problem(line, message))
       }
 
-      poem.add(note)
+      poem.add_note(note)
       is_under_rhyming = false
     } else if is_blank(line) {
       // A couplet begins here, so a line that's missing doesn't make later notes look misplaced.
       position += position % 2
       is_under_rhyming = false
     } else {
-      poem.lines.push(Verse { text: line.text, number: line.number })
+      poem.add_verse(line)
       is_under_rhyming = should_rhyme(position)
       position += 1
     }
@@ -137,6 +143,14 @@ fn parse_poem(
 
 // Returns the first thing that's wrong with a note, if the poem has been read as far as its line.
 fn Poem.check(self, line: Line, note: Note, is_under_rhyming: Bool, sound_table: Table?) -> Text? {
+  claim if result is none {
+    if note.kind is :accept {
+      is_under_rhyming
+    } else {
+      @lines.is_empty() and @stated(note.kind) is none
+    }
+  }
+
   if source.has_line_break(line.text) { return source.line_break_message }
   if note.text.is_empty() { return "this note has nothing after its colon" }
   match note.kind {
@@ -150,12 +164,32 @@ fn Poem.check(self, line: Line, note: Note, is_under_rhyming: Bool, sound_table:
   }
 }
 
+fn Poem.add_verse(edit self, line: Line) {
+  claim written_out(self) == written_out(old self) + [Entry.verse(line.text, line.number)]
+  claim @file == old @file and @lines.last() is some(verse) and verse.accept is none
+
+  @lines.push(Verse { text: line.text, number: line.number })
+}
+
 // A bad statement is kept too, so that a second of its kind is reported.
-fn Poem.add(edit self, note: Note) {
+fn Poem.add_note(edit self, note: Note) {
+  claim @file == old @file
+  claim if has_room_for(old self, note.kind) {
+    written_out(self) == written_out(old self) + [Entry.note(note.kind, note.text)]
+  }
+
   if note.kind is :accept {
     if edit @lines.last() is some(verse) { verse.accept = note.text }
   } else if @stated(note.kind) is none {
     @statements.push(note)
+  }
+}
+
+spec fn has_room_for(poem: Poem, kind: Kind) -> Bool {
+  if kind is :accept {
+    poem.lines.last() is some(verse) and verse.accept is none
+  } else {
+    poem.lines.is_empty() and poem.stated(kind) is none
   }
 }
 
@@ -185,4 +219,10 @@ proof fn entries_join(earlier: [Line], top: Line, body: [Line]) {
   require poet_named(top) is not none
   claim entries_in(earlier + [top] + body)
     == entries_in(earlier) + [entry_of(top)] + entries_in(body)
+}
+
+proof fn one_more_entry(lines: [Line], at: Size) {
+  require at < lines.size
+  claim entries_in(lines[..at + 1])
+    == entries_in(lines[..at]) + if is_blank(lines[at]) { [] } else { [entry_of(lines[at])] }
 }
