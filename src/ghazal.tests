@@ -214,3 +214,25 @@ test "accepting any lines changes no pattern and no other line" (
   expect noted.pattern == plain.pattern and noted.lines.map(judgment) == expected
   expect noted.lines.map(line => line.text) == lines
 }
+
+test "whatever a note says, its file is refused or is shown as written" (text: Text) {
+  said = text.replace("\n", " ")
+  line = "<{said}>"
+  file = each(
+    "refrain: {said}\n{line}\ndil",
+    "rhyme: {said}\n{line}\ndil",
+    "rhyme: ā{said}\n{line}\ndil",
+    "{line}\naccept: {said}\ndil",
+  )
+  found = samples.read("poet: A\n{file}") catch _ { return }
+  expect found[0].lines.map(shown => shown.text) == [line, "dil"]
+}
+
+test "any word of a line can be accepted as the index would spell it" (text: Text) {
+  line = "<{text.replace("\n", " ")}>"
+  for word in words.split(line, Table.parse(samples.sounds_file)).first_items(5) {
+    [poem] = samples.read("poet: A\nrefrain: kyā kyā kyā\n{line}\naccept: {word.spelling}\ndil")
+      else panic("one poem")
+    expect poem.lines[0].role is :accepted(found) and found.spelling == word.spelling
+  }
+}

@@ -169,6 +169,16 @@ test "a character that can't be seen changes nothing, wherever it is in either f
     poet: mīr dard
     du'ā hai
     gila hai
+    poet: A
+    refrain: -
+    rhyme: -aa
+    gila
+    ye dil
+    accept: ye
+    poet: B
+    refrain: kyā hai
+    huā kyā hai
+    davā kyā thā
     """
   expected = outline(sounds_file, poems_file)
   for (at, _) in unicode.char_indices("{sounds_file}.") {

@@ -183,3 +183,63 @@ test "a line that's missing doesn't make a later accept look misplaced" {
 test "a poem whose lines end in a lone CR isn't taken for a refrain" {
   expect mistakes("poet: A / refrain: hai\ra\rb / c / d") == ["2: lines have to end in LF or CR LF"]
 }
+
+// A line of a file. Only a note has a label, and a bad one is a mistake wherever it stands.
+table Row      | text: Str         | label: Str | is_bad: Bool {
+  heading      | "poet: A"         | ""         | false
+  with_word    | "yār hai"         | ""         | false
+  other_word   | "dil hai"         | ""         | false
+  blank        | ""                | ""         | false
+  comment      | "# accept: yār"   | ""         | false
+  good_accept  | "accept: Yār"     | "accept"   | false
+  good_refrain | "refrain: -"      | "refrain"  | false
+  good_rhyme   | "rhyme: -ār"      | "rhyme"    | false
+  bad_accept   | "accept: yār hai" | "accept"   | true
+  bad_refrain  | "refrain:"        | "refrain"  | true
+  bad_rhyme    | "rhyme: yār"      | "rhyme"    | true
+}
+
+// Whether the last row is a bad note, written from README.md's account of the rules.
+fn ends_in_bad_note(rows: [Row]) -> Bool {
+  note = rows[rows.size - 1]
+  top = rows.find_last(:heading) else return true
+  above = rows[top + 1..rows.size - 1].filter(row => row is not :comment)
+  verse_count = above.count(row => row is :with_word | :other_word)
+  if note.is_bad { return true }
+  if note.label != "accept" {
+    return verse_count > 0 or above.any(row => row.label == note.label)
+  }
+
+  stanza = above[(above.find_last(:blank) else 0)..]
+  in_stanza = stanza.count(row => row is :with_word | :other_word)
+  above.last() != :with_word or (verse_count > 1 and in_stanza % 2 == 1)
+}
+
+test "just the bad notes are reported, once each, in every short file" {
+  set_time_limit(120s)
+  opening: List<Row> = [:heading, :with_word]
+  start = opening[..each(0..=2)]
+  sound_table: Table? = Table.parse("")
+  for number in 0..Row.all.size.pow(4) {
+    rows =
+      start + [0, 1, 2, 3].map(place => Row.all[number / Row.all.size.pow(place) % Row.all.size])
+    found = mistakes(rows.map(row => row.text).join(" / "), sound_table)
+    for at, row in rows {
+      if row.label.is_empty() { continue }
+      expect found.count(message => message.starts_with("{at + 1}:"))
+        == if ends_in_bad_note(rows[..at + 1]) { 1 } else { 0 }
+    }
+  }
+}
+
+test "however a note's line ends, a file is refused or loses no verse" {
+  lines: List<Str> = ["poet: A", "refrain: v", "v1", "accept: v1", "v2", "v3", "v4", "accept: v4"]
+  ending = each(samples.Ending.all)
+  file = samples.with_endings(lines, ending, each(1, 3, 7), each(2..=lines.size))
+  found = read(file) catch _ {
+    expect ending is not :lf | :cr_lf
+    return
+  }
+
+  expect found[0].lines.map(line => line.text.trim_end().first_bytes(2)) == ["v1", "v2", "v3", "v4"]
+}

@@ -208,6 +208,16 @@ test "a line is drawn as it was written, wherever it's shown" (before: Pieces, a
   }
 }
 
+test "an accepted line is drawn as it was written too" (before: Pieces, after: Pieces) {
+  set_time_limit(120s)
+  keys = each("\t", "\t\r", "\r\r/ghar\r\r", "a")
+  line = "{spell(before, piece => piece.written)} Ghar {spell(after, piece => piece.written)}."
+
+  // No line has this refrain, so the note always applies.
+  screen = frame_after(keys, "poet: A\nrefrain: hai\n{line}\naccept: ghar\nyār", (200, 24)).text()
+  expect screen.contains("│ ~ {spell(before, p => p.drawn)} Ghar {spell(after, p => p.drawn)}. ")
+}
+
 fn spell(pieces: [Piece], form: fn(Piece) -> Text) -> Text { pieces.map(form).join("") }
 
 test "a tab is drawn as spaces, and a control character doesn't break the row" {

@@ -12,7 +12,10 @@ import extra/tui
 const sounds_file: Str = embed "../samples/sounds.txt"
 const poems_file: Str = embed "../samples/ghazals.txt"
 
-// This makes 52,000 ghazals, as a large poetry site might have.
+const noted_poem =
+  "poet: Ġhālib\nrefrain: yād āyā\nrhyme: -ar\ntar yād āyā\nfariyād āyā\naccept: fariyād\n"
+
+// This makes 56,000 ghazals, as a large poetry site might have.
 const copies = 4000
 
 // Plays the program's output on `screen`, which is a terminal emulator, until that shows `text`.
@@ -35,10 +38,13 @@ fn main() {
 
   io.save("sounds.txt", sounds_file)
   io.save("ghazals.txt", poems_file.repeat(copies))
+  io.save("noted.txt", noted_poem.repeat(copies))
 
-  // The second name mustn't double the counts.
-  :started(child) = exec.start("{program} sounds.txt ghazals.txt ./ghazals.txt", options)
-    else panic("it didn't start")
+  // The second name mustn't double the counts, and the table mustn't be read as poems.
+  :started(child) = exec.start(
+    "{program} sounds.txt ghazals.txt ./ghazals.txt noted.txt ./sounds.txt",
+    options,
+  ) else panic("it didn't start")
   terminal = Exec.stream(child, :input) else panic("it has no terminal")
   var screen = tui.Pane.new(80, 24, 0)
   wait_for(terminal, edit screen, "4,000 poems: hotā")
@@ -46,6 +52,9 @@ fn main() {
   wait_for(terminal, edit screen, "vafā: 8,000 couplets by 2 poets")
   terminal.add("\x1b[Df".bytes)
   wait_for(terminal, edit screen, "8,000 flagged lines")
+  terminal.add("\x1b[Da".bytes)
+  wait_for(terminal, edit screen, "4,000 accepted lines")
+  wait_for(terminal, edit screen, "Rhyme -ar (stated)   Refrain yād āyā (stated)")
   terminal.add("q".bytes)
 
   // Read to the end, since it can't end while the terminal's buffer is full.
