@@ -1,6 +1,6 @@
 # radif: a rhyme and refrain finder
 
-Works out the refrain (*radīf*) and rhyme (*qāfiya*) of each ghazal in a collection, and lists the poems by refrain, then rhyme, then rhyming word. Opening a word gathers the couplets in which different poets rhyme on it. Lines that break their poem's pattern are flagged, and shown as they were written.
+Works out the refrain (*radīf*) and rhyme (*qāfiya*) of each ghazal in a collection, and lists the poems by refrain, then rhyme, then rhyming word. Opening a word gathers the couplets in which different poets rhyme on it. Lines that break their poem's pattern are flagged, and shown as they were written. The editor can overrule the program with notes in the files.
 
     stet release -o out/radif
     out/radif samples/sounds.txt samples/ghazals.txt
@@ -16,6 +16,7 @@ The first file is the table of sounds, and any number of files of poems may foll
 | Tab | Go to the poems that share the selected refrain, rhyme or word, and back |
 | / | Find an entry in the current column by its first letters, with no need for accents |
 | f | From the index, list the flagged lines, each with its file and line number |
+| a | From the index, list the accepted lines in the same way |
 | q | Quit |
 
 ## The files
@@ -44,41 +45,63 @@ The table has a row for each sound, with the spellings that rhyme with each othe
 - A letter on no row is a sound by itself. So list every sound that takes several letters, such as `ai` and `kh`. Where two spellings fit, the longer wins.
 - A capital counts as a small letter, unless the table lists it, as in `ṭ T`.
 
-## When to check a pattern yourself
-The text alone can't always settle a pattern, and the program doesn't say when one is doubtful. These examples give only the lines that should rhyme.
+## Notes
+A file of poems may hold three kinds of note, one to a line. A note is no part of a couplet, and is never shown as a line.
 
-- A poem with very few rhyming words may get a wrong refrain. In *bar nahīñ ātī / kahīñ ātī / nazar nahīñ ātī*, the second line is miscopied. But the poem gets the refrain *ātī* in place of *nahīñ ātī*, and no flag.
-- Such a poem may also get a false flag. *kī vafā hai / ye du'ā hai / terī vafā hai* is faultless. But it gets the refrain *vafā hai*, and its second line is flagged.
-- A slip that itself rhymes may shorten the pattern and go unflagged. *kahānī hai / zabānī hai / kabhī hai* gets the rhyme *-ī* in place of *-ānī*, so *kabhī* passes.
+    poet: Ġhālib
+    refrain: yād āyā
+    rhyme: -ar
+    phir mujhe dīda-e-tar yād āyā
+    dil jigar tishna-e-fariyād āyā
+    accept: fariyād
+
+- `refrain: WORDS` states the refrain, and `refrain: -` states that there's none. If the rhyme isn't stated too, it's sought just before that refrain, and there may be none.
+- `rhyme: ENDING` states the rhyme, as one word that begins at a vowel, with or without a hyphen. The table reads it, so `-ānī` and `aanii` are one rhyme. It doesn't change which refrain is found.
+- `accept: WORD` goes directly under a line that should rhyme, comments aside, and gives one of its words as the index would spell it. If the line has that word twice, the last is meant. A line that would be flagged is accepted instead: it's shown with `~`, and that word lists the poem and gathers the couplet. If the line keeps the pattern, the note does nothing.
+
+A refrain and a rhyme go between the poet and the first line, once each and in either order. What's stated stands even if no line keeps it, and is shown with "(stated)". A bad note is reported with its file and line, and stops loading.
+
+## When to check a pattern yourself
+The text alone can't always settle a pattern, and the program doesn't say when one is doubtful. A note is the remedy in each case. These examples give only the lines that should rhyme.
+
+- A poem with very few rhyming words may get a wrong refrain. In *bar nahīñ ātī / kahīñ ātī / nazar nahīñ ātī*, the second line is miscopied. But the poem gets the refrain *ātī* in place of *nahīñ ātī*, and no flag. With `refrain: nahīñ ātī`, that line is flagged.
+- Such a poem may also get a false flag. *kī vafā hai / ye du'ā hai / terī vafā hai* is faultless. But it gets the refrain *vafā hai*, and its second line is flagged. With `refrain: hai`, it has the rhyme *-ā* and no flag.
+- A slip that itself rhymes may shorten the pattern and go unflagged. *kahānī hai / zabānī hai / kabhī hai* gets the rhyme *-ī* in place of *-ānī*, so *kabhī* passes. With `rhyme: -ānī`, that line is flagged.
+- The end of a compound may be taken for a refrain. *ārzū-e-dil / justujū-e-dil* gets the refrain *e dil*. With `refrain: -` and `rhyme: il`, it rhymes on *dil*.
+- A poet's licence is flagged as a slip is, like Ġhālib's *tishna-e-fariyād āyā*, above. With `accept: fariyād`, it's accepted.
 
 NOTES.md says how a pattern is chosen when the lines disagree.
 
 ## What's proved
 **Loading**
-- If a file is accepted, its poems have all of its lines but the comments and blanks, unchanged, in order, under the right poet and with the right line numbers.
-- Of the names that were found to lead to one file, just the first is kept, in its place, and no file is left without one. Finding which names those are is only tested.
+- If a file is accepted, its poems have all of its lines but the comments and blanks, unchanged, in order, under the right poet and with the right line numbers. Each note stays with its poem, and each accept with the line above it.
+- Of the names that were found to lead to one file, just the first is kept, in its place, and no file of poems is left without one. A name that was found to lead to the table is left out. Finding which names those are is only tested.
 - If loading succeeds, each name that was kept has been read, and every poem of its file is in the index. Putting them in order loses, repeats and changes none.
 
 **A poem's pattern**
 - Working it out doesn't drop, move or change a line, or change its poet. Dividing a line to color its rhyming word loses nothing.
-- The first line of a later couplet is never flagged. Any other line is flagged exactly when it doesn't end with the whole refrain, word for word, with the poem's rhyme at the end of the word just before it. If the poem has no rhyme, all of those lines are flagged.
-- A line's rhyming word is the word just before the refrain, or its last word if there's no refrain.
-- A poem gets a rhyme exactly when it has one: an ending that begins at a vowel, that more than half of its rhyming lines keep before one refrain, and that two different words have. The pattern that's chosen is such a one, so more lines keep it than are flagged.
+- A stated refrain or rhyme is the poem's, whatever its lines are. With only a rhyme stated, the refrain is the one that's found without it. With only a refrain stated, the poem gets a rhyme exactly when it has one, as below, before that refrain.
+- The first line of a later couplet is never flagged or accepted. Any other line keeps the pattern exactly when it ends with the whole refrain, word for word, with the poem's rhyme at the end of the word just before it. If the poem has no rhyme, no line keeps it. A line that doesn't keep it is accepted if it has a note, and flagged if it hasn't.
+- In a line that keeps the pattern, the rhyming word is the word just before the refrain, or its last word if there's no refrain. In an accepted line, it's the last that's spelled as the note's word is.
+- An accept has no say in the pattern, or in what becomes of any other line.
+
+**A pattern with nothing stated**
+- A poem gets a rhyme exactly when it has one: an ending that begins at a vowel, that more than half of its rhyming lines keep before one refrain, and that two different words have. The pattern that's chosen is such a one, so more lines keep it than break it.
 - With no rhyme, the refrain is the longest that more than half of the rhyming lines have.
-- If all of the rhyming lines but one keep such a pattern, that stray line can't cost the poem any word of its refrain. The proof leaves out one case: the stray is an opening line, the other lines have only two rhyming words, and the opening couplet rhymes by two sounds or more before a shorter refrain. The wrong refrain *ātī*, above, is such a case. It isn't proved that the stray is flagged, and one that shares the end of the rhyme may shorten the rhyme instead. Two strays can shorten the refrain.
+- If all of the rhyming lines but one keep such a pattern, that stray line can't cost the poem any word of its refrain. The proof leaves out one case: the stray is an opening line, the other lines have only two rhyming words, and the opening couplet rhymes by two sounds or more before a shorter refrain. The wrong refrain *ātī*, above, is such a case. It isn't proved that the stray is flagged, and one that shares the end of the rhyme may shorten the rhyme instead. Two strays can shorten the refrain. Stating the refrain and the rhyme settles all of these.
 
 **The index**
 - Every poem is under its own refrain, its own rhyme and each of its rhyming words, and under no others. No two headings in a column have the same name.
 - A word gathers every couplet in which it's a line's rhyming word, once, and no others. A flagged line has no rhyming word.
-- The list of flagged lines has every flagged line, and no others.
+- The list of flagged lines has every flagged line, and no others. So it is with the accepted lines.
 
 The proofs are about calls that return, so they don't rule out a panic, or running out of time or memory. Indexes and arithmetic that the compiler can't prove safe are checked as the program runs.
 
 ## What's only tested
-- What the proofs take as given: which lines are comments, blanks or headings, reading the table of sounds, dividing lines into words and words into sounds, which sounds are vowels, which capitals and invisible characters are ignored, and how a refrain or a rhyme is spelled in its heading.
+- What the proofs take as given: which lines are comments, blanks, headings or notes, reading the table of sounds, reading a stated refrain or rhyme, dividing lines into words and words into sounds, which sounds are vowels, which capitals and invisible characters are ignored, and how a refrain or a rhyme is spelled in its heading.
 - That a number changes nothing in a poem. Numbers in several scripts are put before, between and after the words of generated poems.
 - Which names lead to the same file. Generated command lines mix paths, symbolic links, hard links and copies, and each file has to be loaded or reported once.
-- That a good file is accepted, and that each mistake in a bad one is reported with its line. Both kinds of file are tried with every kind of line break, with an invisible character at each place, and with bytes that aren't UTF-8, whose first line has to be reported.
+- That a good file is accepted, and that each mistake in a bad one is reported with its line. Both kinds of file are tried with every kind of line break, with an invisible character at each place, and with bytes that aren't UTF-8, whose first line has to be reported. Short files of good and bad notes, in every order, have to give one message for each bad note.
 - Which pattern is chosen when several would do, beyond what's said above, and the reason that's given for a flag. The search is tried on real ghazals, and compared with a slow one on generated poems. In the case that the proof leaves out, tests show that a miscopied word of the refrain is still flagged.
 - The order of the lists, their counts of poems and poets, and finding an entry.
-- The screens and keys. Generated lines are checked to be drawn as they were written in all four places that show verse, and a line that's taller than the screen is read to its end in each. A word's page is checked to show each couplet under its own poet, and a flagged line to show its file and number however long the path. test/run.stet types into the built program with 52,000 ghazals loaded.
+- The screens and keys, with "(stated)" and `~`. Generated lines are checked to be drawn as they were written in each place that shows verse, and a flagged line that's taller than the screen is read to its end wherever it's shown. A word's page is checked to show each couplet under its own poet, and a flagged line to show its file and number however long the path. test/run.stet types into the built program with 56,000 ghazals loaded.
