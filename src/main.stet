@@ -95,10 +95,14 @@ fn index_all(take files: List<List<Poem>?>, sound_table: Table) -> Index? {
       done is some(found) and has_all(ghazals, found, sound_table)
     }
 
-    found = try file
+    found = try take file
     spec earlier = ghazals
-    for position, poem in found {
+    spec given = found
+
+    // Each poem is dropped once it's worked out, so that the collection isn't held twice.
+    for position, poem in take found {
       invariant earlier.is_prefix_of(ghazals) and ghazals.size == earlier.size + position
+      invariant has_all(ghazals, given[..position], sound_table)
 
       ghazals.push(Ghazal.of(poem, sound_table))
     }
