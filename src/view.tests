@@ -289,6 +289,8 @@ test "a lists every accepted line as f lists the flagged ones, and Enter shows i
   expect frame_after("a", poem).text().contains("1 accepted line ")
   expect selected_after("a", poem) == "A ghazals.txt:3 Rhyme -ā (stated) Refrain kyā hai {line}"
   expect selected_after("a\r", poem) == line
+  expect selected_after("a", samples.licensed_poem)
+    == "Ġhālib ghazals.txt:3 Rhyme -ar Refrain yād āyā ~ dil jigar tishna-e-fariyād āyā └ accepted by the editor"
 }
 
 test "an empty list doesn't say that every poem keeps its pattern if one doesn't" {
