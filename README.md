@@ -5,7 +5,7 @@ Works out the refrain (*radīf*) and rhyme (*qāfiya*) of each ghazal in a colle
     stet release -o out/radif
     out/radif samples/sounds.txt samples/ghazals.txt
 
-The first file is the table of sounds, and any number of files of poems may follow it. They're only read. A file of poems is loaded once, however often it's named, by any path or link. A copy is another file, and is loaded too. The table is skipped if it's named again among the poems, as in `radif sounds.txt *.txt`. 100,000 ghazals of eight couplets took about 8 seconds and 500 MB to load.
+The first file is the table of sounds, and any number of files of poems may follow it. They're only read. A file of poems is loaded once, however often it's named, by any path or link. A copy is another file, and is loaded too. The table is skipped if it's named again among the poems, as in `radif sounds.txt *.txt`. 100,000 ghazals of eight couplets took about 3 seconds and 280 MB to load, and 8 seconds and 340 MB with every rhyming line accepted.
 
 | Key | What it does |
 |-|-|
