@@ -1,7 +1,7 @@
 # Notes
 
 ## Open questions about the spec
-- **May a rhyme or an accepted word have punctuation or a number around it?** Here it may, since both are ignored in a line. So `rhyme: -ānī?` and `accept: rāt (1)` each give one word, while `rhyme: ā-e` and `accept: kū-e-yār` are mistakes.
+- **What should `r` do if the files would stop a fresh start?** That is, if one can't be read or has a mistake, or there are no poems. Here the program keeps running with what it had, and a page lists every mistake with its file and line. From there `r` tries again, and Esc goes back to the old collection, just where the editor was.
 
 ## Rules that must always hold
 1. Every line is shown exactly as it was written, flagged or not.
@@ -15,6 +15,9 @@
 9. A poem is always listed under what's stated for it, and its lines are judged by that.
 10. Accepting a line changes no pattern and no other line. Every line that should rhyme either keeps the pattern, is flagged or is accepted.
 11. A poem with no notes gets the pattern, rhyming words and flags that its lines alone give it.
+12. After a reload, the headings, poems, counts and flags are those that a fresh start would give. A reload that's refused changes none of them.
+13. Reloading files that haven't changed moves no selection in the index, or in the list of flagged or accepted lines.
+14. The files are only read, and only at the start and at `r`.
 
 ## Other rules
 - A word is a run of letters or digits, with perhaps an apostrophe or a dot between two of them. Other punctuation is ignored.
@@ -29,6 +32,7 @@
 - An opening couplet doesn't settle the pattern by itself, and a doubtful pattern isn't pointed out.
 - If no rhyme is found, the refrain is the stated one, or else the longest such run. All of the poem's rhyming lines are then flagged, unless they're accepted.
 - What's stated stands, even if no line keeps it. With only a refrain stated, the rhyme is sought just before it, and there may be none. With only a rhyme stated, the refrain is the one that would be found without the note.
+- Punctuation or a number around a stated rhyme or an accepted word is ignored, as it is in a line. So `rhyme: -ānī?` and `accept: rāt (1)` each give one word, while `rhyme: ā-e` and `accept: kū-e-yār` are mistakes.
 - An accepted word is colored as a rhyming word is, but what follows it isn't colored as a refrain, since it may not be one.
 - A bad note gets one message, even if several things are wrong with it. A second refrain or rhyme is a mistake even if the first was one too. A blank line or another note between a line and its `accept:` is a mistake.
 - If the table is refused, two mistakes in notes only show once it's mended: a rhyme that doesn't begin at a vowel, and an accepted word that its line lacks.
@@ -36,7 +40,9 @@
 - Lists are alphabetical, ignoring accents, capitals, apostrophes and marks such as ʿ, with "no refrain" and "no rhyme" last. Poems that share a rhyme are in order of poet, and then as they were loaded.
 - A file that's named more than once keeps the name and the place that it was first given, and its mistakes are reported once. A name that leads to no file is reported once for each way that it's spelled.
 - The table is skipped if any path or link names it again among the poems, as in `radif sounds.txt *.txt`. A copy of it is read as poems, and refused.
-- If any file can't be read or has a mistake, nothing is shown. Every mistake is printed with its file and line, and the exit code is 1. A file that isn't UTF-8 gets just one message, for its first such line, even if that's a comment.
+- If any file can't be read or has a mistake at the start, nothing is shown. Every mistake is printed with its file and line, and the exit code is 1. A file that isn't UTF-8 gets just one message, for its first such line, even if that's a comment.
+- A reload follows each name afresh, so it sees a file that was replaced or a link that now leads elsewhere. A pipe can be read only once, so a reload is refused if one was named.
+- After a reload, each column of the index looks for its selected name by itself. So a rhyme or a word stays selected even if its refrain is gone, so long as the refrain that takes its place has it too. "(no refrain)", "(no rhyme)" and "(no word)" count as names.
 - Lines end in LF or CR LF. Any other line break, such as a lone CR, is a mistake in a heading, a note or a row of sounds, and a `#` line that has one inside it isn't a comment. So a file that ends its lines that way is refused.
 - Characters that can't be seen, such as soft hyphens, direction marks and byte-order marks, are ignored in reading both kinds of file. They don't divide a word.
 - Poets' names that differ only in capitals or spacing are one poet's.
