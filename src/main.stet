@@ -28,14 +28,21 @@ Options is cli.Cli { sounds as "SOUNDS", poems as "POEMS" }
 // How long the program has to finish after a signal such as SIGTERM.
 const time_to_stop = 5s
 
-// Reports every problem in every file, and returns none if there were any.
-fn load(options: Options) -> Index? {
+fn load_or_report(options: Options) -> Index? {
+  var problems = List<Text>()
+  loaded = load(options, edit problems)
+  for problem in problems { io.print_error(problem) }
+  loaded
+}
+
+// Adds every problem in every file to `problems`, and returns none if there were any.
+fn load(options: Options, edit problems: List<Text>) -> Index? {
   // Every poem of every file reaches the index.
   claim if result is some(index) {
     any Table.parse(_) returned sound_table {
       any without_repeats(sounds, given) returned distinct {
         sounds == options.sounds and given == options.poems and every file in distinct {
-          any read_poems(named, checked_by) returned found {
+          any read_poems(named, checked_by, _) returned found {
             named == file
               and checked_by == sound_table
               and found is some(all)
@@ -46,25 +53,25 @@ fn load(options: Options) -> Index? {
     }
   }
 
-  sound_table = read_with(options.sounds, Table.parse)
+  sound_table = read_with(options.sounds, edit problems, Table.parse)
   names = without_repeats(options.sounds, options.poems)
   var files = List<List<Poem>?>()
   for at, file in names {
     invariant files.size == at
 
     invariant every done in 0..at {
-      any read_poems(named, checked_by) returned found {
+      any read_poems(named, checked_by, _) returned found {
         named == names[done] and checked_by == sound_table and found == files[done]
       }
     }
 
-    files.push(read_poems(file, sound_table))
+    files.push(read_poems(file, sound_table, edit problems))
   }
 
   index_all(files, try sound_table)
 }
 
-fn read_poems(file: cli.File, sound_table: Table?) -> List<Poem>? {
+fn read_poems(file: cli.File, sound_table: Table?, edit problems: List<Text>) -> List<Poem>? {
   claim if result is some(found) {
     any io.read(path, _) returned contents {
       path == file.path()
@@ -72,7 +79,7 @@ fn read_poems(file: cli.File, sound_table: Table?) -> List<Poem>? {
     }
   }
 
-  read_with(file, contents => poems.parse(file.text(), contents, sound_table))
+  read_with(file, edit problems, contents => poems.parse(file.text(), contents, sound_table))
 }
 
 spec fn has_all(ghazals: [Ghazal], found: [Poem], sound_table: Table) -> Bool {
@@ -111,15 +118,19 @@ fn index_all(take files: List<List<Poem>?>, sound_table: Table) -> Index? {
   Index.new(ghazals)
 }
 
-fn read_with<T: Owned>(file: cli.File, parse: fn(Str) -> T fails Refused) -> T? {
+fn read_with<T: Owned>(
+  file: cli.File,
+  edit problems: List<Text>,
+  parse: fn(Str) -> T fails Refused,
+) -> T? {
   contents = io.read(file.path()) catch e {
-    io.print_error("radif: {e.unquoted()}")
+    problems.push("radif: {e.unquoted()}")
     return none
   }
 
   parse(source.decode(contents)) catch refused {
     for problem in refused.problems {
-      io.print_error("{file.text()}:{problem.line_number}: {problem.message}")
+      problems.push("{file.text()}:{problem.line_number}: {problem.message}")
     }
 
     return none
@@ -145,7 +156,7 @@ fn browse(index: Index) -> ui.Ending {
 
 fn main() -> u8 {
   options = cli.read<Options>("radif") catch e { return cli.report(e) }
-  index = load(options) else return 1
+  index = load_or_report(options) else return 1
   if index.ghazals.is_empty() {
     return io.report(1, "radif: there are no poems in those files")
   }

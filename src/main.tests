@@ -97,7 +97,7 @@ test "a file with old Mac line endings isn't taken for one long comment, and lef
 
 fn load_named(arguments: List<Text>) -> Index? {
   Env.arguments = arguments
-  load(cli.read<Options>("radif"))
+  load_or_report(cli.read<Options>("radif"))
 }
 
 // Loads the samples and then `others`, which may name a link to them or a copy of them.
