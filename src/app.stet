@@ -105,3 +105,27 @@ pub fn App.choose_on_page(edit self, position: Size) {
 pub fn App.close_page(edit self) { _ = @pages.pop() }
 
 pub fn App.toggle_poems(edit self) { @is_in_poems = not @is_in_poems }
+
+// Keeps the reader's place when `after` replaces the index that they were reading.
+pub fn App.carry_over(edit self, before: Index, after: Index) {
+  refrain = follow(after.refrains, @heading(before, :refrain).name, @chosen(:refrain))
+  rhymes = after.refrains[refrain].below
+  rhyme = follow(rhymes, @heading(before, :rhyme).name, @chosen(:rhyme))
+  word = follow(rhymes[rhyme].below, @heading(before, :word).name, @chosen(:word))
+  @chosen_headings = [refrain, rhyme, word]
+  @chosen_poem = within(@chosen_poem, @heading(after, @level).poems.size)
+
+  // A list of lines opens only from the index, so it's under any other pages.
+  @pages = if @pages.first() is some(page) and page.subject is :lines(ruling) {
+    [Page { subject: :lines(ruling), chosen: within(page.chosen, after.ruled(ruling).size) }]
+  } else {
+    []
+  }
+}
+
+// Returns where this name is now, or else the nearest entry to where it was.
+fn follow(headings: [Heading], name: Str, position: Size) -> Size {
+  headings.find_where(heading => heading.name == name) else within(position, headings.size)
+}
+
+fn within(position: Size, count: Size) -> Size { min(position, max(count - 1, 0)) }

@@ -56,6 +56,10 @@ pub fn Index.new(take ghazals: List<Ghazal>) -> Index {
 
 pub fn Index.line(self, place: Place) -> read Line { @ghazals[place.poem].lines[place.line] }
 
+pub fn Index.ruled(self, ruling: Ruling) -> [Place] {
+  if ruling is :flagged { @flagged[..] } else { @accepted[..] }
+}
+
 // This moves the poems, since a copy would double the memory that a collection takes.
 fn by_poet(take ghazals: List<Ghazal>) -> List<Ghazal> {
   claim is_permutation(result, old ghazals)

@@ -67,7 +67,7 @@ fn row_of(line: Size) -> Size { line + line / 2 }
 fn line_at(row: Size) -> Size { row - row / 3 }
 
 fn lines_page(index: Index, edit app: App, name: Str, ruling: Ruling, chosen: Size) {
-  places = if ruling is :flagged { index.flagged[..] } else { index.accepted[..] }
+  places = index.ruled(ruling)
   title = places.size.with_noun("{ruling.name} line", "{ruling.name} lines")
   ui.panel(title, padding: (1, 0), () => {
     if index.flagged.is_empty() and index.accepted.is_empty() {
