@@ -20,6 +20,8 @@ pub type App {
   pub readonly query: Text? = none,
   // The pages that have been opened from the index. The last one is on the screen.
   pub readonly pages: List<Page> = [],
+  // What the screen says until the next key.
+  pub notice: Text? = none,
 }
 
 pub fn App.new() -> App { App {} }

@@ -137,15 +137,31 @@ fn read_with<T: Owned>(
   }
 }
 
+// The index is frozen, since `ui.run` copies its state for each key.
+type Browser { index: Frozen<Index>, app: App = App.new() }
+
+fn Browser.show(edit self, options: Options) {
+  if view.show(@index.value, edit @app) { @reload(options) }
+}
+
+fn Browser.reload(edit self, options: Options) {
+  var problems = List<Text>()
+  index = load(options, edit problems) else return
+  if index.ghazals.is_empty() { return }
+  @app.carry_over(@index.value, index)
+  @app.notice = "Reloaded {index.ghazals.size.with_noun("poem", "poems")}"
+  @index = Frozen.of(index)
+}
+
 // Takes over the terminal, runs the view until it ends, and then puts the terminal back.
-fn browse(index: Index) -> ui.Ending {
-  var app = App.new()
+fn browse(options: Options, take index: Index) -> ui.Ending {
+  var browser = Browser { index: Frozen.of(index) }
 
   // The mouse is left to the terminal, so that a reader can select a couplet and copy it.
-  options = ui.Options { uses_mouse: false, uses_alt: false }
+  ui_options = ui.Options { uses_mouse: false, uses_alt: false }
   (ending, received) = terminal.full_screen(time_to_stop, screen => with ScreenIo = screen.io() {
-    ui.run(edit app, options, (edit draft, edit provider) => with ui.View = edit provider {
-      view.show(index, edit draft)
+    ui.run(edit browser, ui_options, (edit draft, edit provider) => with ui.View = edit provider {
+      draft.show(options)
     })
   })
 
@@ -161,7 +177,10 @@ fn main() -> u8 {
     return io.report(1, "radif: there are no poems in those files")
   }
 
-  ending = browse(index) catch e { return io.report(1, "radif: can't use the terminal: {e}") }
+  ending = browse(options, index) catch e {
+    return io.report(1, "radif: can't use the terminal: {e}")
+  }
+
   match ending {
     :quit => 0
     :interrupted => 130  // as a shell reports Ctrl-C

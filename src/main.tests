@@ -3,6 +3,8 @@ import file_details
 import sockets { FakeSignals }
 import system { FakeDisk, FakeEnv, FakeLog, FakeStdin, FakeStdout }
 import unix { FakeStderr, FakeTerminal }
+import extra/tui { Frame }
+import ./app { Level }
 import ./samples
 
 fn disk_with_poems() -> FakeDisk {
@@ -270,4 +272,148 @@ test "the first line that isn't UTF-8 is reported, whatever is around it in eith
     "{name}:{earlier.size + 1}: this line isn't UTF-8 text",
     "b.txt:2: this line has no partner in its couplet",
   ]
+}
+
+const up = "\x1b[A"
+const down = "\x1b[B"
+const right = "\x1b[C"
+const escape = "\x1b"
+
+// The running program, on a screen with no terminal, and the editor who changes its files.
+type Editor { options: Options, browser: Browser, session: ui.Session }
+
+// Starts the program on the files as they are.
+fn Editor.new(arguments: List<Text> = ["sounds.txt", "ghazals.txt"]) -> Editor {
+  index = load_named(arguments) else panic("they're good")
+  var editor = Editor {
+    options: cli.read<Options>("radif"),
+    browser: Browser { index: Frozen.of(index) },
+    session: ui.Session.new((80, 24)),
+  }
+
+  _ = editor.frame()
+  editor
+}
+
+fn Editor.with_samples() -> Editor {
+  Fs.write_file("sounds.txt", samples.sounds_file)
+  Fs.write_file("ghazals.txt", samples.poems_file)
+  Editor.new()
+}
+
+fn Editor.frame(edit self) -> Frame {
+  @session.render((edit provider) => with ui.View = edit provider { @browser.show(@options) })
+}
+
+// Returns the screen afterward.
+fn Editor.press(edit self, keys: Str) -> Text {
+  @session.send_keys(keys, uses_alt: false)
+  @frame().text()
+}
+
+// Returns the words of the item that the keys go to.
+fn Editor.selected(edit self) -> Text { ui.highlighted_text(@frame()).words().list().join(" ") }
+
+fn Editor.names(self) -> List<Text> {
+  Level.all.map(level => @browser.app.heading(@browser.index.value, level).name)
+}
+
+fn change(file: Str, from: Str, to: Str) {
+  contents = Fs.files[file].utf8_lossy()
+  expect contents.count(from) == 1
+  Fs.write_file(file, contents.replace(from, to))
+}
+
+fn put_under(line_number: Size, added: Str) {
+  contents = Fs.files["ghazals.txt"].utf8_lossy()
+  var lines = contents.lines()
+  lines.insert(line_number, added)
+  Fs.write_file("ghazals.txt", lines.join("\n"))
+}
+
+test "r says how many poems there are until the next key, and keeps the selection" {
+  var editor = Editor.with_samples()
+  expect not editor.press("/kya\r{right}{down}{right}/lahu\r").contains("Reloaded")
+  expect editor.press("r").contains("Reloaded 13 poems")
+  expect editor.names() == ["kyā hai", "-ū", "lahū"] and editor.selected() == "lahū 1"
+  expect not editor.press(down).contains("Reloaded") and editor.selected() == "tū 1"
+}
+
+test "the message outlasts a change of size, but not a key that does nothing or only scrolls" {
+  Fs.write_file("ghazals.txt", "poet: A\nyār\n{"dil ".repeat(999)}\nek\npār")
+  var editor = Editor.new()
+  expect editor.press("fr").contains("Reloaded 1 poem\n")
+  editor.session.resize((60, 20))
+  expect editor.press("").contains("Reloaded 1 poem\n")
+  expect not editor.press(each("x", up, down)).contains("Reloaded")
+}
+
+test "r is in the key help, and works, on every screen" {
+  var editor = Editor.with_samples()
+  expect editor.press(each("", right, "\t", "\t\r", "\r\r\r", "f", "f\r", "a")).contains("r reload")
+  Fs.write_file("ghazals.txt", "poet: A\nyār\npār")
+  expect editor.press("r").contains("Reloaded 1 poem\n")
+}
+
+test "accepting a flagged line and reloading brings up the next one" {
+  var editor = Editor.with_samples()
+  _ = editor.press("f")
+  put_under(135, "accept: rāt")
+  expect editor.press("r").contains("1 flagged line ")
+  expect editor.selected().starts_with("Ġhālib ghazals.txt:142 ")
+  expect editor.press(escape).contains("f 1 flagged  a 1 accepted")
+}
+
+test "a reload closes a poem, back to the list of flagged lines, until that's empty" {
+  var editor = Editor.with_samples()
+  _ = editor.press("f{down}\r")
+  expect editor.selected().contains("aati")
+  change("ghazals.txt", "aati", "ātī")
+  expect editor.press("r").contains("1 flagged line ")
+  expect editor.selected().starts_with("Ġhālib ghazals.txt:135 ")
+  change("ghazals.txt", "sārī rāt", "rāt bhar")
+  expect editor.press("r").contains("Every poem keeps its pattern.")
+}
+
+test "a new poem shows only after r, and doesn't move the selection" {
+  var editor = Editor.with_samples()
+  before = editor.press("/kya\r")
+  put_under(144, "poet: A\nhuā ab\ndavā ab")
+  expect editor.press("{down}{up}") == before
+  screen = editor.press("r")
+  expect screen.contains("Reloaded 14 poems") and screen.lines()[1].starts_with("│ ab ")
+  expect editor.selected() == "kyā hai 3"
+}
+
+test "the next refrain is selected if the selected one is gone" {
+  var editor = Editor.with_samples()
+  expect editor.selected() == "hotā 1"
+  put_under(42, "refrain: -")
+  expect editor.press("r").contains("f 6 flagged") and editor.selected() == "kar chale 1"
+  expect poems_under(editor.browser.index.value, "hotā") is none
+  expect editor.press("\x1b[F").contains("3 poems: (no refrain)")
+}
+
+test "the table is read again too" {
+  var editor = Editor.with_samples()
+  change("sounds.txt", "ā aa -a", "ā aa")
+  expect editor.press("rf").contains("3 flagged lines")
+  for line_number in [30, 135, 141] {
+    expect editor.selected().contains(" ghazals.txt:{line_number} ")
+    _ = editor.press(down)
+  }
+}
+
+test "a reload closes a word and its poem, back to the index, and r is a letter while finding" {
+  var editor = Editor.with_samples()
+  expect editor.press("\r\r/etibar\r\r").contains("e'tibār: 2 couplets")
+  expect editor.press("\r").contains("Rhyme -ār")
+  expect editor.press("r").contains("1 poem: hotā › -ār › e'tibār")
+  expect editor.selected() == "e'tibār 1"
+  expect editor.press("\r").contains("e'tibār: 2 couplets")
+
+  put_under(144, "poet: A\nhuā ab\ndavā ab")
+  screen = editor.press("{escape}/r")
+  expect screen.contains("Find a word: r") and not screen.contains("Reloaded")
+  expect editor.browser.index.ghazals.size == 13
 }

@@ -16,7 +16,14 @@ table column_of(level: Level) -> Column {
 }
 
 // This runs again after every key, so change the state only inside a handler.
-pub fn show(index: Index, edit app: App) {
+// It returns true if the key asks for a reload.
+pub fn show(index: Index, edit app: App) -> Bool {
+  // This comes first, so that it sees the keys that a list or an input takes.
+  ui.intercept_keys(event => {
+    if event is :key(_, _) { app.notice = none }
+    false
+  })
+
   if app.pages.last() is some(page) {
     pages.show(index, edit app, page)
   } else {
@@ -25,12 +32,19 @@ pub fn show(index: Index, edit app: App) {
     })
 
     poem_list(index, edit app)
-    if app.query is some(query) { return find_line(index, edit app, query) }
+    if app.query is some(query) {
+      find_line(index, edit app, query)
+      return false
+    }
+
     index_keys(index, edit app)
   }
 
+  wants_reload = ui.is_pressed(:char('r'), help: "reload")
   if ui.is_pressed(:char('q'), help: "quit") { ui.quit() }
+  if app.notice is some(notice) { ui.text(notice, style: bold) }
   ui.key_help()
+  wants_reload
 }
 
 fn index_keys(index: Index, edit app: App) {

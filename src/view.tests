@@ -14,7 +14,7 @@ const escape = "\x1b"
 const kya_hai = down.repeat(5)
 
 fn render(edit session: ui.Session, index: Index, edit app: App) -> Frame {
-  session.render((edit provider) => with ui.View = edit provider { show(index, edit app) })
+  session.render((edit provider) => with ui.View = edit provider { _ = show(index, edit app) })
 }
 
 fn frame_after(keys: Str, poems: Str = samples.poems_file, size: (Int, Int) = (80, 24)) -> Frame {
