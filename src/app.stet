@@ -6,7 +6,8 @@ import ./index { Heading, Index, Place, find }
 pub type Level = refrain | rhyme | word
 
 // What a page shows. A word is known by its spelling, and a poem by its position in the index.
-pub type Subject = word(Text) | poem(Size) | lines(Ruling)
+// The problems are those that stopped a reload.
+pub type Subject = word(Text) | poem(Size) | lines(Ruling) | problems(Frozen<List<Text>>)
 
 pub data Page { subject: Subject, chosen: Size = 0 }
 
@@ -123,6 +124,17 @@ pub fn App.carry_over(edit self, before: Index, after: Index) {
   } else {
     []
   }
+}
+
+// The page goes over the reader's place, or replaces the one from their last try.
+pub fn App.show_problems(edit self, take problems: List<Text>) {
+  var chosen: Size = 0
+  if @pages.last() is some(page) and page.subject is :problems(_) {
+    chosen = within(page.chosen, problems.size)
+    @close_page()
+  }
+
+  @open(:problems(Frozen.of(problems)), chosen)
 }
 
 // Returns where this name is now, or else the nearest entry to where it was.

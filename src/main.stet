@@ -28,6 +28,8 @@ Options is cli.Cli { sounds as "SOUNDS", poems as "POEMS" }
 // How long the program has to finish after a signal such as SIGTERM.
 const time_to_stop = 5s
 
+const no_poems = "radif: there are no poems in those files"
+
 fn load_or_report(options: Options) -> Index? {
   var problems = List<Text>()
   loaded = load(options, edit problems)
@@ -144,10 +146,11 @@ fn Browser.show(edit self, options: Options) {
   if view.show(@index.value, edit @app) { @reload(options) }
 }
 
+// Files that would stop a fresh start leave the index as it is.
 fn Browser.reload(edit self, options: Options) {
   var problems = List<Text>()
-  index = load(options, edit problems) else return
-  if index.ghazals.is_empty() { return }
+  index = load(options, edit problems) else return @app.show_problems(problems)
+  if index.ghazals.is_empty() { return @app.show_problems([no_poems]) }
   @app.carry_over(@index.value, index)
   @app.notice = "Reloaded {index.ghazals.size.with_noun("poem", "poems")}"
   @index = Frozen.of(index)
@@ -173,9 +176,7 @@ fn browse(options: Options, take index: Index) -> ui.Ending {
 fn main() -> u8 {
   options = cli.read<Options>("radif") catch e { return cli.report(e) }
   index = load_or_report(options) else return 1
-  if index.ghazals.is_empty() {
-    return io.report(1, "radif: there are no poems in those files")
-  }
+  if index.ghazals.is_empty() { return io.report(1, no_poems) }
 
   ending = browse(options, index) catch e {
     return io.report(1, "radif: can't use the terminal: {e}")

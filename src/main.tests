@@ -417,3 +417,56 @@ test "a reload closes a word and its poem, back to the index, and r is a letter 
   expect screen.contains("Find a word: r") and not screen.contains("Reloaded")
   expect editor.browser.index.ghazals.size == 13
 }
+
+test "a refused reload lists what a fresh start would print, and Esc goes back to the same screen" {
+  var editor = Editor.with_samples()
+  before = editor.press(each("", "/kya\r\t{down}", "\r\r\r", "\t\r{down}", "f{down}", "f\r", "a"))
+  change("sounds.txt", "v w", "v w s")
+  put_under(135, "accept:")
+  put_under(144, "alone")
+  screen = editor.press("r")
+  expect screen.contains("Not reloaded: 3 problems") and not screen.contains("Reloaded")
+  expect Stderr.bytes.is_empty() and not editor.session.has_quit()
+  expect main() == 1
+  printed = Stderr.bytes.utf8_lossy()
+  expect printed.lines().size == 3 and printed.lines().all(line => screen.contains("│ {line} "))
+  expect editor.press(escape) == before
+}
+
+type Damage = deleted | denied | not_utf8 | emptied
+
+test "a file that can't be read, or has no poems left, doesn't cost the editor their place" {
+  var editor = Editor.with_samples()
+  _ = editor.press("f{down}\r")
+  (damage, message) = each(
+    (Damage.deleted, "radif: ghazals.txt: no such file or folder"),
+    (Damage.denied, "radif: ghazals.txt: access is denied"),
+    (Damage.not_utf8, "ghazals.txt:1: this line isn't UTF-8 text"),
+    (Damage.emptied, "radif: there are no poems in those files"),
+  )
+  match damage {
+    :deleted => _ = Fs.files.swap_remove("ghazals.txt")
+    :denied => Fs.denied.push("ghazals.txt")
+    :not_utf8 => Fs.files["ghazals.txt"] = [0xff]
+    :emptied => Fs.files["ghazals.txt"] = []
+  }
+
+  expect editor.press("r").contains("Not reloaded: 1 problem ") and editor.selected() == message
+  Fs.denied.clear()
+  Fs.write_file("ghazals.txt", samples.poems_file)
+  screen = editor.press("r")
+  expect screen.contains("Reloaded 13 poems") and screen.contains("2 flagged lines")
+  expect editor.selected().starts_with("Ġhālib ghazals.txt:141 ")
+}
+
+test "every problem can be read, and another try replaces the list and keeps its position" {
+  var editor = Editor.with_samples()
+  before = editor.press("")
+  Fs.write_file("ghazals.txt", "poet: A\nalone\n".repeat(100))
+  expect editor.press("r\x1b[F").contains("100 problems")
+  expect editor.selected().starts_with("ghazals.txt:200: ")
+  Fs.write_file("ghazals.txt", "poet: A\nalone\n".repeat(50))
+  expect editor.press("r").contains("50 problems")
+  expect editor.selected().starts_with("ghazals.txt:100: ")
+  expect editor.press(escape) == before
+}

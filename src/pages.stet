@@ -15,6 +15,7 @@ pub fn show(index: Index, edit app: App, page: Page) {
     :word(spelling) => word_page(index, edit app, name, spelling, page.chosen)
     :poem(poem) => poem_page(index, edit app, name, Place { poem, line: page.chosen })
     :lines(ruling) => lines_page(index, edit app, name, ruling, page.chosen)
+    :problems(problems) => problems_page(edit app, name, problems.value, page.chosen)
   }
 
   if ui.is_pressed(:escape, help: "back") or ui.is_pressed(:left) { app.close_page() }
@@ -90,6 +91,17 @@ fn lines_page(index: Index, edit app: App, name: Str, ruling: Ruling, chosen: Si
   if not places.is_empty() and ui.is_pressed(:enter, help: "read the poem") {
     app.open_poem(places[chosen])
   }
+}
+
+fn problems_page(edit app: App, name: Str, problems: [Text], chosen: Size) {
+  ui.panel(
+    "Not reloaded: {problems.size.with_noun("problem", "problems")}",
+    padding: (1, 0),
+    () => {
+      ui.text("Nothing has changed. Mend the files, and press r again.", style: dim)
+      app.choose_on_page(scrolling.list(name, problems.size, chosen, at => ui.text(problems[at])))
+    },
+  )
 }
 
 // A path that's too long loses its start, so that the file's name and the line number are kept.
