@@ -148,12 +148,26 @@ fn Browser.show(edit self, options: Options) {
 
 // Files that would stop a fresh start leave the index as it is.
 fn Browser.reload(edit self, options: Options) {
-  var problems = List<Text>()
+  var problems = pipe_problems(options)
+  if not problems.is_empty() { return @app.show_problems(problems) }
+
   index = load(options, edit problems) else return @app.show_problems(problems)
   if index.ghazals.is_empty() { return @app.show_problems([no_poems]) }
   @app.carry_over(@index.value, index)
   @app.notice = "Reloaded {index.ghazals.size.with_noun("poem", "poems")}"
   @index = Frozen.of(index)
+}
+
+// A second read of a pipe would wait for ever, or find nothing and quietly lose its poems.
+fn pipe_problems(options: Options) -> List<Text> {
+  files = [options.sounds] + without_repeats(options.sounds, options.poems)
+  files.filter(is_pipe).map(file => "radif: {file.text()}: a pipe can't be read again")
+}
+
+fn is_pipe(file: cli.File) -> Bool {
+  // Whatever stops this will be reported when the file is read.
+  found = io.stat(file.path()) catch _ { none }
+  found?.kind == :pipe
 }
 
 // Takes over the terminal, runs the view until it ends, and then puts the terminal back.

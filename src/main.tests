@@ -470,3 +470,14 @@ test "every problem can be read, and another try replaces the list and keeps its
   expect editor.selected().starts_with("ghazals.txt:100: ")
   expect editor.press(escape) == before
 }
+
+test "a reload is refused if the table or a file of poems is a pipe" {
+  var editor = Editor.new(["sounds.txt", "a.txt", "b.txt", "b.txt", "sounds.txt"])
+  before = editor.press(down)
+  name = each("sounds.txt", "b.txt")
+  _ = Fs.files.swap_remove(name)
+  file_details.make_pipe("./{name}", 0x180)
+  expect editor.press("r").contains("Not reloaded: 1 problem ")
+  expect editor.selected() == "radif: {name}: a pipe can't be read again"
+  expect editor.press(escape) == before
+}
