@@ -481,3 +481,81 @@ test "a reload is refused if the table or a file of poems is a pipe" {
   expect editor.selected() == "radif: {name}: a pipe can't be read again"
   expect editor.press(escape) == before
 }
+
+table Move   | keys: Str {
+  down       | "\x1b[B"
+  end        | "\x1b[F"
+  next_rhyme | "\x1b[C\x1b[B"
+  last_word  | "\x1b[C\x1b[C\x1b[F"
+  back       | "\x1b"
+  enter      | "\r"
+  poems      | "\t\x1b[F"
+  flagged    | "f\x1b[B"
+  accepted   | "a\x1b[B"
+}
+
+// Each round is some moves and then a reload, of the same file or of other poems.
+data Round { moves: List<Move>, drafts: List<samples.Draft>?, accepted: u8 }
+type Rounds = List<Round> where it.size <= 4
+
+// The ticket's rule for a selection that isn't kept by its name.
+fn kept_position(position: Int, count: Int) -> Int {
+  if position < count { position } else if count == 0 { 0 } else { count - 1 }
+}
+
+test "after any moves and changes, a reload gives a fresh start's index and keeps the place" (
+  rounds: Rounds,
+) {
+  set_time_limit(120s)
+  var editor = Editor.with_samples()
+  for round in rounds {
+    _ = editor.press(round.moves.map(move => move.keys).join(""))
+    (earlier, names) = (copy editor.browser.app, editor.names())
+    if round.drafts is some(drafts) {
+      noted = "{samples.licensed_poem}\n".repeat(round.accepted % 3)
+      Fs.write_file("ghazals.txt", "poet: A\nyār\npār\n{noted}{samples.write(drafts)}")
+    }
+
+    screen = editor.press("r")
+    fresh = load_or_report(editor.options) else panic("they're good")
+    expect editor.browser.index.value == fresh
+    expect screen.contains("Reloaded {fresh.ghazals.size} poem")
+
+    now = editor.browser.app
+    expect now.level == earlier.level and now.is_in_poems == earlier.is_in_poems
+    for at, level in Level.all {
+      column = now.headings(fresh, level).map(heading => heading.name)
+      if column.has(names[at]) {
+        expect column[now.chosen(level)] == names[at]
+      } else {
+        expect now.chosen(level) == kept_position(earlier.chosen(level), column.size)
+      }
+
+      if round.drafts is none { expect now.chosen(level) == earlier.chosen(level) }
+    }
+
+    poem_count = now.heading(fresh, now.level).poems.size
+    expect now.chosen_poem == kept_position(earlier.chosen_poem, poem_count)
+    lists = earlier.pages.filter(page => page.subject is :lines(_))
+    expect now.pages.map(page => page.subject) == lists.map(page => page.subject)
+    if lists.first() is some(list) {
+      count = if list.subject is :lines(:flagged) {
+        fresh.flagged.size
+      } else {
+        fresh.accepted.size
+      }
+
+      expect now.pages[0].chosen == kept_position(list.chosen, count)
+    } else {
+      expect editor.session.focused_name() == if now.is_in_poems { "poems" } else { now.level.name }
+    }
+  }
+}
+
+test "a selection that a reload moves far down its column is still on the screen" {
+  var editor = Editor.with_samples()
+  _ = editor.press("/kya\r")
+  put_under(144, List.filled_by(50, number => "poet: A\nhuā a{number}\ndavā a{number}").join("\n"))
+  expect editor.press("r").contains("Reloaded 63 poems")
+    and editor.selected().starts_with("kyā hai 3")
+}

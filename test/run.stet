@@ -1,7 +1,7 @@
 // Types into the built program, PROGRAM, on a terminal of its own, and checks what it draws.
 //
-// This covers starting with a large collection, a few keys and quitting. src/view.tests has the
-// rest.
+// This covers starting with a large collection, a few keys, reloading and quitting. src/view.tests
+// has the rest.
 import exec
 import io
 import net
@@ -55,6 +55,19 @@ fn main() {
   terminal.add("\x1b[Da".bytes)
   wait_for(terminal, edit screen, "4,000 accepted lines")
   wait_for(terminal, edit screen, "Rhyme -ar (stated)   Refrain yād āyā (stated)")
+
+  // A save puts a new file in the old one's place, as many editors do.
+  io.save("noted.txt", "poet: A\nalone\n")
+  terminal.add("r".bytes)
+  wait_for(terminal, edit screen, "noted.txt:2: this line has no partner in its couplet")
+  io.save("noted.txt", noted_poem)
+  terminal.add("r".bytes)
+  wait_for(terminal, edit screen, "Reloaded 52,001 poems")
+  wait_for(terminal, edit screen, "1 accepted line ")
+
+  // A key that's typed during a reload isn't lost.
+  terminal.add("r\x1b[D".bytes)
+  wait_for(terminal, edit screen, "4,000 poems: kyā hai › -ā › vafā")
   terminal.add("q".bytes)
 
   // Read to the end, since it can't end while the terminal's buffer is full.
