@@ -32,8 +32,8 @@ pub fn App.headings(self, index: Index, level: Level) -> [Heading] {
 
   match level {
     :refrain => index.refrains
-    :rhyme => @heading(index, :refrain).below
-    :word => @heading(index, :rhyme).below
+    :rhyme => index.refrains[@chosen(:refrain)].below
+    :word => index.refrains[@chosen(:refrain)].below[@chosen(:rhyme)].below
   }
 }
 
@@ -111,6 +111,34 @@ pub fn App.toggle_poems(edit self) { @is_in_poems = not @is_in_poems }
 
 // Keeps the reader's place when `after` replaces the index that they were reading.
 pub fn App.carry_over(edit self, before: Index, after: Index) {
+  // The keys go to the same list.
+  claim @level == old @level and @is_in_poems == old @is_in_poems
+
+  // Each column keeps its selected name if it still has it, and otherwise its position.
+  claim is_followed(old self, before, self, after, :refrain)
+  claim is_followed(old self, before, self, after, :rhyme)
+  claim is_followed(old self, before, self, after, :word)
+
+  claim is_kept(old @chosen_poem, @chosen_poem, @heading(after, @level).poems.size)
+
+  // Only a list of lines stays open.
+  claim if (old @pages).first() is some(page) and page.subject is :lines(ruling) {
+    count = if ruling is :flagged { after.flagged.size } else { after.accepted.size }
+    @pages.size == 1
+      and @pages[0].subject is :lines(still)
+      and still == ruling
+      and is_kept(page.chosen, @pages[0].chosen, count)
+  } else {
+    @pages.is_empty()
+  }
+
+  // If the index is the same, and no column has a name twice, no heading's selection moves.
+  claim if identical(before, after) and every level: Level {
+    (old self).headings(before, level).all_distinct(heading => heading.name)
+  } {
+    @chosen_headings == old @chosen_headings
+  }
+
   refrain = follow(after.refrains, @heading(before, :refrain).name, @chosen(:refrain))
   rhymes = after.refrains[refrain].below
   rhyme = follow(rhymes, @heading(before, :rhyme).name, @chosen(:rhyme))
@@ -126,8 +154,29 @@ pub fn App.carry_over(edit self, before: Index, after: Index) {
   }
 }
 
+spec fn is_followed(earlier: App, before: Index, now: App, after: Index, level: Level) -> Bool {
+  name = earlier.heading(before, level).name
+  column = now.headings(after, level)
+  if column.any(heading => heading.name == name) {
+    now.chosen(level) < column.size and column[now.chosen(level)].name == name
+  } else {
+    is_kept(earlier.chosen(level), now.chosen(level), column.size)
+  }
+}
+
+// A selection keeps its position, or moves to the last entry if the list is too short for that.
+spec fn is_kept(earlier: Int, now: Int, count: Int) -> Bool {
+  if earlier < count { now == earlier } else if count > 0 { now == count - 1 } else { now == 0 }
+}
+
 // The page goes over the reader's place, or replaces the one from their last try.
 pub fn App.show_problems(edit self, take problems: List<Text>) {
+  // No selection moves, and no other page closes.
+  claim identical(self, App { ..old self, pages: @pages })
+  claim every at, page in old @pages {
+    page.subject is :problems(_) or (at < @pages.size - 1 and identical(@pages[at], page))
+  }
+
   var chosen: Size = 0
   if @pages.last() is some(page) and page.subject is :problems(_) {
     chosen = within(page.chosen, problems.size)

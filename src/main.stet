@@ -148,6 +148,23 @@ fn Browser.show(edit self, options: Options) {
 
 // Files that would stop a fresh start leave the index as it is.
 fn Browser.reload(edit self, options: Options) {
+  // Unless there's a pipe, the files are loaded as at the start. If that gives poems, they're the
+  // index, and otherwise it stays as it was.
+  claim any pipe_problems(_) returned pipes {
+    if pipes.is_empty() {
+      any load(given, _) returned loaded {
+        given == options
+          and if loaded is some(fresh) and not fresh.ghazals.is_empty() {
+            identical(@index.value, fresh)
+          } else {
+            identical(@index, old @index)
+          }
+      }
+    } else {
+      identical(@index, old @index)
+    }
+  }
+
   var problems = pipe_problems(options)
   if not problems.is_empty() { return @app.show_problems(problems) }
 
