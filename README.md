@@ -17,7 +17,19 @@ The first file is the table of sounds, and any number of files of poems may foll
 | / | Find an entry in the current column by its first letters, with no need for accents |
 | f | From the index, list the flagged lines, each with its file and line number |
 | a | From the index, list the accepted lines in the same way |
+| r | Read the table and the files of poems again. While typing after `/`, it's a letter |
 | q | Quit |
+
+## Reloading
+Mend a line or add a note in another window, save the file and press `r`. The screen says how many poems there are until the next key, and you keep your place:
+
+- The list of flagged or accepted lines stays open. A poem's or a word's page closes.
+- The keys go to the same column, or to its poems. The selected refrain, rhyme and word each stay selected if their column still has that name.
+- Any other selection keeps its position, or moves to the last entry if its list is now too short. So mending a flagged line brings up the next one.
+
+If a file can't be read or has a mistake, or no poems are left, nothing is reloaded and a page lists every problem. Mend them and press `r` again, or go back to the collection as it was with Esc. A pipe can't be reloaded.
+
+A reload takes about as long as the start, and keys wait for it. Once it has reloaded, the program takes about three times the memory, and further reloads don't add to that.
 
 ## The files
 Both kinds are UTF-8 text, in which a line that begins with `#` is a comment.
@@ -95,6 +107,10 @@ NOTES.md says how a pattern is chosen when the lines disagree.
 - A word gathers every couplet in which it's a line's rhyming word, once, and no others. A flagged line has no rhyming word.
 - The list of flagged lines has every flagged line, and no others. So it is with the accepted lines.
 
+**Reloading**
+- A reload loads the names that were given, by the same code as the start. If that gives any poems, they're the whole of the new index. If it doesn't, or a pipe was found, the index stays as it was, and listing the problems moves no selection under them.
+- Carrying a place over to a new index follows the three rules under "Reloading", above. If the index is the same, no refrain, rhyme or word moves. That `r` carries the place over, and that the screen then shows it, is only tested.
+
 The proofs are about calls that return, so they don't rule out a panic, or running out of time or memory. Indexes and arithmetic that the compiler can't prove safe are checked as the program runs.
 
 ## What's only tested
@@ -104,4 +120,5 @@ The proofs are about calls that return, so they don't rule out a panic, or runni
 - That a good file is accepted, and that each mistake in a bad one is reported with its line. Both kinds of file are tried with every kind of line break, with an invisible character at each place, and with bytes that aren't UTF-8, whose first line has to be reported. Short files of good and bad notes, in every order, have to give one message for each bad note.
 - Which pattern is chosen when several would do, beyond what's said above, and the reason that's given for a flag. The search is tried on real ghazals, and compared with a slow one on generated poems. In the case that the proof leaves out, tests show that a miscopied word of the refrain is still flagged.
 - The order of the lists, their counts of poems and poets, and finding an entry.
-- The screens and keys, with "(stated)" and `~`. Generated lines are checked to be drawn as they were written in each place that shows verse, and a flagged line that's taller than the screen is read to its end wherever it's shown. A word's page is checked to show each couplet under its own poet, and a flagged line to show its file and number however long the path. test/run.stet types into the built program with 56,000 ghazals loaded.
+- Reloading, from the key to the screen. After generated moves and changes to the poems, the index has to be a fresh start's and the place has to follow the rules, so that unchanged files move nothing. The message, the list of problems and recognizing a pipe are tried on examples.
+- The screens and keys, with "(stated)" and `~`. Generated lines are checked to be drawn as they were written in each place that shows verse, and a flagged line that's taller than the screen is read to its end wherever it's shown. A word's page is checked to show each couplet under its own poet, and a flagged line to show its file and number however long the path. test/run.stet types into the built program with 56,000 ghazals loaded, and reloads them.
