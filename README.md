@@ -85,40 +85,46 @@ The text alone can't always settle a pattern, and the program doesn't say when o
 NOTES.md says how a pattern is chosen when the lines disagree.
 
 ## What's proved
+The proofs cover what the program works out. How that's drawn on the screen, and what each key does, is only tested.
+
 **Loading**
-- If a file is accepted, its poems have all of its lines but the comments and blanks, unchanged, in order, under the right poet and with the right line numbers. Each note stays with its poem, and each accept with the line above it.
-- Of the names that were found to lead to one file, just the first is kept, in its place, and no file of poems is left without one. A name that was found to lead to the table is left out. Finding which names those are is only tested.
-- If loading succeeds, each name that was kept has been read, and every poem of its file is in the index. Putting them in order loses, repeats and changes none.
+- If a file loads, its poems have all of its lines but the comments and blanks, unchanged, in order, under the right poet and with the right line numbers. Each note stays with its poem, and each accept with the line above it.
+- A file of poems that's named several times is kept once, under its first name, and the table is left out of the poems. Telling which names lead to one file is only tested.
+- If loading succeeds, every poem of every file is in the index. Putting them in order loses, repeats and changes none.
 
 **A poem's pattern**
 - Working it out doesn't drop, move or change a line, or change its poet. Dividing a line to color its rhyming word loses nothing.
-- A stated refrain or rhyme is the poem's, whatever its lines are. With only a rhyme stated, the refrain is the one that's found without it. With only a refrain stated, the poem gets a rhyme exactly when it has one, as below, before that refrain.
-- The first line of a later couplet is never flagged or accepted. Any other line keeps the pattern exactly when it ends with the whole refrain, word for word, with the poem's rhyme at the end of the word just before it. If the poem has no rhyme, no line keeps it. A line that doesn't keep it is accepted if it has a note, and flagged if it hasn't.
-- In a line that keeps the pattern, the rhyming word is the word just before the refrain, or its last word if there's no refrain. In an accepted line, it's the last that's spelled as the note's word is.
+- A stated refrain or rhyme is the poem's, whatever its lines are. With only a rhyme stated, the refrain is the one that's found without it. With only a refrain stated, a rhyme is found just when there's one before that refrain, in the sense given below.
+- The first line of a later couplet is never flagged or accepted. Any other line keeps the pattern exactly when it ends with the whole refrain, word for word, with the poem's rhyme at the end of the word just before it. If the poem has no rhyme, no line keeps it.
+- A line that should keep the pattern and doesn't is accepted if it has an `accept:` note, and flagged if it hasn't.
+- In a line that keeps the pattern, the rhyming word is the word just before the refrain, or its last word if there's no refrain. In an accepted line, it's the note's word, at its last use in the line.
 - An accept has no say in the pattern, or in what becomes of any other line.
 
 **A pattern with nothing stated**
-- A poem gets a rhyme exactly when it has one: an ending that begins at a vowel, that more than half of its rhyming lines keep before one refrain, and that two different words have. The pattern that's chosen is such a one, so more lines keep it than break it.
+- A rhyme is found just when the poem has one. That's an ending that begins at a vowel, that two different words have, and that more than half of the rhyming lines have before the same refrain. So more lines keep the chosen pattern than break it.
 - With no rhyme, the refrain is the longest that more than half of the rhyming lines have.
-- If all of the rhyming lines but one keep such a pattern, that stray line can't cost the poem any word of its refrain. The proof leaves out one case: the stray is an opening line, the other lines have only two rhyming words, and the opening couplet rhymes by two sounds or more before a shorter refrain. The wrong refrain *ātī*, above, is such a case. It isn't proved that the stray is flagged, and one that shares the end of the rhyme may shorten the rhyme instead. Two strays can shorten the refrain. Stating the refrain and the rhyme settles all of these.
+- If all of the rhyming lines but one keep such a pattern, that stray line can't shorten the refrain. There's one exception, which gives the wrong refrain *ātī*, above. It takes a stray in the opening couplet, only two rhyming words in the other lines, and an opening couplet that rhymes by two sounds or more before a shorter refrain.
+
+It isn't proved that the pattern is the one that the poet meant, or that a stray line is flagged. The refrain may come out too long, one stray may shorten the rhyme, and two may shorten the refrain. Stating the refrain and the rhyme settles all of these.
 
 **The index**
 - Every poem is under its own refrain, its own rhyme and each of its rhyming words, and under no others. No two headings in a column have the same name.
+- That goes by how a heading is spelled, so two different rhymes can share one. With the sample table, *fatḥ* (t, then h) and *rath* (the one sound th) don't rhyme, but both are listed under *-ath*.
 - A word gathers every couplet in which it's a line's rhyming word, once, and no others. A flagged line has no rhyming word.
 - The list of flagged lines has every flagged line, and no others. So it is with the accepted lines.
 
 **Reloading**
-- A reload loads the names that were given, by the same code as the start. If that gives any poems, they're the whole of the new index. If it doesn't, or a pipe was found, the index stays as it was, and listing the problems moves no selection under them.
-- Carrying a place over to a new index follows the three rules under "Reloading", above. If the index is the same, no refrain, rhyme or word moves. That `r` carries the place over, and that the screen then shows it, is only tested.
+- A reload loads the files that were named at the start, by the same code. If they all load and there's a poem in them, they replace the whole index. Otherwise, or if one is found to be a pipe, the index stays as it was, and listing the problems moves no selection.
+- Your new place is worked out by the three rules for keeping your place, above. If the index hasn't changed, the same refrain, rhyme and word are selected. It's the position in the list of flagged lines that's kept, so a mend that also clears an earlier flag can skip a line.
 
-The proofs are about calls that return, so they don't rule out a panic, or running out of time or memory. Indexes and arithmetic that the compiler can't prove safe are checked as the program runs.
+The proofs are about calls that return, so they don't rule out a panic, a hang, or running out of memory. Indexes and arithmetic that the compiler can't prove safe are checked as the program runs.
 
 ## What's only tested
 - What the proofs take as given: which lines are comments, blanks, headings or notes, reading the table of sounds, reading a stated refrain or rhyme, dividing lines into words and words into sounds, which sounds are vowels, which capitals and invisible characters are ignored, and how a refrain or a rhyme is spelled in its heading.
 - That a number changes nothing in a poem. Numbers in several scripts are put before, between and after the words of generated poems.
 - Which names lead to the same file. Generated command lines mix paths, symbolic links, hard links and copies, and each file has to be loaded or reported once.
-- That a good file is accepted, and that each mistake in a bad one is reported with its line. Both kinds of file are tried with every kind of line break, with an invisible character at each place, and with bytes that aren't UTF-8, whose first line has to be reported. Short files of good and bad notes, in every order, have to give one message for each bad note.
-- Which pattern is chosen when several would do, beyond what's said above, and the reason that's given for a flag. The search is tried on real ghazals, and compared with a slow one on generated poems. In the case that the proof leaves out, tests show that a miscopied word of the refrain is still flagged.
-- The order of the lists, their counts of poems and poets, and finding an entry.
+- That a good file loads, and that each mistake in a bad one is reported with its line. Both kinds of file are tried with every kind of line break, with an invisible character at each place, and with bytes that aren't UTF-8, whose first line has to be reported. Short files of good and bad notes, in every order, have to give one message for each bad note.
+- Which pattern is chosen when several would do, beyond what's said above, and the reason that's given for a flag. The search is tried on real ghazals, and compared with a slow one on generated poems. In the exception for a stray opening line, tests show that a miscopied word of the refrain is still flagged.
+- The order of the lists, their counts of poems and poets, finding an entry, and that no heading lists a poem twice and no line is in `f` or `a` twice.
 - Reloading, from the key to the screen. After generated moves and changes to the poems, the index has to be a fresh start's and the place has to follow the rules, so that unchanged files move nothing. The message, the list of problems and recognizing a pipe are tried on examples.
 - The screens and keys, with "(stated)" and `~`. Generated lines are checked to be drawn as they were written in each place that shows verse, and a flagged line that's taller than the screen is read to its end wherever it's shown. A word's page is checked to show each couplet under its own poet, and a flagged line to show its file and number however long the path. test/run.stet types into the built program with 56,000 ghazals loaded, and reloads them.
