@@ -559,3 +559,41 @@ test "a selection that a reload moves far down its column is still on the screen
   expect editor.press("r").contains("Reloaded 63 poems")
     and editor.selected().starts_with("kyā hai 3")
 }
+
+// Starts the program on a file that's written with a slash between its lines.
+fn Editor.with_poems(file: Str, sounds_file: Str = samples.sounds_file) -> Editor {
+  Fs.write_file("sounds.txt", sounds_file)
+  Fs.write_file("ghazals.txt", file.replace(" / ", "\n"))
+  Editor.new()
+}
+
+test "a space before the colon doesn't put a poem under the poet above" {
+  var editor = Editor.with_poems(
+    "poet: A / huā hai / davā hai / poet : B / refrain : hai / sadā hai / vafā hai"
+  )
+  screen = editor.press("")
+  expect screen.contains("2 poems: hai") and screen.contains("f 0 flagged")
+  expect editor.press("\r\r/sada\r\r").contains("sadā: 1 couplet by 1 poet")
+  expect editor.selected() == "B sadā hai vafā hai"
+  expect editor.press("\r").contains("Refrain hai (stated)")
+}
+
+test "any note may have a space before its colon, and any other line with a colon is verse" {
+  lines: List<Str> = [
+    "poet : Ġhālib",
+    "refrain : yād āyā",
+    "rhyme : -ar",
+    "phir mujhe dīda-e-tar yād āyā",
+    "dil jigar tishna-e-fariyād āyā",
+    "accept : fariyād",
+    "poet: A",
+    "kahā : huā hai",
+    "the poet : davā hai",
+  ]
+  var editor = Editor.with_poems(lines.join(" / "))
+  expect editor.browser.index.ghazals.size == 2
+  expect editor.press("").contains("f 0 flagged  a 1 accepted")
+  screen = editor.press("\t\r")
+  expect screen.contains("Rhyme -ā   Refrain hai ")
+  expect screen.contains("│   kahā : huā hai ") and screen.contains("│   the poet : davā hai ")
+}
