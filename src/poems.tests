@@ -243,3 +243,62 @@ test "however a note's line ends, a file is refused or loses no verse" {
 
   expect found[0].lines.map(line => line.text.trim_end().first_bytes(2)) == ["v1", "v2", "v3", "v4"]
 }
+
+// What a keyboard or a word processor may leave around a label or its colon.
+table Gap     | text: Str {
+  space       | " "
+  tab         | "\t"
+  hard_space  | "\u{a0}"
+  thin_space  | "\u{202f}"
+  unseen_mark | "\u{200e}"
+}
+
+// How a heading or a note is typed.
+data Typing { indent: List<Gap>, has_capitals: Bool, before_colon: List<Gap>, after: List<Gap> }
+
+fn Typing.line(self, label: Str, text: Str) -> Text {
+  [indent, before, after] = [@indent[..], @before_colon[..], @after[..]].map(gaps => {
+    gaps.map(gap => gap.text).join("")
+  }) else panic("there are three")
+
+  "{indent}{if @has_capitals { label.upper_ascii() } else { label }}{before}:{after}{text}"
+}
+
+test "however its headings and notes are typed, each poem has its own poet, notes and lines" (
+  drawn: List<(Typing, Typing?, Typing?, Typing?)>,
+) {
+  var lines: List<Text> = ["poet: A", "yār", "pār"]
+  var expected: List<Poem> = [Poem { poet: "A", file: "a.txt", lines: verses_at_end(lines) }]
+  for number, (heading, refrain, rhyme, accept) in drawn {
+    var poem = Poem { poet: "P {number}", file: "a.txt", lines: [] }
+    lines.push(heading.line("poet", poem.poet))
+    for (kind, typing) in [(Kind.refrain, refrain), (Kind.rhyme, rhyme)] {
+      some(typed) = typing else continue
+      lines.push(typed.line(kind.name, "ār"))
+      poem.statements.push(Note { kind, text: "ār" })
+    }
+
+    lines.append(["yār", "dil"])
+    poem.lines = verses_at_end(lines)
+    if accept is some(typed) {
+      lines.push(typed.line("accept", "dil"))
+      poem.lines[1].accept = "dil"
+    }
+
+    expected.push(poem)
+  }
+
+  expect read(lines.join("\n")) == expected
+}
+
+// The last two of these lines, as a couplet.
+fn verses_at_end(lines: [Text]) -> List<Verse> {
+  [lines.size - 1, lines.size].map(number => Verse { text: lines[number - 1], number })
+}
+
+test "any other line with a colon is verse, however it's typed" (typing: Typing) {
+  label = each("", "kahā", "the poet", "poet B", "poets", "po et", "poet-", "re frain", "accept 1")
+  line = typing.line(label, "davā")
+  expect read("poet: A\n{line}\n{line}").map(poem => poem.lines.map(verse => verse.text))
+    == [[line, line]]
+}
