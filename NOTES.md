@@ -18,6 +18,7 @@
 12. After a reload, the headings, poems, counts and flags are those that a fresh start would give. A reload that's refused changes none of them.
 13. Reloading files that haven't changed moves no selection in the index, or in the list of flagged or accepted lines.
 14. The files are only read, and only at the start and at `r`.
+15. Every couplet is shown under the poet whose heading is above it in the file.
 
 ## Other rules
 - A word is a run of letters or digits, with perhaps an apostrophe or a dot between two of them. Other punctuation is ignored.
@@ -32,6 +33,7 @@
 - An opening couplet doesn't settle the pattern by itself, and a doubtful pattern isn't pointed out.
 - If no rhyme is found, the refrain is the stated one, or else the longest such run. All of the poem's rhyming lines are then flagged, unless they're accepted.
 - What's stated stands, even if no line keeps it. With only a refrain stated, the rhyme is sought just before it, and there may be none. With only a rhyme stated, the refrain is the one that would be found without the note.
+- Any kind of space is ignored before the colon of a heading or a note, even a no-break space.
 - Punctuation or a number around a stated rhyme or an accepted word is ignored, as it is in a line. So `rhyme: -ānī?` and `accept: rāt (1)` each give one word, while `rhyme: ā-e` and `accept: kū-e-yār` are mistakes.
 - An accepted word is colored as a rhyming word is, but what follows it isn't colored as a refrain, since it may not be one.
 - A bad note gets one message, even if several things are wrong with it. A second refrain or rhyme is a mistake even if the first was one too. A blank line or another note between a line and its `accept:` is a mistake.

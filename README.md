@@ -43,6 +43,8 @@ A poem begins with its poet. Its lines follow in pairs, and blank lines may come
     jab tavaqqo hī uṭh ga'ī Ġhālib
     kyūñ kisī kā gila kare ko'ī
 
+Spaces or tabs before the colon are ignored, in a heading and in the notes below. Any other line with a colon is verse.
+
 A number such as (1), [12] or 3. is shown with its line, but is no part of the verse. A digit that's joined to letters belongs to its word, as in *du3ā*. A line that holds only a number still counts as a line of its couplet.
 
 The table has a row for each sound, with the spellings that rhyme with each other. Spaces, commas or `=` go between them.
@@ -123,7 +125,7 @@ The proofs are about calls that return, so they don't rule out a panic, a hang, 
 - What the proofs take as given: which lines are comments, blanks, headings or notes, reading the table of sounds, reading a stated refrain or rhyme, dividing lines into words and words into sounds, which sounds are vowels, which capitals and invisible characters are ignored, and how a refrain or a rhyme is spelled in its heading.
 - That a number changes nothing in a poem. Numbers in several scripts are put before, between and after the words of generated poems.
 - Which names lead to the same file. Generated command lines mix paths, symbolic links, hard links and copies, and each file has to be loaded or reported once.
-- That a good file loads, and that each mistake in a bad one is reported with its line. Both kinds of file are tried with every kind of line break, with an invisible character at each place, and with bytes that aren't UTF-8, whose first line has to be reported. Short files of good and bad notes, in every order, have to give one message for each bad note.
+- That a good file loads, and that each mistake in a bad one is reported with its line. Both kinds of file are tried with every kind of line break, with an invisible character at each place, and with bytes that aren't UTF-8, whose first line has to be reported. Headings and notes are generated with spaces and tabs on both sides of the colon. Short files of good and bad notes, in every order, have to give one message for each bad note.
 - Which pattern is chosen when several would do, beyond what's said above, and the reason that's given for a flag. The search is tried on real ghazals, and compared with a slow one on generated poems. In the exception for a stray opening line, tests show that a miscopied word of the refrain is still flagged.
 - The order of the lists, their counts of poems and poets, finding an entry, and that no heading lists a poem twice and no line is in `f` or `a` twice.
 - Reloading, from the key to the screen. After generated moves and changes to the poems, the index has to be a fresh start's and the place has to follow the rules, so that unchanged files move nothing. The message, the list of problems and recognizing a pipe are tried on examples.

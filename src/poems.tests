@@ -88,9 +88,9 @@ test "files that were joined with their byte-order marks keep their poems apart"
 test "a refrain and a rhyme may be stated in either order, and aren't verse" {
   (refrain, rhyme) = (" Refrain:kyā hai ", "RHY\u{ad}ME: -ā")
   statements = each("{refrain}\n{rhyme}", "{rhyme}\n\n# Why\n{refrain}\n")
-  [poem] = read("poet: A\n{statements}\nhuā\nrhyme : davā") else panic("one poem")
+  [poem] = read("poet: A\n{statements}\nhuā\nthe rhyme : davā") else panic("one poem")
   expect poem.stated(:refrain) == "kyā hai" and poem.stated(:rhyme) == "-ā"
-  expect poem.lines.map(line => line.text) == ["huā", "rhyme : davā"]
+  expect poem.lines.map(line => line.text) == ["huā", "the rhyme : davā"]
 }
 
 // Takes a file with a slash between its lines, and returns its messages.

@@ -66,10 +66,14 @@ pub fn trim(text: Str) -> Str {
   unicode.trim_where(text, char => char.is_space() or is_invisible(char))
 }
 
-// Divides a line such as "Poet: Mīr" into its label, in small letters, and what follows the colon.
+// Divides a line such as "Poet : Mīr" into its label, in small letters, and what follows the colon.
 pub fn labeled(line: Str) -> (Text, Str)? {
   (label, some(rest)) = trim(line).cut(':') else return none
-  (visible(label).lower_ascii(), trim(rest))
+  (unicode.trim_where(visible(label), is_space_or_tab).lower_ascii(), trim(rest))
+}
+
+fn is_space_or_tab(char: Char) -> Bool {
+  char == '\t' or unicode.category(char) is :space_separator
 }
 
 expect lines("\u{feff}a \r\n # note\n\nb # c") == [
