@@ -597,3 +597,34 @@ test "any note may have a space before its colon, and any other line with a colo
   expect screen.contains("Rhyme -ā   Refrain hai ")
   expect screen.contains("│   kahā : huā hai ") and screen.contains("│   the poet : davā hai ")
 }
+
+// Each rhyme under the selected refrain, with how many poems it has, and its words.
+fn Editor.rhymes(self) -> List<Text> {
+  @browser.app.headings(@browser.index.value, :rhyme).map(rhyme => {
+    "{rhyme.name} {rhyme.poems.size}: {rhyme.below.map(word => word.name).join(" ")}"
+  })
+}
+
+const fath_and_rath = "ye fatḥ hai / vo sat̤ḥ hai / poet: B / ye rath hai / vo path hai"
+
+test "t and h have another heading than th, and it can be stated as it's shown" {
+  var editor = Editor.with_poems("poet: A / {each("", "rhyme: -at.h")} / {fath_and_rath}")
+  expect editor.rhymes() == ["-at.h 1: fatḥ sat̤ḥ", "-ath 1: path rath"]
+  expect editor.press("").contains("f 0 flagged")
+  expect editor.press("\t\r").contains("Rhyme -at.h ")
+}
+
+test "a stated -ath is the one sound th" {
+  var editor = Editor.with_poems("poet: A / rhyme: -ath / {fath_and_rath}")
+  expect editor.rhymes() == ["-ath 2: path rath "]
+  index = editor.browser.index.value
+  expect index.flagged.map(place => index.line(place).text) == ["ye fatḥ hai", "vo sat̤ḥ hai"]
+}
+
+test "a sound is shown by its first spelling that has no hyphen" {
+  editor = Editor.with_poems(
+    "poet: A / ye yār hai / vo pār hai / poet: B / ye ghar hai / vo sar hai",
+    samples.sounds_file.replace("ā aa -a", "-a ā aa"),
+  )
+  expect editor.rhymes() == ["-ar 1: ghar sar", "-ār 1: pār yār"]
+}
