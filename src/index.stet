@@ -45,6 +45,11 @@ pub fn Index.new(take ghazals: List<Ghazal>) -> Index {
 
   claim every refrain in result.refrains { is_refrain_heading(refrain, result.ghazals) }
 
+  // Two poems share a rhyme's heading only if their rhymes are the same sounds.
+  claim every refrain in result.refrains {
+    every rhyme in refrain.below { have_one_rhyme(rhyme.poems, result.ghazals) }
+  }
+
   sorted = by_poet(ghazals)
   openings = List.filled_by(sorted.size, poem => Place { poem, line: 0 })
   refrains = refrain_headings(sorted, openings)

@@ -246,3 +246,52 @@ test "a poem whose only words are accepted is under them, and its couplet is gat
   expect names(index.refrains[0].below[0].below) == ["dil"]
   expect gathered(index, "dil").couplets.size == 1
 }
+
+// Lists a poem for "a" and for each word that adds up to `most` of these pieces to it, with the
+// whole word as its stated rhyme.
+fn index_of_rhymes(sounds_file: Str, pieces: [Str], most: Int) -> Index {
+  var endings: List<Text> = [""], file = ""
+  for _ in 0..most {
+    endings = [""] + endings.flat_map(ending => pieces.map(piece => "{piece}{ending}"))
+  }
+
+  for ending in endings { file.add("poet: A\nrefrain: -\nrhyme: a{ending}\nek\ndo\n") }
+  sound_table = Table.parse(sounds_file)
+  Index.new(poems.parse("a.txt", file, sound_table).map(poem => Ghazal.of(poem, sound_table)))
+}
+
+// Rows that make a rhyme hard to spell: sounds of several letters, sounds that come only at the end
+// of a word or are spelled otherwise there, and spellings that have a dot.
+const odd_rows: List<Text> = [
+  "th", "ath", "ai", "-a ā", "ā -a", "-a", "a ā", "-th", "-h ā", "h -t", ".", "t.h", ".h ā", "a.i",
+]
+
+test "with any table, each heading has the poems of one rhyme, and each rhyme has one heading" {
+  set_time_limit(120s)
+  first = each(0..odd_rows.size)
+  for second in odd_rows[first..] {
+    // Two rows may disagree about a spelling, and then the table is refused.
+    rows = "{odd_rows[first]}\n{second}"
+    _ = Table.parse(rows) catch _ { continue }
+    index = index_of_rhymes(rows, ["a", "ā", "i", "t", "h", "'h", ".h", "'i", ".i"], 2)
+    headings = index.refrains[0].below
+    expect Set.of(names(headings)).size == headings.size
+    expect headings.size == Set.of(index.ghazals.map(poem => poem.pattern.rhyme)).size
+    for heading in headings {
+      expect Set.of(heading.poems.map(place => index.ghazals[place.poem].pattern.rhyme)).size == 1
+    }
+  }
+}
+
+test "with the sample table, stating any rhyme as it's shown gives that rhyme" {
+  set_time_limit(120s)
+  letters =
+    each(["a", "i", "ā", "e"], ["c", "h", "ḥ", "t̤"], ["a", "ṭ", "ṣ", "h"], ["ḳ", "Ḥ", "u", "3"])
+  index = index_of_rhymes(samples.sounds_file, letters + ["'{letters[1]}", ".{letters[3]}"], 3)
+  for heading in index.refrains[0].below {
+    [stated] = samples.read("poet: A\nrhyme: {heading.name}\nek\ndo") else panic("one poem")
+    for place in heading.poems {
+      expect stated.pattern.rhyme == index.ghazals[place.poem].pattern.rhyme
+    }
+  }
+}

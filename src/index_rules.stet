@@ -97,6 +97,16 @@ spec fn is_rhyme_heading(rhyme: Heading, ghazals: [Ghazal]) -> Bool {
   }
 }
 
+spec fn have_one_rhyme(poems: [Place], ghazals: [Ghazal]) -> Bool {
+  every one in poems {
+    every other in poems {
+      one.poem < ghazals.size
+        and other.poem < ghazals.size
+        and ghazals[one.poem].pattern.rhyme == ghazals[other.poem].pattern.rhyme
+    }
+  }
+}
+
 // Each of these poems is under each of its rhyming words, and nothing else is under any word.
 spec fn lists_words(words: [Heading], poems: [Place], ghazals: [Ghazal]) -> Bool {
   has_distinct_names(words)
