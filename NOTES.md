@@ -19,6 +19,7 @@
 13. Reloading files that haven't changed moves no selection in the index, or in the list of flagged or accepted lines.
 14. The files are only read, and only at the start and at `r`.
 15. Every couplet is shown under the poet whose heading is above it in the file.
+16. Two poems share a rhyme's heading only if their rhymes are the same sounds.
 
 ## Other rules
 - A word is a run of letters or digits, with perhaps an apostrophe or a dot between two of them. Other punctuation is ignored.
@@ -27,6 +28,8 @@
 - Each part of a hyphenated compound is a word. So *kū-e-yār* rhymes on *yār*, and *ārzū-e-dil / justujū-e-dil* has the refrain *e dil*.
 - The table decides what rhymes, and doesn't make two spellings one word or one refrain. So *sadā* and *ṣadā* rhyme but stay two words, and a refrain that's spelled differently in one line is flagged there.
 - A rhyme begins at a vowel and lies within one word. Unless it's stated, it has to be kept by at least two different words. A vowel is a sound whose first spelling begins with a, e, i, o or u, with any accent.
+- A sound whose spellings all have a hyphen is shown by the first, without its hyphen.
+- If a table still spells two of a collection's rhymes alike, as one that has the dot as a sound may, all but one get a number, as in *-a.i (2)*. Stating a rhyme ignores that number, as it does any other.
 - A rhyme that isn't stated is as long as the lines allow. A longer one that would flag more lines is taken only if both opening lines and three different words have it.
 - A refrain that isn't stated is any run of words that more than half of the rhyming lines end with, or none. If several have a rhyme before them, the one with the most different rhyming words wins, and then the longest. A shorter one takes that tie only if the opening couplet rhymes two different words before it, its rhyme has more sounds, and an opening line lacks the longer one's rhyme in its place.
 - That tie is all that tells a stray opening line from a faultless one. So *pe e'tibār kiyā / kā intizār kiyā / ne e'tibār kiyā* is read as faultless, and *kī vafā hai / ye du'ā hai / terī vafā hai* as having a stray.

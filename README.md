@@ -54,10 +54,12 @@ The table has a row for each sound, with the spellings that rhyme with each othe
     ai
     kh
 
-- The first spelling names the sound. With this table, that poem's rhyme is *-ā* and its refrain is *kare ko'ī*.
+- A sound is shown by its first spelling that has no hyphen, if it has one. With this table, that poem's rhyme is *-ā* and its refrain is *kare ko'ī*.
 - A spelling with a hyphen counts only at the end of a word, which is how *gila* rhymes with *davā*.
 - A letter on no row is a sound by itself. So list every sound that takes several letters, such as `ai` and `kh`. Where two spellings fit, the longer wins.
 - A capital counts as a small letter, unless the table lists it, as in `ṭ T`.
+
+Wherever a rhyme is shown, a dot goes between two vowels, and between sounds that would otherwise be read as others. So with the sample table, *fatḥ* (t, then h) is under *-at.h*, and *rath* (the one sound th) is under *-ath*. With that table, a rhyme can be stated just as it's shown.
 
 ## Notes
 A file of poems may hold three kinds of note, one to a line. A note is no part of a couplet, and is never shown as a line.
@@ -111,7 +113,7 @@ It isn't proved that the pattern is the one that the poet meant, or that a stray
 
 **The index**
 - Every poem is under its own refrain, its own rhyme and each of its rhyming words, and under no others. No two headings in a column have the same name.
-- That goes by how a heading is spelled, so two different rhymes can share one. With the sample table, *fatḥ* (t, then h) and *rath* (the one sound th) don't rhyme, but both are listed under *-ath*.
+- With any table, two poems share a rhyme's heading only if their rhymes are the same sounds.
 - A word gathers every couplet in which it's a line's rhyming word, once, and no others. A flagged line has no rhyming word.
 - The list of flagged lines has every flagged line, and no others. So it is with the accepted lines.
 
@@ -123,6 +125,7 @@ The proofs are about calls that return, so they don't rule out a panic, a hang, 
 
 ## What's only tested
 - What the proofs take as given: which lines are comments, blanks, headings or notes, reading the table of sounds, reading a stated refrain or rhyme, dividing lines into words and words into sounds, which sounds are vowels, which capitals and invisible characters are ignored, and how a refrain or a rhyme is spelled in its heading.
+- That stating a rhyme as it's shown gives that rhyme, with the sample table. Every short rhyme of several sets of letters is tried.
 - That a number changes nothing in a poem. Numbers in several scripts are put before, between and after the words of generated poems.
 - Which names lead to the same file. Generated command lines mix paths, symbolic links, hard links and copies, and each file has to be loaded or reported once.
 - That a good file loads, and that each mistake in a bad one is reported with its line. Both kinds of file are tried with every kind of line break, with an invisible character at each place, and with bytes that aren't UTF-8, whose first line has to be reported. Headings and notes are generated with spaces and tabs on both sides of the colon. Short files of good and bad notes, in every order, have to give one message for each bad note.

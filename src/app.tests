@@ -2,7 +2,7 @@ import ./samples
 
 // Each poem is given by its opening couplet, as in "yār hai/pār hai".
 fn index_of(couplets: [Str]) -> Index {
-  Index.new(samples.read(couplets.map(lines => "poet: A\n{lines.replace("/", "\n")}\n").join("")))
+  samples.index_of(couplets.map(lines => "poet: A\n{lines.replace("/", "\n")}\n").join(""))
 }
 
 fn App.names(self, index: Index) -> List<Text> {

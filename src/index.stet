@@ -3,7 +3,8 @@ part index_rules, proofs/index
 
 import unicode
 import ./ghazal { Ghazal, Line, Role, Ruling, has_ruling }
-import ./sounds { Sound, is_vowel }
+import ./rhymes { RhymeNames }
+import ./sounds { Table }
 
 // A line of a poem, by their positions in the index.
 pub data Place { poem: Size, line: Size }
@@ -21,6 +22,7 @@ pub data Gathering { couplets: List<Place> = [], poet_count: Int = 0 }
 pub type Index {
   pub readonly ghazals: List<Ghazal>,  // In order of poet.
   pub readonly refrains: List<Heading>,
+  pub readonly rhyme_names: RhymeNames,
   pub readonly gatherings: Map<Text, Gathering>,  // The keys are the rhyming words' spellings.
   pub readonly flagged: List<Place>,
   pub readonly accepted: List<Place>,
@@ -33,7 +35,7 @@ pub type Index {
     every at in 0..current.lines.size { is_gathered(@gatherings, @ghazals, poem, at) }
   }
 
-pub fn Index.new(take ghazals: List<Ghazal>) -> Index {
+pub fn Index.new(take ghazals: List<Ghazal>, sound_table: Table) -> Index {
   // No poem is lost, repeated or changed.
   claim is_permutation(result.ghazals, old ghazals)
 
@@ -43,7 +45,9 @@ pub fn Index.new(take ghazals: List<Ghazal>) -> Index {
     any refrain in result.refrains { has_below(refrain.below, poem) }
   }
 
-  claim every refrain in result.refrains { is_refrain_heading(refrain, result.ghazals) }
+  claim every refrain in result.refrains {
+    is_refrain_heading(refrain, result.ghazals, result.rhyme_names)
+  }
 
   // Two poems share a rhyme's heading only if their rhymes are the same sounds.
   claim every refrain in result.refrains {
@@ -52,11 +56,12 @@ pub fn Index.new(take ghazals: List<Ghazal>) -> Index {
 
   sorted = by_poet(ghazals)
   openings = List.filled_by(sorted.size, poem => Place { poem, line: 0 })
-  refrains = refrain_headings(sorted, openings)
+  rhyme_names = RhymeNames.new(sorted, sound_table)
+  refrains = refrain_headings(sorted, openings, rhyme_names)
   gatherings = gather(sorted)
   flagged = ruled_lines(sorted, :flagged)
   accepted = ruled_lines(sorted, :accepted)
-  Index { ghazals: sorted, refrains, gatherings, flagged, accepted }
+  Index { ghazals: sorted, refrains, rhyme_names, gatherings, flagged, accepted }
 }
 
 pub fn Index.line(self, place: Place) -> read Line { @ghazals[place.poem].lines[place.line] }
@@ -157,19 +162,20 @@ fn Gathering.add(edit self, use: Place, ghazals: [Ghazal]) {
   @couplets.push(use)
 }
 
-fn refrain_headings(ghazals: [Ghazal], poems: [Place]) -> List<Heading> {
+fn refrain_headings(ghazals: [Ghazal], poems: [Place], names: RhymeNames) -> List<Heading> {
   proved require every place in poems { place.poem < ghazals.size }
+  proved require every poem in ghazals { names.by_rhyme.has(poem.pattern.rhyme) }
   claim has_distinct_names(result)
   claim every place in poems {
     any refrain in result { has_below(refrain.below, place.poem) }
   }
 
-  claim every refrain in result { is_refrain_heading(refrain, ghazals) }
+  claim every refrain in result { is_refrain_heading(refrain, ghazals, names) }
 
   groups = poems.group_by(place => refrain_name(ghazals[place.poem].pattern.refrain))
   var headings = List<Heading>()
   for name, sharing in groups {
-    invariant every heading in headings { is_refrain_heading(heading, ghazals) }
+    invariant every heading in headings { is_refrain_heading(heading, ghazals, names) }
     invariant every key, group in groups {
       _rest.has(key) or every place in group {
         any heading in headings { has_below(heading.below, place.poem) }
@@ -180,7 +186,7 @@ fn refrain_headings(ghazals: [Ghazal], poems: [Place]) -> List<Heading> {
       place.poem < ghazals.size and refrain_name(ghazals[place.poem].pattern.refrain) == name
     }
 
-    below = rhyme_headings(ghazals, sharing)
+    below = rhyme_headings(ghazals, sharing, names)
     headings.push(Heading { name, poems: below.flat_map(rhyme => rhyme.poems), below })
   }
 
@@ -195,37 +201,35 @@ fn refrain_headings(ghazals: [Ghazal], poems: [Place]) -> List<Heading> {
   in_order(headings)
 }
 
-fn rhyme_headings(ghazals: [Ghazal], poems: [Place]) -> List<Heading> {
+fn rhyme_headings(ghazals: [Ghazal], poems: [Place], names: RhymeNames) -> List<Heading> {
   proved require every place in poems { place.poem < ghazals.size }
+  proved require every poem in ghazals { names.by_rhyme.has(poem.pattern.rhyme) }
   claim has_distinct_names(result)
   claim every place in poems { has_below(result, place.poem) }
   claim every rhyme in result {
-    is_rhyme_heading(rhyme, ghazals) and every place in rhyme.poems { poems.has(place) }
+    is_rhyme_heading(rhyme, ghazals, names) and every place in rhyme.poems { poems.has(place) }
   }
 
-  groups = poems.group_by(place => rhyme_name(ghazals[place.poem].pattern.rhyme))
+  groups = poems.group_by(place => names.of(ghazals[place.poem]))
   var headings = List<Heading>()
   for name, sharing in groups {
     invariant has_distinct_names(headings)
       and every heading in headings { not _rest.has(heading.name) }
     invariant every heading in headings {
-      is_rhyme_heading(heading, ghazals) and every place in heading.poems { poems.has(place) }
+      is_rhyme_heading(heading, ghazals, names)
+        and every place in heading.poems { poems.has(place) }
     }
 
     invariant every key, group in groups {
       _rest.has(key) or every place in group { has_below(headings, place.poem) }
     }
 
-    prove every place in sharing {
-      poems.has(place) and rhyme_name(ghazals[place.poem].pattern.rhyme) == name
-    }
+    prove every place in sharing { poems.has(place) and names.of(ghazals[place.poem]) == name }
 
     headings.push(Heading { name, poems: sharing, below: word_headings(ghazals, sharing) })
   }
 
-  prove every place in poems {
-    groups[rhyme_name(ghazals[place.poem].pattern.rhyme)].has(place)
-  }
+  prove every place in poems { groups[names.of(ghazals[place.poem])].has(place) }
 
   prove every place in poems { has_below(headings, place.poem) }
   in_order(headings)
@@ -274,22 +278,6 @@ fn group_by_word(ghazals: [Ghazal], poems: [Place]) -> Map<Text, List<Place>> {
 }
 
 pub fn refrain_name(refrain: [Text]) -> Text { refrain.join(" ") }
-
-// Spells a rhyme out, as in "-ār". A dot goes between two vowels, so that a.i doesn't read as ai.
-pub fn rhyme_name(rhyme: [Sound]) -> Text {
-  var name = ""
-  for at, sound in rhyme {
-    if at == 0 {
-      name.add("-")
-    } else if is_vowel(rhyme[at - 1]) and is_vowel(sound) {
-      name.add(".")
-    }
-
-    name.add(sound.trim_prefix("-"))
-  }
-
-  name
-}
 
 // A heading with no name goes last.
 fn in_order(take headings: List<Heading>) -> List<Heading> {

@@ -1,8 +1,6 @@
-import ./poems
 import ./samples
-import ./sounds { Table }
 
-fn sample_index() -> Index { Index.new(samples.read(samples.poems_file)) }
+fn sample_index() -> Index { samples.index_of(samples.poems_file) }
 
 fn names(headings: [Heading]) -> List<Text> { headings.map(heading => heading.name) }
 
@@ -36,19 +34,15 @@ test "a poem with no refrain is indexed by its rhyme" {
 
 test "a poem with no pattern at all is still listed" {
   word = Heading { name: "", poems: [Place { poem: 0, line: 0 }], below: [] }
-  expect Index.new(samples.read("poet: A\ndil\nghar")).refrains
+  expect samples.index_of("poet: A\ndil\nghar").refrains
     == [Heading { ..word, below: [Heading { ..word, below: [word] }] }]
-}
-
-test "a rhyme's name keeps its vowels apart" {
-  expect rhyme_name(["a", "i"]) == "-a.i" and rhyme_name(["ai"]) == "-ai"
-  expect rhyme_name(["ā", "n", "-a"]) == "-āna"
 }
 
 test "each poem is under its own refrain, rhyme and words, and no others" (
   drafts: List<samples.Draft>,
 ) {
   ghazals = samples.read(samples.write(drafts))
+  sound_table = Table.parse(samples.sounds_file)
   var expected = Set<(Int, Text, Text, Text)>()
   for poem in ghazals {
     var spellings = List<Text>()
@@ -57,13 +51,13 @@ test "each poem is under its own refrain, rhyme and words, and no others" (
     }
 
     if spellings.is_empty() { spellings.push("") }
-    (refrain, rhyme) = (poem.pattern.refrain.join(" "), rhyme_name(poem.pattern.rhyme))
+    (refrain, rhyme) = (poem.pattern.refrain.join(" "), sound_table.spell_rhyme(poem.pattern.rhyme))
     for spelling in spellings {
       expected.add((poem.lines[0].number, refrain, rhyme, spelling))
     }
   }
 
-  index = Index.new(ghazals)
+  index = Index.new(ghazals, sound_table)
   var listed = List<(Int, Text, Text, Text)>()
   for refrain in index.refrains {
     for rhyme in refrain.below {
@@ -95,13 +89,13 @@ test "a word gathers its couplets from every poet, whatever their refrains" {
 
 test "a poet's name may differ in its capitals and spaces" {
   poems = ["Mīr Dard", "Mīr Taqī", "mīr  dard"].map(poet => "poet: {poet}\nyār\npār\n")
-  index = Index.new(samples.read(poems.join("")))
+  index = samples.index_of(poems.join(""))
   expect poets(index, gathered(index, "yār").couplets) == ["Mīr Dard", "mīr  dard", "Mīr Taqī"]
   expect gathered(index, "yār").poet_count == 2
 }
 
 test "an invisible mark after a poet's name doesn't make another poet" {
-  index = Index.new(samples.read("poet: Mīr\nyār\npār\npoet: Mīr\u{200e}\nyār\npār"))
+  index = samples.index_of("poet: Mīr\nyār\npār\npoet: Mīr\u{200e}\nyār\npār")
   expect gathered(index, "yār").poet_count == 1
 }
 
@@ -119,7 +113,7 @@ test "a word gathers each couplet that rhymes on it, once" (
     }
   }
 
-  index = Index.new(ghazals)
+  index = Index.new(ghazals, Table.parse(samples.sounds_file))
   gathering = gathered(index, end.name)
   expect gathering.couplets.map(place => {
     (index.ghazals[place.poem].poet, index.line(Place { ..place, line: place.line | 1 }).number)
@@ -137,10 +131,7 @@ test "finding a heading agrees with reading down the list" (written: List<Text>,
 
 // Where each word is listed, how many poets have it, and which lines are flagged.
 fn outline(sounds_file: Str, poems_file: Str) -> List<Text> {
-  sound_table = Table.parse(sounds_file)
-  index = Index.new(
-    poems.parse("a.txt", poems_file, sound_table).map(poem => Ghazal.of(poem, sound_table))
-  )
+  index = samples.index_of(poems_file, sounds_file)
   var rows = index.flagged.map(place => "flagged {index.line(place).number}")
   for refrain in index.refrains {
     for rhyme in refrain.below {
@@ -191,7 +182,7 @@ test "a character that can't be seen changes nothing, wherever it is in either f
 }
 
 test "a word with ʿ is listed and found by its letters" {
-  index = Index.new(samples.read("poet: A\nġham hai\nʿālam hai\nek\nsitam hai"))
+  index = samples.index_of("poet: A\nġham hai\nʿālam hai\nek\nsitam hai")
   words = index.refrains[0].below[0].below
   expect names(words) == ["ʿālam", "ġham", "sitam"] and find(words, "al") == 0
 }
@@ -228,13 +219,13 @@ test "headings are in the order of what a reader types, and that finds them" (
 
 test "a poem with a stated pattern shares the headings of those that have it anyway" {
   poem = "poet: A\nrhyme: -ā\nrefrain: Kyā hai?\nhuā kyā hai\ndavā kyā thā\nek\nvafā kyā thā"
-  refrain = Index.new(samples.read("{samples.poems_file}{poem}")).refrains[5]
+  refrain = samples.index_of("{samples.poems_file}{poem}").refrains[5]
   expect (refrain.name, refrain.poems.size) == ("kyā hai", 4)
   expect refrain.below.map(rhyme => (rhyme.name, rhyme.poems.size)) == [("-ā", 3), ("-ū", 1)]
 }
 
 test "a poem is listed under an accepted word, which gathers the couplet" {
-  index = Index.new(samples.read("{samples.licensed_poem}\npoet: A\nfariyād\nshād"))
+  index = samples.index_of("{samples.licensed_poem}\npoet: A\nfariyād\nshād")
   refrain = index.refrains[0]
   expect refrain.name == "yād āyā" and names(refrain.below) == ["-ar"]
   expect names(refrain.below[0].below) == ["fariyād", "safar", "tar"] and index.flagged.is_empty()
@@ -242,7 +233,7 @@ test "a poem is listed under an accepted word, which gathers the couplet" {
 }
 
 test "a poem whose only words are accepted is under them, and its couplet is gathered once" {
-  index = Index.new(samples.read("poet: A\nye dil\naccept: dil\ndil hai\naccept: dil"))
+  index = samples.index_of("poet: A\nye dil\naccept: dil\ndil hai\naccept: dil")
   expect names(index.refrains[0].below[0].below) == ["dil"]
   expect gathered(index, "dil").couplets.size == 1
 }
@@ -256,8 +247,7 @@ fn index_of_rhymes(sounds_file: Str, pieces: [Str], most: Int) -> Index {
   }
 
   for ending in endings { file.add("poet: A\nrefrain: -\nrhyme: a{ending}\nek\ndo\n") }
-  sound_table = Table.parse(sounds_file)
-  Index.new(poems.parse("a.txt", file, sound_table).map(poem => Ghazal.of(poem, sound_table)))
+  samples.index_of(file, sounds_file)
 }
 
 // Rows that make a rhyme hard to spell: sounds of several letters, sounds that come only at the end

@@ -80,20 +80,21 @@ spec fn has_below(headings: [Heading], poem: Int) -> Bool {
   any heading in headings { has_poem(heading.poems, poem) }
 }
 
-spec fn is_refrain_heading(refrain: Heading, ghazals: [Ghazal]) -> Bool {
+spec fn is_refrain_heading(refrain: Heading, ghazals: [Ghazal], names: RhymeNames) -> Bool {
   refrain.poems == refrain.below.flat_map(rhyme => rhyme.poems)
     and has_distinct_names(refrain.below)
     and every rhyme in refrain.below {
-      is_rhyme_heading(rhyme, ghazals) and every place in rhyme.poems {
+      is_rhyme_heading(rhyme, ghazals, names) and every place in rhyme.poems {
         place.poem < ghazals.size
           and refrain_name(ghazals[place.poem].pattern.refrain) == refrain.name
       }
     }
 }
 
-spec fn is_rhyme_heading(rhyme: Heading, ghazals: [Ghazal]) -> Bool {
+spec fn is_rhyme_heading(rhyme: Heading, ghazals: [Ghazal], names: RhymeNames) -> Bool {
   lists_words(rhyme.below, rhyme.poems, ghazals) and every place in rhyme.poems {
-    place.poem < ghazals.size and rhyme_name(ghazals[place.poem].pattern.rhyme) == rhyme.name
+    place.poem < ghazals.size
+      and names.by_rhyme.get(ghazals[place.poem].pattern.rhyme) == rhyme.name
   }
 }
 

@@ -117,7 +117,7 @@ fn index_all(take files: List<List<Poem>?>, sound_table: Table) -> Index? {
     }
   }
 
-  Index.new(ghazals)
+  Index.new(ghazals, sound_table)
 }
 
 fn read_with<T: Owned>(

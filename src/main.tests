@@ -628,3 +628,10 @@ test "a sound is shown by its first spelling that has no hyphen" {
   )
   expect editor.rhymes() == ["-ar 1: ghar sar", "-ār 1: pār yār"]
 }
+
+test "rhymes that an odd table spells alike are numbered, in their headings and on their pages" {
+  (one, other) = ("poet: A / ga'i hai / na'i hai", "poet: B / ga.i hai / na.i hai")
+  var editor = Editor.with_poems(each("{one} / {other}", "{other} / {one}"), ".")
+  expect editor.rhymes() == ["-a.i 1: ga.i na.i", "-a.i (2) 1: ga'i na'i"]
+  expect editor.press("\r{down}\t\r").contains("Rhyme -a.i (2) ")
+}

@@ -4,7 +4,7 @@ import extra/term_ui as ui
 import extra/tui { Run }
 import ./app { App, Page }
 import ./ghazal { Ghazal, Ruling }
-import ./index { Index, Place, refrain_name, rhyme_name }
+import ./index { Index, Place, refrain_name }
 import ./scrolling
 import ./verse { bold, dim }
 
@@ -41,7 +41,7 @@ fn word_page(index: Index, edit app: App, name: Str, spelling: Str, chosen: Size
 fn poem_page(index: Index, edit app: App, name: Str, chosen: Place) {
   poem = index.ghazals[chosen.poem]
   ui.panel(poem.poet, padding: (1, 0), () => {
-    pattern_line(poem)
+    pattern_line(index, poem)
     ui.separator()
     row = scrolling.list(name, row_of(poem.lines.size - 1) + 1, row_of(chosen.line), at => {
       if is_gap(at) { ui.label("") } else { verse.line(poem.lines[line_at(at)]) }
@@ -82,7 +82,7 @@ fn lines_page(index: Index, edit app: App, name: Str, ruling: Ruling, chosen: Si
       poem = index.ghazals[place.poem]
       ui.label(poem.poet, style: bold)
       source_line(index, place, :left)
-      pattern_line(poem)
+      pattern_line(index, poem)
       verse.line(index.line(place))
       ui.label("")
     }))
@@ -112,10 +112,10 @@ fn source_line(index: Index, place: Place, align: ui.Align) {
   })
 }
 
-fn pattern_line(poem: Ghazal) {
+fn pattern_line(index: Index, poem: Ghazal) {
   ui.styled_text([
     Run { text: "Rhyme ", style: dim },
-    Run { text: or_none(rhyme_name(poem.pattern.rhyme)), style: verse.word_style },
+    Run { text: or_none(index.rhyme_names.of(poem)), style: verse.word_style },
     stated_mark(poem.is_rhyme_stated),
     Run { text: "   Refrain ", style: dim },
     Run { text: or_none(refrain_name(poem.pattern.refrain)), style: verse.refrain_style },

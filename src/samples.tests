@@ -1,5 +1,6 @@
 // The sample collection, for other modules' tests.
 import ./ghazal { Ghazal }
+import ./index { Index }
 import ./poems
 import ./sounds { Table }
 
@@ -16,9 +17,13 @@ pub const licensed_poem = """
   phir tirā vaqt-e-safar yād āyā
   """
 
-pub fn read(contents: Str) -> List<Ghazal> {
-  sound_table = Table.parse(sounds_file)
+pub fn read(contents: Str, rows: Str = sounds_file) -> List<Ghazal> {
+  sound_table = Table.parse(rows)
   poems.parse("ghazals.txt", contents, sound_table).map(poem => Ghazal.of(poem, sound_table))
+}
+
+pub fn index_of(contents: Str, rows: Str = sounds_file) -> Index {
+  Index.new(read(contents, rows), Table.parse(rows))
 }
 
 // A poem to generate. With so few choices, poets often share refrains, rhymes and words.

@@ -1,4 +1,4 @@
-// The editor's table of equivalent sounds, and how it divides a word into sounds.
+// The editor's table of equivalent sounds, by which words are read and rhymes are spelled.
 import unicode
 import ./source { Problem, Refused }
 
@@ -10,6 +10,8 @@ pub type Table {
   sounds: Map<Text, Sound> = Map(),
   // How many letters the spellings have, from most to fewest. Only these lengths are looked up.
   lengths: List<Int> = [],
+  // Each listed sound's first spelling that has no hyphen, if it has one.
+  shown_as: Map<Sound, Text> = Map(),
 }
 
 pub data Reading {
@@ -75,6 +77,7 @@ fn Table.add(edit self, spelling: Str, sound: Str) -> Text? {
   }
 
   @sounds[spelling] = sound
+  if spelling == letters and not @shown_as.has(sound) { @shown_as[sound] = spelling }
   length = unicode.grapheme_count(letters)
   if not @lengths.has(length) {
     @lengths.insert(@lengths.count(other => other > length), length)
@@ -120,4 +123,20 @@ fn Table.first_sound(self, rest: Str) -> (Size, Text, Sound?) {
 fn Table.look_up(self, spelling: Str, is_last: Bool) -> Sound? {
   if is_last and @sounds.get("-{spelling}") is some(sound) { return sound }
   @sounds.get(spelling)
+}
+
+// Spells a rhyme out, as in "-ār". A dot goes between two vowels, and after a sound that would be
+// read as part of a longer one, as in "-at.h".
+pub fn Table.spell_rhyme(self, rhyme: [Sound]) -> Text {
+  // How a sound is read depends on all that follows it, so this works from the end.
+  var rest = ""
+  for at, sound in reverse rhyme {
+    spelling = @shown_as.get(sound) else sound.trim_prefix("-")
+    joined = "{spelling}{rest}"
+    needs_dot = rhyme.get(at + 1) is some(next)
+      and ((is_vowel(sound) and is_vowel(next)) or @first_sound(joined).0 != spelling.size)
+    rest = if needs_dot { "{spelling}.{rest}" } else { joined }
+  }
+
+  if rest.is_empty() { "" } else { "-{rest}" }
 }

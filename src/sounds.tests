@@ -119,3 +119,32 @@ test "however its lines end, a table is refused or has the rows that were writte
 
   expect parsed == Table.parse(lines.join("\n"))
 }
+
+test "a rhyme's name keeps its vowels apart" {
+  sound_table = Table.parse(each("ai\n-a", "-a"))
+  expect sound_table.spell_rhyme(["a", "i"]) == "-a.i" and sound_table.spell_rhyme(["ai"]) == "-ai"
+  expect sound_table.spell_rhyme(["ā", "n", "-a"]) == "-āna"
+}
+
+// Reads the end of a word, and spells it as a rhyme.
+fn shown(table_rows: Str, ending: Str) -> Text {
+  sound_table = Table.parse(table_rows)
+  sound_table.spell_rhyme(sound_table.read_word(ending).sounds)
+}
+
+test shown {
+  // A dot goes only where the sounds would be read as others.
+  "th\nh ḥ", "atḥ"    => "-at.h"
+  "th\nh ḥ", "ath"    => "-ath"
+  "h ḥ", "at.ḥ"       => "-ath"
+  "ch\nchh", "ac'h'h" => "-ac.hh"
+  "ch\nchh", "ach'h"  => "-ach.h"
+  "ch\nsch", "as'c'h" => "-asc.h"
+  "ā -ah", "a'h"      => "-a.h"
+  "ā -ah", "a'hr"     => "-ahr"
+  // The first spelling with no hyphen shows a sound, but the very first says if it's a vowel.
+  "-a ā aa", "aara"   => "-ārā"
+  "-a -ah", "arah"    => "-ara"
+  "-e y", "ay"        => "-a.y"
+  "", ""              => ""
+}

@@ -2,6 +2,7 @@
 import extra/tui { Frame }
 import ./ghazal { Ghazal }
 import ./samples
+import ./sounds { Table }
 
 const up = "\x1b[A"
 const down = "\x1b[B"
@@ -18,7 +19,7 @@ fn render(edit session: ui.Session, index: Index, edit app: App) -> Frame {
 }
 
 fn frame_after(keys: Str, poems: Str = samples.poems_file, size: (Int, Int) = (80, 24)) -> Frame {
-  index = Index.new(samples.read(poems))
+  index = samples.index_of(poems)
   var app = App.new(), session = ui.Session.new(size)
   _ = render(edit session, index, edit app)
   session.send_keys(keys, uses_alt: false)
@@ -156,7 +157,7 @@ test "a line that's taller than the screen can be read to its end, wherever it's
   showing = each(Showing.all)
   step = each(down, "\x1b[6~")
   written = List.filled_by(120, number => "w{number}")
-  index = Index.new(samples.read("poet: A\nyār\n{written.join(" ")}\nek\npār"))
+  index = samples.index_of("poet: A\nyār\n{written.join(" ")}\nek\npār")
   var app = App.new(), session = ui.Session.new((30, 16)), seen = List<Text>()
   _ = render(edit session, index, edit app)
   session.send_keys(showing.keys, uses_alt: false)
@@ -301,7 +302,7 @@ test "an empty list doesn't say that every poem keeps its pattern if one doesn't
 // The second line of this poem is flagged, and is line 3 of its file.
 fn flagged_screen(keys: Str, poet: Str, file: Str, columns: Int) -> Text {
   [poem] = samples.read("poet: {poet}\nyār\nghar\nek\npār") else panic("one poem")
-  index = Index.new([Ghazal { ..poem, file }])
+  index = Index.new([Ghazal { ..poem, file }], Table.parse(samples.sounds_file))
   var app = App.new(), session = ui.Session.new((columns, 24))
   _ = render(edit session, index, edit app)
   session.send_keys(keys, uses_alt: false)
@@ -367,8 +368,8 @@ test "no keys can leave the reader lost, on a screen of any size" (
   presses: List<Press>,
   size: (u8, u8),
 ) {
-  index = Index.new(
-    samples.read("poet: A\nyār\npār\n{each("", samples.licensed_poem)}\n{samples.write(drafts)}")
+  index = samples.index_of(
+    "poet: A\nyār\npār\n{each("", samples.licensed_poem)}\n{samples.write(drafts)}"
   )
   var app = App.new(), session = ui.Session.new((Int(size.0) % 100, Int(size.1) % 40))
   for press in presses {
