@@ -635,3 +635,17 @@ test "rhymes that an odd table spells alike are numbered, in their headings and 
   expect editor.rhymes() == ["-a.i 1: ga.i na.i", "-a.i (2) 1: ga'i na'i"]
   expect editor.press("\r{down}\t\r").contains("Rhyme -a.i (2) ")
 }
+
+test "a reload is refused if the table or some poems were typed at the terminal" {
+  (name, is_table) = (each("/dev/stdin", "/dev/tty"), each(false, true))
+  Fs.write_file(name, if is_table { "ā aa" } else { "poet: A\nhua ab\ndava ab\n" })
+  var editor = Editor.new(if is_table { [name, "a.txt"] } else { ["sounds.txt", "a.txt", name] })
+  before = editor.press("")
+
+  // A real terminal would keep a second read waiting.
+  Fs.write_file(name, "")
+  expect editor.press("r").contains("Not reloaded: 1 problem ")
+  expect editor.selected().starts_with("radif: {name}: ")
+  expect editor.selected().ends_with(" can't be read again")
+  expect editor.press(escape) == before
+}

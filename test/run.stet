@@ -1,7 +1,7 @@
 // Types into the built program, PROGRAM, on a terminal of its own, and checks what it draws.
 //
-// This covers starting with a large collection, a few keys, reloading and quitting. src/view.tests
-// has the rest.
+// This covers starting with a large collection, a few keys, reloading and quitting, and poems that
+// are typed at the terminal. src/view.tests has the rest.
 import exec
 import io
 import net
@@ -26,8 +26,8 @@ fn wait_for(terminal: net.Conn, edit screen: tui.Pane, text: Str) {
   }
 }
 
-fn main() {
-  program = settings.program("PROGRAM") else panic("PROGRAM isn't set")
+// Starts the program, lets `steps` type into it, and then quits it.
+fn drive<E>(command: Command, steps: fn(net.Conn, edit tui.Pane) fails E) {
   options = exec.Start {
     input: :terminal,
     output: :terminal,
@@ -36,17 +36,46 @@ fn main() {
     input_permit: exec.any_input(),
   }
 
+  :started(child) = exec.start(command, options) else panic("it didn't start")
+  terminal = Exec.stream(child, :input) else panic("it has no terminal")
+  var screen = tui.Pane.new(80, 24, 0)
+  steps(terminal, edit screen)
+  terminal.add("q".bytes)
+
+  // Read to the end, since it can't end while the terminal's buffer is full.
+  while tasks.limit_waits(10s, () => terminal.next()) is not none {}
+  if not exec.wait_for_end(child) is :exited(0) { panic("it didn't end cleanly") }
+}
+
+fn main() {
+  program = settings.program("PROGRAM") else panic("PROGRAM isn't set")
   io.save("sounds.txt", sounds_file)
+  io.save("samples.txt", poems_file)
   io.save("ghazals.txt", poems_file.repeat(copies))
   io.save("noted.txt", noted_poem.repeat(copies))
 
+  for device in ["/dev/stdin", "/dev/tty"] {
+    drive(
+      "{program} sounds.txt samples.txt {exec.any_argument(device)}",
+      (terminal, edit screen) => { reload_typed_poem(device, terminal, edit screen) },
+    )
+  }
+
   // The second name mustn't double the counts, and the table mustn't be read as poems.
-  :started(child) = exec.start(
-    "{program} sounds.txt ghazals.txt ./ghazals.txt noted.txt ./sounds.txt",
-    options,
-  ) else panic("it didn't start")
-  terminal = Exec.stream(child, :input) else panic("it has no terminal")
-  var screen = tui.Pane.new(80, 24, 0)
+  drive("{program} sounds.txt ghazals.txt ./ghazals.txt noted.txt ./sounds.txt", browse_and_reload)
+}
+
+fn reload_typed_poem(device: Str, terminal: net.Conn, edit screen: tui.Pane) {
+  terminal.add("poet: A\nhua ab\ndava ab\n\x04".bytes)
+  wait_for(terminal, edit screen, "1 poem: ab")
+  terminal.add("r".bytes)
+  wait_for(terminal, edit screen, "Not reloaded: 1 problem ")
+  wait_for(terminal, edit screen, "radif: {device}: ")
+  terminal.add("\x1b".bytes)
+  wait_for(terminal, edit screen, "1 poem: ab")
+}
+
+fn browse_and_reload(terminal: net.Conn, edit screen: tui.Pane) {
   wait_for(terminal, edit screen, "4,000 poems: hotā")
   terminal.add("/kya\r\r\r/vafa\r\r".bytes)
   wait_for(terminal, edit screen, "vafā: 8,000 couplets by 2 poets")
@@ -68,9 +97,4 @@ fn main() {
   // A key that's typed during a reload isn't lost.
   terminal.add("r\x1b[D".bytes)
   wait_for(terminal, edit screen, "4,000 poems: kyā hai › -ā › vafā")
-  terminal.add("q".bytes)
-
-  // Read to the end, since it can't end while the terminal's buffer is full.
-  while tasks.limit_waits(10s, () => terminal.next()) is not none {}
-  if not exec.wait_for_end(child) is :exited(0) { panic("it didn't end cleanly") }
 }
