@@ -649,3 +649,41 @@ test "a reload is refused if the table or some poems were typed at the terminal"
   expect editor.selected().ends_with(" can't be read again")
   expect editor.press(escape) == before
 }
+
+// What a name may lead to by the time of a reload.
+table Target | path: Text     | is_safe_to_read: Bool {
+  regular    | "/tmp/regular" | true
+  empty      | "/dev/null"    | true
+  pipe       | "/tmp/pipe"    | false
+  terminal   | "/dev/pts/7"   | false
+  endless    | "/dev/zero"    | false
+}
+
+test "whatever the names lead to, r reads nothing that may not end, and a refusal loses no poem" {
+  var editor = Editor.new(["sounds.txt", "a.txt", "b.txt", "a.txt"])
+  (before, index) = (editor.press(down), copy editor.browser.index)
+  Fs.write_file("/tmp/regular", "")
+  file_details.make_pipe("/tmp/pipe", 0x180)
+  for device in [Target.terminal, :endless] { Fs.write_file(device.path, "") }
+
+  var unsafe_names = List<Text>()
+  for name in ["sounds.txt", "a.txt"] {
+    target = each(Target.all)
+    _ = Fs.files.swap_remove(name)
+    file_details.make_symlink(system.any_path(target.path), "./{name}")
+    if not target.is_safe_to_read { unsafe_names.push(name) }
+  }
+
+  reads = Fs.read.calls.size
+  screen = editor.press("r")
+  if unsafe_names.is_empty() {
+    expect screen.contains("Reloaded 1 poem\n") and Fs.read.calls.size > reads
+  } else {
+    expect Fs.read.calls.size == reads
+    expect editor.selected().starts_with("radif: {unsafe_names[0]}: ")
+    expect editor.press(escape) == before and editor.browser.index.value == index.value
+  }
+
+  _ = editor.press("q")
+  expect editor.session.has_quit()
+}
