@@ -20,6 +20,7 @@
 14. The files are only read, and only at the start and at `r`.
 15. Every couplet is shown under the poet whose heading is above it in the file.
 16. Two poems share a rhyme's heading only if their rhymes are the same sounds.
+17. After `r`, the program goes on answering keys, and a refused reload loses no poem.
 
 ## Other rules
 - A word is a run of letters or digits, with perhaps an apostrophe or a dot between two of them. Other punctuation is ignored.
@@ -46,7 +47,7 @@
 - A file that's named more than once keeps the name and the place that it was first given, and its mistakes are reported once. A name that leads to no file is reported once for each way that it's spelled.
 - The table is skipped if any path or link names it again among the poems, as in `radif sounds.txt *.txt`. A copy of it is read as poems, and refused.
 - If any file can't be read or has a mistake at the start, nothing is shown. Every mistake is printed with its file and line, and the exit code is 1. A file that isn't UTF-8 gets just one message, for its first such line, even if that's a comment.
-- A reload follows each name afresh, so it sees a file that was replaced or a link that now leads elsewhere. A pipe can be read only once, so a reload is refused if one was named.
+- A reload follows each name afresh, so it sees a file that was replaced or a link that now leads elsewhere. It's refused if a name then leads to a pipe, or to any device that's read as a terminal is, other than /dev/null.
 - After a reload, each column of the index looks for its selected name by itself. So a rhyme or a word stays selected even if its refrain is gone, so long as the refrain that takes its place has it too. "(no refrain)", "(no rhyme)" and "(no word)" count as names.
 - Lines end in LF or CR LF. Any other line break, such as a lone CR, is a mistake in a heading, a note or a row of sounds, and a `#` line that has one inside it isn't a comment. So a file that ends its lines that way is refused.
 - Characters that can't be seen, such as soft hyphens, direction marks and byte-order marks, are ignored in reading both kinds of file. They don't divide a word.

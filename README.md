@@ -27,7 +27,7 @@ Mend a line or add a note in another window, save the file and press `r`. The sc
 - The keys go to the same column, or to its poems. The selected refrain, rhyme and word each stay selected if their column still has that name.
 - Any other selection keeps its position, or moves to the last entry if its list is now too short. So mending a flagged line brings up the next one.
 
-If a file can't be read or has a mistake, or no poems are left, nothing is reloaded and a page lists every problem. Mend them and press `r` again, or go back to the collection as it was with Esc. A pipe can't be reloaded.
+If a file can't be read or has a mistake, or no poems are left, nothing is reloaded and a page lists every problem. Mend them and press `r` again, or go back to the collection as it was with Esc. A pipe or a terminal, such as /dev/stdin, can't be read again, so a reload is refused if one is named as the table or among the poems.
 
 A reload takes about as long as the start, and keys wait for it. Once it has reloaded, the program takes about three times the memory, and further reloads don't add to that.
 
@@ -118,7 +118,7 @@ It isn't proved that the pattern is the one that the poet meant, or that a stray
 - The list of flagged lines has every flagged line, and no others. So it is with the accepted lines.
 
 **Reloading**
-- A reload loads the files that were named at the start, by the same code. If they all load and there's a poem in them, they replace the whole index. Otherwise, or if one is found to be a pipe, the index stays as it was, and listing the problems moves no selection.
+- A reload loads the files that were named at the start, by the same code. If they all load and there's a poem in them, they replace the whole index. Otherwise, or if one is found to be a pipe or a terminal, the index stays as it was, and listing the problems moves no selection.
 - Your new place is worked out by the three rules for keeping your place, above. If the index hasn't changed, the same refrain, rhyme and word are selected. It's the position in the list of flagged lines that's kept, so a mend that also clears an earlier flag can skip a line.
 
 The proofs are about calls that return, so they don't rule out a panic, a hang, or running out of memory. Indexes and arithmetic that the compiler can't prove safe are checked as the program runs.
@@ -131,5 +131,5 @@ The proofs are about calls that return, so they don't rule out a panic, a hang, 
 - That a good file loads, and that each mistake in a bad one is reported with its line. Both kinds of file are tried with every kind of line break, with an invisible character at each place, and with bytes that aren't UTF-8, whose first line has to be reported. Headings and notes are generated with spaces and tabs on both sides of the colon. Short files of good and bad notes, in every order, have to give one message for each bad note.
 - Which pattern is chosen when several would do, beyond what's said above, and the reason that's given for a flag. The search is tried on real ghazals, and compared with a slow one on generated poems. In the exception for a stray opening line, tests show that a miscopied word of the refrain is still flagged.
 - The order of the lists, their counts of poems and poets, finding an entry, and that no heading lists a poem twice and no line is in `f` or `a` twice.
-- Reloading, from the key to the screen. After generated moves and changes to the poems, the index has to be a fresh start's and the place has to follow the rules, so that unchanged files move nothing. The message, the list of problems and recognizing a pipe are tried on examples.
-- The screens and keys, with "(stated)" and `~`. Generated lines are checked to be drawn as they were written in each place that shows verse, and a flagged line that's taller than the screen is read to its end wherever it's shown. A word's page is checked to show each couplet under its own poet, and a flagged line to show its file and number however long the path. test/run.stet types into the built program with 56,000 ghazals loaded, and reloads them.
+- Reloading, from the key to the screen. After generated moves and changes to the poems, the index has to be a fresh start's and the place has to follow the rules, so that unchanged files move nothing. The message and the list of problems are tried on examples. Each name is made to lead to a pipe, a terminal and other devices, and then nothing may be read and the keys have to go on working.
+- The screens and keys, with "(stated)" and `~`. Generated lines are checked to be drawn as they were written in each place that shows verse, and a flagged line that's taller than the screen is read to its end wherever it's shown. A word's page is checked to show each couplet under its own poet, and a flagged line to show its file and number however long the path. test/run.stet types into the built program with 56,000 ghazals loaded, and reloads them. It also presses `r` after typing a poem at the terminal.

@@ -2,6 +2,7 @@
 //
 // Loads a collection of ghazals, and shows its index on the terminal until the reader quits.
 import cli
+import file_details
 import io
 import screen_io { ScreenIo }
 import terminal
@@ -27,6 +28,9 @@ Options is cli.Cli { sounds as "SOUNDS", poems as "POEMS" }
 
 // How long the program has to finish after a signal such as SIGTERM.
 const time_to_stop = 5s
+
+// Linux's numbers for /dev/null, which is empty however often it's read.
+const null_device = (1, 3)
 
 const no_poems = "radif: there are no poems in those files"
 
@@ -148,10 +152,10 @@ fn Browser.show(edit self, options: Options) {
 
 // Files that would stop a fresh start leave the index as it is.
 fn Browser.reload(edit self, options: Options) {
-  // Unless there's a pipe, the files are loaded as at the start. If that gives poems, they're the
-  // index, and otherwise it stays as it was.
-  claim any pipe_problems(_) returned pipes {
-    if pipes.is_empty() {
+  // Unless one is a pipe or a terminal, the files are loaded as at the start. If that gives poems,
+  // they're the index, and otherwise it stays as it was.
+  claim any stream_problems(_) returned streams {
+    if streams.is_empty() {
       any load(given, _) returned loaded {
         given == options
           and if loaded is some(fresh) and not fresh.ghazals.is_empty() {
@@ -165,7 +169,7 @@ fn Browser.reload(edit self, options: Options) {
     }
   }
 
-  var problems = pipe_problems(options)
+  var problems = stream_problems(options)
   if not problems.is_empty() { return @app.show_problems(problems) }
 
   index = load(options, edit problems) else return @app.show_problems(problems)
@@ -175,16 +179,22 @@ fn Browser.reload(edit self, options: Options) {
   @index = Frozen.of(index)
 }
 
-// A second read of a pipe would wait for ever, or find nothing and quietly lose its poems.
-fn pipe_problems(options: Options) -> List<Text> {
+// A second read of a pipe or a terminal would wait for ever, or find nothing and quietly lose its
+// poems.
+fn stream_problems(options: Options) -> List<Text> {
   files = [options.sounds] + without_repeats(options.sounds, options.poems)
-  files.filter(is_pipe).map(file => "radif: {file.text()}: a pipe can't be read again")
+  files.filter_map(file => "radif: {file.text()}: {try stream_kind(file)} can't be read again")
 }
 
-fn is_pipe(file: cli.File) -> Bool {
+// Says what the file is, if it can be read only once.
+fn stream_kind(file: cli.File) -> Text? {
   // Whatever stops this will be reported when the file is read.
-  found = io.stat(file.path()) catch _ { none }
-  found?.kind == :pipe
+  found = try (file_details.metadata(file.path(), follow: true) catch _ { none })
+  match found.kind {
+    :pipe => "a pipe"
+    :char_device if (found.major, found.minor) != null_device => "a terminal or other device"
+    else => none
+  }
 }
 
 // Takes over the terminal, runs the view until it ends, and then puts the terminal back.
