@@ -1,7 +1,7 @@
 # Notes
 
 ## Open questions about the spec
-- **What should `r` do if the files would stop a fresh start?** That is, if one can't be read or has a mistake, or there are no poems. Here the program keeps running with what it had, and a page lists every mistake with its file and line. From there `r` tries again, and Esc goes back to the old collection, just where the editor was.
+None.
 
 ## Rules that must always hold
 1. Every line is shown exactly as it was written, flagged or not.
@@ -21,6 +21,7 @@
 15. Every couplet is shown under the poet whose heading is above it in the file.
 16. Two poems share a rhyme's heading only if their rhymes are the same sounds.
 17. After `r`, the program goes on answering keys, and a refused reload loses no poem.
+18. A reload that would stop a fresh start keeps the old collection, and lists the problems.
 
 ## Other rules
 - A word is a run of letters or digits, with perhaps an apostrophe or a dot between two of them. Other punctuation is ignored.
