@@ -9,6 +9,8 @@ const down = "\x1b[B"
 const right = "\x1b[C"
 const left = "\x1b[D"
 const end = "\x1b[F"
+const page_up = "\x1b[5~"
+const page_down = "\x1b[6~"
 const escape = "\x1b"
 
 // Selects the refrain "kyā hai" in the samples.
@@ -155,7 +157,7 @@ table Showing | keys: Str {
 
 test "a line that's taller than the screen can be read to its end, wherever it's shown" {
   showing = each(Showing.all)
-  step = each(down, "\x1b[6~")
+  step = each(down, page_down)
   written = List.filled_by(120, number => "w{number}")
   index = samples.index_of("poet: A\nyār\n{written.join(" ")}\nek\npār")
   var app = App.new(), session = ui.Session.new((30, 16)), seen = List<Text>()
@@ -170,6 +172,31 @@ test "a line that's taller than the screen can be read to its end, wherever it's
   }
 
   expect seen == written
+}
+
+// Presses a key until nothing moves, and returns each screen on the way.
+fn screens_along(key: Str, edit session: ui.Session, index: Index, edit app: App) -> List<Text> {
+  var screens: List<Text> = [render(edit session, index, edit app).text().replace("┃", "│")]
+  loop {
+    earlier = copy app
+    session.send_keys(key, uses_alt: false)
+    screen = render(edit session, index, edit app).text().replace("┃", "│")
+    if app == earlier and screens.last() == screen { return screens }
+    screens.push(screen)
+  }
+}
+
+test "paging through a poem in a narrow window shows every line in full, down and up" {
+  couplet = ["ye na thī hamārī qismat ki visāl-e-yār hotā", "agar aur jīte rahte yahī intizār hotā"]
+  lines = List.filled_by(20, at => "({at + 1}) {couplet[at % 2]}")
+  index = samples.index_of("poet: Ġhālib\n{lines.join("\n")}")
+  var app = App.new(), session = ui.Session.new((40, each(20, 15, 10)))
+  session.send_keys("\t\r", uses_alt: false)
+  for key in [page_down, page_up] {
+    screens = screens_along(key, edit session, index, edit app).map(without_layout)
+    expect lines.filter(line => not screens.any(screen => screen.contains(without_layout(line))))
+      == []
+  }
 }
 
 // What a line may have in it that could be lost or tidied away in drawing it.
