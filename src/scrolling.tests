@@ -68,3 +68,42 @@ test "both ends can be reached after any keys and changes of size" (steps: List<
     expect reader.press(down.repeat(15)).ends_with("c5")
   }
 }
+
+type Items = List<u8> where 1 <= it.size <= 12
+
+test "paging from either end shows every word, and shows whole each item that fits" (
+  lengths: Items,
+  size: (u8, u8),
+  has_help: Bool,
+) {
+  set_time_limit(120s)
+  (columns, rows) = (5 + Int(size.0) % 12, 2 + Int(size.1) % 10)
+  var items = List<List<Text>>()
+  for at, length in lengths {
+    items.push(List.filled_by(1 + length % 10, word => "{"abcdefghijkl"[at..at + 1]}{word}"))
+  }
+
+  var session = ui.Session.new((columns, rows)), selected: Size = 0
+  for (key, last) in [(page_down, items.size - 1), (page_up, 0)] {
+    var screens = List<List<Text>>()
+    for _ in 0..=items.sum(item => item.size) {
+      frame = session.render((edit provider) => with ui.View = edit provider {
+        selected = list("items", items.size, selected, at => ui.text(items[at].join(" ")))
+
+        // A poem's key help changes with its selected line, and so may the list's room.
+        if not has_help or selected % 2 == 0 { ui.label("") }
+      })
+
+      screens.push(frame.text().replace("┃", " ").words().map(word => "{word}"))
+      session.send_keys(key, uses_alt: false)
+    }
+
+    expect selected == last
+    for item in items {
+      expect item.all(word => screens.any(screen => screen.has(word)))
+      if item.size < rows {
+        expect screens.any(screen => item.all(word => screen.has(word)))
+      }
+    }
+  }
+}

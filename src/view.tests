@@ -199,6 +199,51 @@ test "paging through a poem in a narrow window shows every line in full, down an
   }
 }
 
+// The keys that go to each list, in a collection whose poems all have the word "yār".
+table Listing | keys: Str {
+  poems       | "\t"
+  one_poem    | "\t\r"
+  one_word    | "\r\r/yar\r\r"
+  flagged     | "f"
+  accepted    | "a"
+  problems    | ""
+  headings    | "\r\r"
+}
+
+type Lengths = List<u8> where 1 <= it.size <= 8
+
+test "paging through any list, down or up, shows all of its text" (
+  lengths: Lengths,
+  size: (u8, u8),
+) {
+  set_time_limit(120s)
+  listing = each(Listing.all)
+  var texts = List<Text>()
+  for at, length in lengths {
+    texts.push(List.filled_by(1 + length % 32, word => "w{at}x{word}").join(" "))
+  }
+
+  top = "poet: A\nrefrain: -\nrhyme: ār\n"
+  file = match listing {
+    :one_poem => "{top}{texts.map(text => "{text} yār\npār\n").join("")}"
+    :flagged => texts.map(text => "{top}yār\n{text}\n").join("")
+    :accepted => texts.map(text => "{top}yār\n{text} dil\naccept: dil\n").join("")
+    :headings => texts.join(" ").words().map(word => "{top}yār\n{word}ār\n").join("")
+    :poems | :one_word | :problems => texts.map(text => "{top}pār\n{text} yār\n").join("")
+  }
+
+  index = samples.index_of(file)
+  columns = Int(size.0) % 40 + if listing is :headings { 54 } else { 24 }
+  var app = App.new(), session = ui.Session.new((columns, 16 + Int(size.1) % 12))
+  if listing is :problems { app.show_problems(texts) }
+  session.send_keys(listing.keys, uses_alt: false)
+  for key in [page_down, page_up] {
+    screens = screens_along(key, edit session, index, edit app).join(" ").replace("ār", "")
+    seen = Set.of(screens.replace("│", " ").words().map(word => "{word}"))
+    expect texts.join(" ").words().filter(word => not seen.has(word)) == []
+  }
+}
+
 // What a line may have in it that could be lost or tidied away in drawing it.
 table Piece    | written: Str | drawn: Str {
   word         | "dil"        | "dil"
