@@ -54,5 +54,6 @@ None.
 - Characters that can't be seen, such as soft hyphens, direction marks and byte-order marks, are ignored in reading both kinds of file. They don't divide a word.
 - Poets' names that differ only in capitals or spacing are one poet's.
 - A line that's wider than the screen wraps. A tab in it is drawn as spaces, and any other control character as `?`. Invisible formatting characters take no room, and Unicode's line and paragraph separators start a new row.
+- In a list of verse or of problems, Page Down selects the last item on the screen, or the next if that one is selected already, and puts it at the top. Page Up does the reverse, and comes to an item that's taller than the list at its end.
 - A path that's wider than the screen is shown without its start, so that the file's name and the line number can be read.
 - The number beside a refrain, rhyme or word counts the poems under it there. Opening the word may show more, from other refrains.

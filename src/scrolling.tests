@@ -45,6 +45,25 @@ test "the page keys, Home and End do too" {
   expect reader.press(end.repeat(3)) == "c3 c4 c5"
 }
 
+test "Page Up comes to a tall item at its end, and Up goes on from there" {
+  var reader = Reader.new()
+  expect reader.press(page_down.repeat(3)) == "c0 c1 c2" and reader.selected == 2
+  expect reader.press(page_up.repeat(2)) == "a3 a4 a5" and reader.selected == 0
+  expect reader.press(up) == "a2 a3 a4"
+}
+
+test "a page key turns a whole page" {
+  var session = ui.Session.new((5, 4)), selected: Size = 0
+  for (key, shown) in [("", "0123"), (page_down, "3456"), (page_down, "6789"), (page_up, "2345")] {
+    session.send_keys(key, uses_alt: false)
+    frame = session.render((edit provider) => with ui.View = edit provider {
+      selected = list("items", 20, selected, at => ui.label("{at}"))
+    })
+
+    expect frame.text().replace("┃", " ").words().list().join("") == shown
+  }
+}
+
 type Step = press_up | press_down | press_page_down | press_end | resize(u8, u8)
 
 test "both ends can be reached after any keys and changes of size" (steps: List<Step>) {

@@ -233,8 +233,11 @@ test "paging through any list, down or up, shows all of its text" (
   }
 
   index = samples.index_of(file)
-  columns = Int(size.0) % 40 + if listing is :headings { 54 } else { 24 }
-  var app = App.new(), session = ui.Session.new((columns, 16 + Int(size.1) % 12))
+
+  // A heading needs room for its whole name, and a list of verse for the key help below it.
+  (columns, rows) = if listing is :headings { (54, 7) } else { (24, 16) }
+  var app = App.new()
+  var session = ui.Session.new((columns + Int(size.0) % 40, rows + Int(size.1) % 12))
   if listing is :problems { app.show_problems(texts) }
   session.send_keys(listing.keys, uses_alt: false)
   for key in [page_down, page_up] {
