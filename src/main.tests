@@ -687,3 +687,16 @@ test "whatever the names lead to, r reads nothing that may not end, and a refusa
   _ = editor.press("q")
   expect editor.session.has_quit()
 }
+
+test "names that differ only by a space that's left out are one poet's, and stay together" {
+  poems = [("N.M. Rāshid", "burā"), ("Nāsir", "sadā"), ("N. M. Rāshid", "huā")]
+  var editor = Editor.with_poems(
+    poems.map(((poet, word)) => "poet: {poet} / {word} hai / davā hai").join(" / ")
+  )
+  expect editor.press("\r\r/dava\r\r").contains("davā: 3 couplets by 2 poets")
+  expect editor.selected() == "Nāsir sadā hai davā hai"
+  _ = editor.press(down)
+  expect editor.selected() == "N.M. Rāshid burā hai davā hai"
+  _ = editor.press(down)
+  expect editor.selected() == "N. M. Rāshid huā hai davā hai"
+}
