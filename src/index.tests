@@ -285,3 +285,53 @@ test "with the sample table, stating any rhyme as it's shown gives that rhyme" {
     }
   }
 }
+
+// These are in alphabetical order, in which a space comes before any letter.
+const poet_names: List<Text> = ["Mīr Taqī", "Mīrā", "Nāsir", "N.M. Rāshid"]
+
+test "poets are in alphabetical order, word by word" {
+  index = samples.index_of(poet_names.reversed().map(name => "poet: {name}\nyār\npār\n").join(""))
+  expect index.ghazals.map(poem => poem.poet) == poet_names
+}
+
+table Spacing | text: Str {
+  left_out    | ""
+  single      | " "
+  doubled     | "  "
+  tab         | "\t"
+  hard_space  | "\u{a0}"
+}
+
+// One of those names, with the spacing before each of its later letters, and which are capitals.
+data Signature { poet: u8, letters: List<(Spacing, Bool)> }
+
+fn Signature.written(self) -> Text {
+  var name = ""
+  for at, char in poet_names[@poet % poet_names.size].replace(" ", "").char_list() {
+    (spacing, is_capital) = @letters.get(at) else (Spacing.left_out, false)
+    if at > 0 { name.add(spacing.text) }
+    name.push_char(if is_capital { unicode.upper_char(char) } else { char })
+  }
+
+  name
+}
+
+test "however names are spaced and capitalized, each poet counts once, with their poems together" (
+  signatures: List<Signature>,
+) {
+  index = samples.index_of(signatures.map(name => "poet: {name.written()}\nyār\npār\n").join(""))
+  by_poet = signatures.group_by(name => name.poet % poet_names.size)
+  gathering = gathered(index, "yār")
+  expect gathering.poet_count == by_poet.size and gathering.couplets.size == signatures.size
+
+  // Each poem takes three lines, so this gives the signatures in the order that they're listed.
+  loaded_at = gathering.couplets.map(place => index.line(place).number / 3)
+  expect poets(index, gathering.couplets) == loaded_at.map(at => signatures[at].written())
+  var runs = 0
+  for run in loaded_at.chunks_by(at => signatures[at].poet % poet_names.size) {
+    expect run.is_sorted()
+    runs += 1
+  }
+
+  expect runs == by_poet.size
+}
