@@ -52,7 +52,7 @@ None.
 - After a reload, each column of the index looks for its selected name by itself. So a rhyme or a word stays selected even if its refrain is gone, so long as the refrain that takes its place has it too. "(no refrain)", "(no rhyme)" and "(no word)" count as names.
 - Lines end in LF or CR LF. Any other line break, such as a lone CR, is a mistake in a heading, a note or a row of sounds, and a `#` line that has one inside it isn't a comment. So a file that ends its lines that way is refused.
 - Characters that can't be seen, such as soft hyphens, direction marks and byte-order marks, are ignored in reading both kinds of file. They don't divide a word.
-- Poets' names that differ only in capitals or spacing are one poet's.
+- Poets' names that differ only in capitals or spacing are one poet's, even where a space is left out. Where a list goes by poet, that poet's poems stay together, as they were loaded, and each shows the name as it was written. They take their alphabetical place from the name on the first.
 - A line that's wider than the screen wraps. A tab in it is drawn as spaces, and any other control character as `?`. Invisible formatting characters take no room, and Unicode's line and paragraph separators start a new row.
 - In a list of verse or of problems, Page Down selects the last item on the screen, or the next if that one is selected already, and puts it at the top. Page Up does the reverse, and comes to an item that's taller than the list at its end.
 - A path that's wider than the screen is shown without its start, so that the file's name and the line number can be read.

@@ -130,6 +130,7 @@ The proofs are about calls that return, so they don't rule out a panic, a hang, 
 - Which names lead to the same file. Generated command lines mix paths, symbolic links, hard links and copies, and each file has to be loaded or reported once.
 - That a good file loads, and that each mistake in a bad one is reported with its line. Both kinds of file are tried with every kind of line break, with an invisible character at each place, and with bytes that aren't UTF-8, whose first line has to be reported. Headings and notes are generated with spaces and tabs on both sides of the colon. Short files of good and bad notes, in every order, have to give one message for each bad note.
 - Which pattern is chosen when several would do, beyond what's said above, and the reason that's given for a flag. The search is tried on real ghazals, and compared with a slow one on generated poems. In the exception for a stray opening line, tests show that a miscopied word of the refrain is still flagged.
+- Which names are one poet's. Generated names have any capitals and spacing, and each poet has to count once, with their poems together.
 - The order of the lists, their counts of poems and poets, finding an entry, and that no heading lists a poem twice and no line is in `f` or `a` twice.
 - Reloading, from the key to the screen. After generated moves and changes to the poems, the index has to be a fresh start's and the place has to follow the rules, so that unchanged files move nothing. The message and the list of problems are tried on examples. Each name is made to lead to a pipe, a terminal and other devices, and then nothing may be read and the keys have to go on working.
 - The screens and keys, with "(stated)" and `~`. Generated lines are checked to be drawn as they were written in each place that shows verse, and a flagged line that's taller than the screen is read to its end wherever it's shown. Each kind of list is paged from end to end, down and up, on screens of many sizes, and all of its text has to be seen. A word's page is checked to show each couplet under its own poet, and a flagged line to show its file and number however long the path. test/run.stet types into the built program with 56,000 ghazals loaded, and reloads them. It also presses `r` after typing a poem at the terminal.

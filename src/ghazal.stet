@@ -137,16 +137,20 @@ pub fn Ghazal.of(poem: Poem, sound_table: Table) -> Ghazal {
     lines.push(Line { text: verse.text, number: verse.number, role })
   }
 
-  poet_key = unicode.name_key(unicode.words(source.visible(poem.poet)).join(" "))
   Ghazal {
     poet: poem.poet,
-    poet_key,
+    poet_key: folded_name(poem.poet, between_words: ""),
     file: poem.file,
     pattern: found,
     is_refrain_stated: stated.refrain is not none,
     is_rhyme_stated: stated.rhyme is not none,
     lines,
   }
+}
+
+// Leaves out a poet's capitals, and the spacing that was typed.
+pub fn folded_name(poet: Str, between_words: Str) -> Text {
+  unicode.name_key(unicode.words(source.visible(poet)).join(between_words))
 }
 
 fn stated_for(poem: Poem, sound_table: Table) -> Stated {

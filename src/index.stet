@@ -2,7 +2,7 @@
 part index_rules, proofs/index
 
 import unicode
-import ./ghazal { Ghazal, Line, Role, Ruling, has_ruling }
+import ./ghazal { Ghazal, Line, Role, Ruling, folded_name, has_ruling }
 import ./rhymes { RhymeNames }
 import ./sounds { Table }
 
@@ -89,7 +89,11 @@ fn by_poet(take ghazals: List<Ghazal>) -> List<Ghazal> {
     groups.get_or_insert(poem.poet_key, []).push(poem)
   }
 
-  poets = groups.keys().sorted_by(poet => sort_key(poet))
+  // Spaces do count in the order, so "Mīr Taqī" comes before "Mīrā".
+  poets = groups.keys().sorted_by(poet => {
+    sort_key(folded_name(groups[poet][0].poet, between_words: " "))
+  })
+
   for at, poet in poets {
     invariant every key, group in groups {
       every other in group { other.poet_key == key and given.has(other) }
