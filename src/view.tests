@@ -461,3 +461,16 @@ test "no keys can leave the reader lost, on a screen of any size" (
 
   expect session.focused_name() == "refrain"
 }
+
+// The rows below the last panel.
+fn help_rows(frame: Frame) -> List<Text> {
+  screen = frame.text()
+  rows = screen.lines()
+  last_border = rows.find_last_where(row => row.starts_with("╰")) else panic("there's a panel")
+  rows[last_border + 1..].map(row => "{row}")
+}
+
+test "the key help keeps q with quit at 80 columns" {
+  expect help_rows(frame_after(""))
+    == ["enter open  left back  tab poems  / find  f 2 flagged  a 0 accepted  r reload", "q quit"]
+}
