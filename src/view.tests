@@ -474,3 +474,29 @@ test "the key help keeps q with quit at 80 columns" {
   expect help_rows(frame_after(""))
     == ["enter open  left back  tab poems  / find  f 2 flagged  a 0 accepted  r reload", "q quit"]
 }
+
+test "at any width, the key help has every key, on one row with its label if the pair fits" {
+  set_time_limit(120s)
+  counts = "/ find, f 2 flagged, a 0 accepted"
+  (keys, listed) = each(
+    ("", "enter open, left back, tab poems, {counts}"),
+    ("\t", "enter open, left back, tab index, {counts}"),
+    ("\t\r", "enter open yār, escape back"),
+    ("\t\r{down}{down}", "escape back"),
+    ("\r\r\r", "enter read the poem, escape back"),
+    ("f", "enter read the poem, escape back"),
+    ("a", "escape back"),
+  )
+  pairs = listed.split_text(", ").list() + ["r reload", "q quit"]
+  index = samples.index_of(samples.poems_file)
+  var app = App.new(), session = ui.Session.new((100, 60))
+  session.send_keys(keys, uses_alt: false)
+  for columns in reverse 6..=100 {
+    session.resize((columns, 60))
+    rows = help_rows(render(edit session, index, edit app))
+    expect without_layout(rows.join(" ")) == without_layout(pairs.join(" "))
+    for pair in pairs {
+      if pair.char_count() <= columns { expect rows.any(row => row.contains(pair)) }
+    }
+  }
+}
