@@ -55,5 +55,6 @@ None.
 - Poets' names that differ only in capitals or spacing are one poet's, even where a space is left out. Where a list goes by poet, that poet's poems stay together, as they were loaded, and each shows the name as it was written. They take their alphabetical place from the name on the first.
 - A line that's wider than the screen wraps. A tab in it is drawn as spaces, and any other control character as `?`. Invisible formatting characters take no room, and Unicode's line and paragraph separators start a new row.
 - In a list of verse or of problems, Page Down selects the last item on the screen, or the next if that one is selected already, and puts it at the top. Page Up does the reverse, and comes to an item that's taller than the list at its end.
+- In the key help, a key stays on one row with its label, if the screen is wide enough for the pair.
 - A path that's wider than the screen is shown without its start, so that the file's name and the line number can be read.
 - The number beside a refrain, rhyme or word counts the poems under it there. Opening the word may show more, from other refrains.

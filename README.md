@@ -133,4 +133,4 @@ The proofs are about calls that return, so they don't rule out a panic, a hang, 
 - Which names are one poet's. Generated names have any capitals and spacing, and each poet has to count once, with their poems together.
 - The order of the lists, their counts of poems and poets, finding an entry, and that no heading lists a poem twice and no line is in `f` or `a` twice.
 - Reloading, from the key to the screen. After generated moves and changes to the poems, the index has to be a fresh start's and the place has to follow the rules, so that unchanged files move nothing. The message and the list of problems are tried on examples. Each name is made to lead to a pipe, a terminal and other devices, and then nothing may be read and the keys have to go on working.
-- The screens and keys, with "(stated)" and `~`. Generated lines are checked to be drawn as they were written in each place that shows verse, and a flagged line that's taller than the screen is read to its end wherever it's shown. Each kind of list is paged from end to end, down and up, on screens of many sizes, and all of its text has to be seen. A word's page is checked to show each couplet under its own poet, and a flagged line to show its file and number however long the path. test/run.stet types into the built program with 56,000 ghazals loaded, and reloads them. It also presses `r` after typing a poem at the terminal.
+- The screens and keys, with "(stated)" and `~`. Generated lines are checked to be drawn as they were written in each place that shows verse, and a flagged line that's taller than the screen is read to its end wherever it's shown. The key help is tried at every width from 6 to 100. Each kind of list is paged from end to end, down and up, on screens of many sizes, and all of its text has to be seen. A word's page is checked to show each couplet under its own poet, and a flagged line to show its file and number however long the path. test/run.stet types into the built program with 56,000 ghazals loaded, and reloads them. It also presses `r` after typing a poem at the terminal.

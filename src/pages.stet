@@ -6,22 +6,30 @@ import ./app { App, Page }
 import ./ghazal { Ghazal, Ruling }
 import ./index { Index, Place, refrain_name }
 import ./scrolling
+import ./shortcuts { Shortcuts }
 import ./verse { bold, dim }
 
-pub fn show(index: Index, edit app: App, page: Page) {
+pub fn show(index: Index, edit app: App, edit keys: Shortcuts, page: Page) {
   // Each page has a name of its own, so that it doesn't take over the last one's scrolling.
   name = "page {app.pages.size}"
   match page.subject {
-    :word(spelling) => word_page(index, edit app, name, spelling, page.chosen)
-    :poem(poem) => poem_page(index, edit app, name, Place { poem, line: page.chosen })
-    :lines(ruling) => lines_page(index, edit app, name, ruling, page.chosen)
+    :word(spelling) => word_page(index, edit app, edit keys, name, spelling, page.chosen)
+    :poem(poem) => poem_page(index, edit app, edit keys, name, Place { poem, line: page.chosen })
+    :lines(ruling) => lines_page(index, edit app, edit keys, name, ruling, page.chosen)
     :problems(problems) => problems_page(edit app, name, problems.value, page.chosen)
   }
 
-  if ui.is_pressed(:escape, help: "back") or ui.is_pressed(:left) { app.close_page() }
+  if keys.is_pressed(:escape, "back") or ui.is_pressed(:left) { app.close_page() }
 }
 
-fn word_page(index: Index, edit app: App, name: Str, spelling: Str, chosen: Size) {
+fn word_page(
+  index: Index,
+  edit app: App,
+  edit keys: Shortcuts,
+  name: Str,
+  spelling: Str,
+  chosen: Size,
+) {
   gathering = index.gatherings.get(spelling) else panic("only rhyming words are opened")
   couplets = gathering.couplets
   count = couplets.size.with_noun("couplet", "couplets")
@@ -35,10 +43,10 @@ fn word_page(index: Index, edit app: App, name: Str, spelling: Str, chosen: Size
     }))
   })
 
-  if ui.is_pressed(:enter, help: "read the poem") { app.open_poem(couplets[chosen]) }
+  if keys.is_pressed(:enter, "read the poem") { app.open_poem(couplets[chosen]) }
 }
 
-fn poem_page(index: Index, edit app: App, name: Str, chosen: Place) {
+fn poem_page(index: Index, edit app: App, edit keys: Shortcuts, name: Str, chosen: Place) {
   poem = index.ghazals[chosen.poem]
   ui.panel(poem.poet, padding: (1, 0), () => {
     pattern_line(index, poem)
@@ -54,7 +62,7 @@ fn poem_page(index: Index, edit app: App, name: Str, chosen: Place) {
   })
 
   if index.line(chosen).rhyming_word() is some(word)
-      and ui.is_pressed(:enter, help: "open {word.spelling}") {
+      and keys.is_pressed(:enter, "open {word.spelling}") {
     app.open(:word(word.spelling))
   }
 }
@@ -67,7 +75,14 @@ fn row_of(line: Size) -> Size { line + line / 2 }
 // For a gap, this is the line below it.
 fn line_at(row: Size) -> Size { row - row / 3 }
 
-fn lines_page(index: Index, edit app: App, name: Str, ruling: Ruling, chosen: Size) {
+fn lines_page(
+  index: Index,
+  edit app: App,
+  edit keys: Shortcuts,
+  name: Str,
+  ruling: Ruling,
+  chosen: Size,
+) {
   places = index.ruled(ruling)
   title = places.size.with_noun("{ruling.name} line", "{ruling.name} lines")
   ui.panel(title, padding: (1, 0), () => {
@@ -88,7 +103,7 @@ fn lines_page(index: Index, edit app: App, name: Str, ruling: Ruling, chosen: Si
     }))
   })
 
-  if not places.is_empty() and ui.is_pressed(:enter, help: "read the poem") {
+  if not places.is_empty() and keys.is_pressed(:enter, "read the poem") {
     app.open_poem(places[chosen])
   }
 }

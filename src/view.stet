@@ -5,6 +5,7 @@ import ./app { App, Level }
 import ./index { Heading, Index, find }
 import ./pages
 import ./scrolling
+import ./shortcuts { Shortcuts }
 import ./verse { bold, dim }
 
 data Column { title: Str, no_name: Str, style: Style }
@@ -24,8 +25,9 @@ pub fn show(index: Index, edit app: App) -> Bool {
     false
   })
 
+  var keys = Shortcuts.new()
   if app.pages.last() is some(page) {
-    pages.show(index, edit app, page)
+    pages.show(index, edit app, edit keys, page)
   } else {
     ui.row(height: :percent(45), () => {
       for level in Level.all { heading_list(index, edit app, level) }
@@ -37,30 +39,28 @@ pub fn show(index: Index, edit app: App) -> Bool {
       return false
     }
 
-    index_keys(index, edit app)
+    index_keys(index, edit app, edit keys)
   }
 
-  wants_reload = ui.is_pressed(:char('r'), help: "reload")
-  if ui.is_pressed(:char('q'), help: "quit") { ui.quit() }
+  wants_reload = keys.is_pressed(:char('r'), "reload")
+  if keys.is_pressed(:char('q'), "quit") { ui.quit() }
   if app.notice is some(notice) { ui.text(notice, style: bold) }
-  ui.key_help()
+  keys.show()
   wants_reload
 }
 
-fn index_keys(index: Index, edit app: App) {
-  if ui.is_pressed(:enter, help: "open") { app.enter(index) }
-  if ui.is_pressed(:left, help: "back") or ui.is_pressed(:escape) { app.go_left() }
+fn index_keys(index: Index, edit app: App, edit keys: Shortcuts) {
+  if keys.is_pressed(:enter, "open") { app.enter(index) }
+  if keys.is_pressed(:left, "back") or ui.is_pressed(:escape) { app.go_left() }
   if ui.is_pressed(:right) { app.go_right() }
-  if ui.is_pressed(:tab, help: if app.is_in_poems { "index" } else { "poems" }) {
-    app.toggle_poems()
-  }
+  if keys.is_pressed(:tab, if app.is_in_poems { "index" } else { "poems" }) { app.toggle_poems() }
 
-  if ui.is_pressed(:char('/'), help: "find") { app.start_finding() }
-  if ui.is_pressed(:char('f'), help: "{index.flagged.size.with_commas()} flagged") {
+  if keys.is_pressed(:char('/'), "find") { app.start_finding() }
+  if keys.is_pressed(:char('f'), "{index.flagged.size.with_commas()} flagged") {
     app.open(:lines(:flagged))
   }
 
-  if ui.is_pressed(:char('a'), help: "{index.accepted.size.with_commas()} accepted") {
+  if keys.is_pressed(:char('a'), "{index.accepted.size.with_commas()} accepted") {
     app.open(:lines(:accepted))
   }
 
