@@ -1,39 +1,11 @@
-// A Session runs the view with no terminal.
-import extra/tui { Frame }
 import ./ghazal { Ghazal }
+import ./keys { back_tab, down, end, escape, left, page_down, page_up, right, up }
 import ./samples
+import ./screens { Reader, Screen, reading, screen_after, selected_after, without_layout }
 import ./sounds { Table }
-
-const up = "\x1b[A"
-const down = "\x1b[B"
-const right = "\x1b[C"
-const left = "\x1b[D"
-const end = "\x1b[F"
-const page_up = "\x1b[5~"
-const page_down = "\x1b[6~"
-const escape = "\x1b"
 
 // Selects the refrain "kyā hai" in the samples.
 const kya_hai = down.repeat(5)
-
-fn render(edit session: ui.Session, index: Index, edit app: App) -> Frame {
-  session.render((edit provider) => with ui.View = edit provider { _ = show(index, edit app) })
-}
-
-fn frame_after(keys: Str, poems: Str = samples.poems_file, size: (Int, Int) = (80, 24)) -> Frame {
-  index = samples.index_of(poems)
-  var app = App.new(), session = ui.Session.new(size)
-  _ = render(edit session, index, edit app)
-  session.send_keys(keys, uses_alt: false)
-  render(edit session, index, edit app)
-}
-
-fn screen_after(keys: Str) -> Text { frame_after(keys).text() }
-
-// Returns the words of the selected item.
-fn selected_after(keys: Str, poems: Str = samples.poems_file) -> Text {
-  ui.highlighted_text(frame_after(keys, poems)).words().list().join(" ")
-}
 
 test "a refrain shows every poem that shares it" {
   screen = screen_after(kya_hai)
@@ -77,7 +49,7 @@ test "opening a word gathers the couplets in which different poets rhyme on it" 
 
 test "a line with a footnote mark is gathered, and shown with its mark" {
   poem = "poet: A\ntujhe huā kyā hai\ndard kī davā kyā hai (1)\nek\nye mājrā kyā hai"
-  screen = frame_after("\r\r/dava\r\r", poem).text()
+  screen = screen_after("\r\r/dava\r\r", poem)
   expect screen.contains("davā: 1 couplet by 1 poet")
   expect screen.contains("│   dard kī davā kyā hai (1) ")
 }
@@ -96,7 +68,7 @@ test "a word's page shows each of its couplets once, under its own poet" (drawn:
     }
   }
 
-  screen = frame_after("/hai\r\r\r/yaar\r\r", file, (80, 40)).text()
+  screen = screen_after("/hai\r\r\r/yaar\r\r", file, (80, 40))
   rows = screen.lines().filter(row => row.starts_with("│"))
   expect without_layout(rows.join(" ")) == expected.sorted().join("")
 }
@@ -122,7 +94,9 @@ test "a reader can go from a word to a poem, on to another word, and all the way
 }
 
 test "the selection in a poem is one line, and steps over the gaps between couplets" {
-  expect ui.highlighted_text(frame_after("\t\r{down}")).lines().size == 1
+  var screen = reading()
+  _ = screen.press("\t\r{down}")
+  expect ui.highlighted_text(screen.frame).lines().size == 1
   expect selected_after("\t\r{down}{down}") == "tire va'de par jiye ham to ye jān jhūṭ jānā"
   expect selected_after("\t\r{down}{down}{up}") == "agar aur jīte rahte yahī intizār hotā"
 }
@@ -134,7 +108,7 @@ test "a line with no rhyming word has nothing to open" {
 test "a line that breaks the pattern is flagged, and shown exactly as written" {
   poem =
     "poet: A\nYār,  hai!\npār hai\nek\n  'Ghar'   HAI… \ndo\ndār hai\ntīn\nbār thā\nchār\nhār hai"
-  screen = frame_after("\t\r", poem).text()
+  screen = screen_after("\t\r", poem)
   expect screen.contains("│   Yār,  hai! ")
   expect screen.contains("│ !   'Ghar'   HAI… ") and screen.contains("└ doesn't rhyme")
   expect screen.contains("│ ! bār thā ") and screen.contains("└ doesn't end with the refrain")
@@ -142,15 +116,14 @@ test "a line that breaks the pattern is flagged, and shown exactly as written" {
 }
 
 test "a line that's too long for the screen wraps, and loses nothing" {
-  frame = frame_after("{kya_hai}\t{down}\r", size: (24, 24))
-  expect ui.highlighted_text(frame).words().list().join(" ")
+  expect selected_after("{kya_hai}\t{down}\r", size: (24, 24))
     == "ḳhirad-mandoñ se kyā pūchhūñ ki merī ibtidā kyā hai"
 }
 
 // The keys that go to the first poem's flagged second line, in each place where a line is drawn.
 table Showing | keys: Str {
   in_index    | "\t"
-  in_poem     | "\t\r\x1b[B"
+  in_poem     | "\t\r{down}"
   under_word  | "\r\r/yar\r\r"
   as_flagged  | "f"
 }
@@ -159,43 +132,38 @@ test "a line that's taller than the screen can be read to its end, wherever it's
   showing = each(Showing.all)
   step = each(down, page_down)
   written = List.filled_by(120, number => "w{number}")
-  index = samples.index_of("poet: A\nyār\n{written.join(" ")}\nek\npār")
-  var app = App.new(), session = ui.Session.new((30, 16)), seen = List<Text>()
-  _ = render(edit session, index, edit app)
-  session.send_keys(showing.keys, uses_alt: false)
+  var screen = reading("poet: A\nyār\n{written.join(" ")}\nek\npār", (30, 16)), seen = List<Text>()
+  _ = screen.press(showing.keys)
   for _ in 0..30 {
-    for word in render(edit session, index, edit app).text().replace("┃", " ").words() {
+    for word in screen.words() {
       if written.has(word) { seen.push_unique(word) }
     }
 
-    session.send_keys(step, uses_alt: false)
+    _ = screen.press(step)
   }
 
   expect seen == written
 }
 
-// Presses a key until nothing moves, and returns each screen on the way.
-fn screens_along(key: Str, edit session: ui.Session, index: Index, edit app: App) -> List<Text> {
-  var screens: List<Text> = [render(edit session, index, edit app).text().replace("┃", "│")]
+// Presses a key until nothing moves, and returns the words of each screen on the way.
+fn pages_along(key: Str, edit screen: Screen<Reader>) -> List<List<Text>> {
+  var seen: List<List<Text>> = [screen.words()]
   loop {
-    earlier = copy app
-    session.send_keys(key, uses_alt: false)
-    screen = render(edit session, index, edit app).text().replace("┃", "│")
-    if app == earlier and screens.last() == screen { return screens }
-    screens.push(screen)
+    earlier = copy screen.program.app
+    _ = screen.press(key)
+    if screen.program.app == earlier and seen.last() == screen.words() { return seen }
+    seen.push(screen.words())
   }
 }
 
 test "paging through a poem in a narrow window shows every line in full, down and up" {
   couplet = ["ye na thī hamārī qismat ki visāl-e-yār hotā", "agar aur jīte rahte yahī intizār hotā"]
   lines = List.filled_by(20, at => "({at + 1}) {couplet[at % 2]}")
-  index = samples.index_of("poet: Ġhālib\n{lines.join("\n")}")
-  var app = App.new(), session = ui.Session.new((40, each(20, 15, 10)))
-  session.send_keys("\t\r", uses_alt: false)
+  var screen = reading("poet: Ġhālib\n{lines.join("\n")}", (40, each(20, 15, 10)))
+  _ = screen.press("\t\r")
   for key in [page_down, page_up] {
-    screens = screens_along(key, edit session, index, edit app).map(without_layout)
-    expect lines.filter(line => not screens.any(screen => screen.contains(without_layout(line))))
-      == []
+    seen = pages_along(key, edit screen).map(page => page.join(""))
+    expect lines.filter(line => not seen.any(page => page.contains(without_layout(line)))) == []
   }
 }
 
@@ -232,17 +200,13 @@ test "paging through any list, down or up, shows all of its text" (
     :poems | :one_word | :problems => texts.map(text => "{top}pār\n{text} yār\n").join("")
   }
 
-  index = samples.index_of(file)
-
   // A heading needs room for its whole name, and a list of verse for the key help below it.
   (columns, rows) = if listing is :headings { (54, 7) } else { (24, 16) }
-  var app = App.new()
-  var session = ui.Session.new((columns + Int(size.0) % 40, rows + Int(size.1) % 12))
-  if listing is :problems { app.show_problems(texts) }
-  session.send_keys(listing.keys, uses_alt: false)
+  var screen = reading(file, (columns + Int(size.0) % 40, rows + Int(size.1) % 12))
+  if listing is :problems { screen.program.app.show_problems(texts) }
+  _ = screen.press(listing.keys)
   for key in [page_down, page_up] {
-    screens = screens_along(key, edit session, index, edit app).join(" ").replace("ār", "")
-    seen = Set.of(screens.replace("│", " ").words().map(word => "{word}"))
+    seen = Set.of(pages_along(key, edit screen).join([]).map(word => word.replace("ār", "")))
     expect texts.join(" ").words().filter(word => not seen.has(word)) == []
   }
 }
@@ -273,7 +237,7 @@ test "a line is drawn as it was written, wherever it's shown" (before: Pieces, a
   (start, refrain) = (spell(before, piece => piece.written), spell(after, piece => piece.written))
   ends = ["Yār", "ghar", "dil", "pār", "dil", "dār"]
   poem = ends.map(word => "{start} {word} {refrain}.").join("\n")
-  screen = frame_after(showing.keys, "poet: A\n{poem}", (columns, 80)).text()
+  screen = screen_after(showing.keys, "poet: A\n{poem}", (columns, 80))
 
   // The first line rhymes, so it's drawn in three parts. The second is flagged.
   for (margin, word) in [(" ", "Yār"), ("!", "ghar")] {
@@ -290,7 +254,7 @@ test "an accepted line is drawn as it was written too" (before: Pieces, after: P
   line = "{spell(before, piece => piece.written)} Ghar {spell(after, piece => piece.written)}."
 
   // No line has this refrain, so the note always applies.
-  screen = frame_after(keys, "poet: A\nrefrain: hai\n{line}\naccept: ghar\nyār", (200, 24)).text()
+  screen = screen_after(keys, "poet: A\nrefrain: hai\n{line}\naccept: ghar\nyār", (200, 24))
   expect screen.contains("│ ~ {spell(before, p => p.drawn)} Ghar {spell(after, p => p.drawn)}. ")
 }
 
@@ -298,15 +262,12 @@ fn spell(pieces: [Piece], form: fn(Piece) -> Text) -> Text { pieces.map(form).jo
 
 test "a tab is drawn as spaces, and a control character doesn't break the row" {
   code = each("\r", "\x0b", "\x0c", "\u{85}", "\x07")
-  screen = frame_after("\t\r", "poet: A\nik\tab{code}yār{code}hai\npār hai").text()
+  screen = screen_after("\t\r", "poet: A\nik\tab{code}yār{code}hai\npār hai")
   expect screen.contains("│   ik      ab?yār?hai ")
 }
 
-// Leaves out the borders and spaces, which joins the rows of a line that wraps.
-fn without_layout(screen: Str) -> Text { screen.replace("│", "").words().list().join("") }
-
 test "a poem with no pattern can be reached by Enter alone" {
-  screen = frame_after("\r\r\r\r", "poet: A\ndil\nghar").text()
+  screen = screen_after("\r\r\r\r", "poet: A\ndil\nghar")
   expect screen.contains("Rhyme (none)   Refrain (none)") and screen.contains("no rhyme was found")
 }
 
@@ -326,18 +287,18 @@ test "(stated) follows each part that was stated, and a note isn't shown as a li
     ("refrain: thā", "Rhyme (none)   Refrain thā (stated)"),
   )
   poem = "poet: A\n{stated}\nkahānī hai\nzabānī hai\nek\nkabhī hai\ndo\ndil"
-  screen = frame_after(each("\t\r", "f"), poem).text()
+  screen = screen_after(each("\t\r", "f"), poem)
   expect screen.contains("│ {shown}  ") and not screen.contains(stated.lines()[0])
 }
 
 test "a poem is listed under what's stated for it" {
   poem = "poet: A\nrefrain: -\nrhyme: il\nārzū-e-dil\njustujū-e-dil"
-  screen = frame_after("\r\r", poem).text()
+  screen = screen_after("\r\r", poem)
   expect screen.contains("1 poem: (no refrain) › -il › dil") and screen.contains("f 0 flagged")
-  expect frame_after("\r\r\r", poem).text().contains("dil: 1 couplet by 1 poet")
+  expect screen_after("\r\r\r", poem).contains("dil: 1 couplet by 1 poet")
 
   unkept = "poet: A\nrefrain: Kyā hai?\nhuā kyā hai\ndavā kyā thā\nek\nvafā kyā thā"
-  listed = frame_after("\r", unkept).text()
+  listed = screen_after("\r", unkept)
   expect listed.contains("1 poem: kyā hai › (no rhyme)") and listed.contains("f 3 flagged")
 }
 
@@ -345,7 +306,7 @@ test "a poem is listed under what's stated for it" {
 const fariyad = "\r\r\r"
 
 test "an accepted line has ~ beside it and says so, wherever it's shown" {
-  screen = frame_after(each("", "\t\r", fariyad), samples.licensed_poem).text()
+  screen = screen_after(each("", "\t\r", fariyad), samples.licensed_poem)
   expect screen.contains("│   phir mujhe dīda-e-tar yād āyā ")
   expect screen.contains("│ ~ dil jigar tishna-e-fariyād āyā ")
   expect screen.count("└ accepted by the editor") == 1
@@ -353,7 +314,7 @@ test "an accepted line has ~ beside it and says so, wherever it's shown" {
 }
 
 test "an accepted word opens from the index, and from its line" {
-  screen = frame_after(each(fariyad, "\t\r{down}\r"), samples.licensed_poem).text()
+  screen = screen_after(each(fariyad, "\t\r{down}\r"), samples.licensed_poem)
   expect screen.contains("fariyād: 1 couplet by 1 poet")
 }
 
@@ -361,8 +322,8 @@ test "a lists every accepted line as f lists the flagged ones, and Enter shows i
   poem =
     "poet: A\nrhyme: ā\nye dil kyā hai\naccept: Dil\ndavā kyā hai\nek\nvafā kyā hai\naccept: kyā"
   line = "~ ye dil kyā hai └ accepted by the editor"
-  expect frame_after("", poem).text().contains("f 0 flagged  a 1 accepted")
-  expect frame_after("a", poem).text().contains("1 accepted line ")
+  expect screen_after("", poem).contains("f 0 flagged  a 1 accepted")
+  expect screen_after("a", poem).contains("1 accepted line ")
   expect selected_after("a", poem) == "A ghazals.txt:3 Rhyme -ā (stated) Refrain kyā hai {line}"
   expect selected_after("a\r", poem) == line
   expect selected_after("a", samples.licensed_poem)
@@ -370,7 +331,7 @@ test "a lists every accepted line as f lists the flagged ones, and Enter shows i
 }
 
 test "an empty list doesn't say that every poem keeps its pattern if one doesn't" {
-  expect frame_after("f\r", samples.licensed_poem).text().contains("No line is flagged.")
+  expect screen_after("f\r", samples.licensed_poem).contains("No line is flagged.")
   expect screen_after("a\r").contains("No line is accepted.")
 }
 
@@ -378,10 +339,8 @@ test "an empty list doesn't say that every poem keeps its pattern if one doesn't
 fn flagged_screen(keys: Str, poet: Str, file: Str, columns: Int) -> Text {
   [poem] = samples.read("poet: {poet}\nyār\nghar\nek\npār") else panic("one poem")
   index = Index.new([Ghazal { ..poem, file }], Table.parse(samples.sounds_file))
-  var app = App.new(), session = ui.Session.new((columns, 24))
-  _ = render(edit session, index, edit app)
-  session.send_keys(keys, uses_alt: false)
-  render(edit session, index, edit app).text()
+  var screen = screens.start(Reader { index }, (columns, 24))
+  screen.press(keys)
 }
 
 test "a long path doesn't hide a flagged line's file and number" {
@@ -402,7 +361,7 @@ test "a line's file and number are shown, however long the path and the poet's n
 }
 
 test "it says so if nothing is flagged" {
-  expect frame_after("f\r", "poet: A\nyār\npār").text().contains("Every poem keeps its pattern.")
+  expect screen_after("f\r", "poet: A\nyār\npār").contains("Every poem keeps its pattern.")
 }
 
 test "/ finds a heading in the current column, with no need for accents or capitals" {
@@ -422,16 +381,16 @@ test "Left goes from the poems back to their heading" {
 }
 
 table Press | keys: Str {
-  up        | "\x1b[A"
-  down      | "\x1b[B"
-  right     | "\x1b[C"
-  left      | "\x1b[D"
-  end       | "\x1b[F"
-  page_down | "\x1b[6~"
-  back_tab  | "\x1b[Z"
+  up        | up
+  down      | down
+  right     | right
+  left      | left
+  end       | end
+  page_down | page_down
+  back_tab  | back_tab
   enter     | "\r"
   tab       | "\t"
-  escape    | "\x1b"
+  escape    | escape
   find      | "/"
   flagged   | "f"
   accepted  | "a"
@@ -443,35 +402,28 @@ test "no keys can leave the reader lost, on a screen of any size" (
   presses: List<Press>,
   size: (u8, u8),
 ) {
-  index = samples.index_of(
-    "poet: A\nyār\npār\n{each("", samples.licensed_poem)}\n{samples.write(drafts)}"
-  )
-  var app = App.new(), session = ui.Session.new((Int(size.0) % 100, Int(size.1) % 40))
+  poems = "poet: A\nyār\npār\n{each("", samples.licensed_poem)}\n{samples.write(drafts)}"
+  var screen = reading(poems, (Int(size.0) % 100, Int(size.1) % 40))
   for press in presses {
-    session.send_keys(press.keys, uses_alt: false)
-    _ = render(edit session, index, edit app)
+    _ = screen.press(press.keys)
+    Reader { index, app } = screen.program
     expect app.chosen_poem < app.heading(index, app.level).poems.size
   }
 
-  session.resize((80, 24))
-  for _ in 0..app.pages.size + 4 {
-    session.send_keys(escape, uses_alt: false)
-    _ = render(edit session, index, edit app)
-  }
-
-  expect session.focused_name() == "refrain"
+  screen.resize((80, 24))
+  for _ in 0..screen.program.app.pages.size + 4 { _ = screen.press(escape) }
+  expect screen.session.focused_name() == "refrain"
 }
 
 // The rows below the last panel.
-fn help_rows(frame: Frame) -> List<Text> {
-  screen = frame.text()
+fn help_rows(screen: Str) -> List<Text> {
   rows = screen.lines()
   last_border = rows.find_last_where(row => row.starts_with("╰")) else panic("there's a panel")
   rows[last_border + 1..].map(row => "{row}")
 }
 
 test "the key help keeps q with quit at 80 columns" {
-  expect help_rows(frame_after(""))
+  expect help_rows(screen_after(""))
     == ["enter open  left back  tab poems  / find  f 2 flagged  a 0 accepted  r reload", "q quit"]
 }
 
@@ -488,12 +440,11 @@ test "at any width, the key help has every key, on one row with its label if the
     ("a", "escape back"),
   )
   pairs = listed.split_text(", ").list() + ["r reload", "q quit"]
-  index = samples.index_of(samples.poems_file)
-  var app = App.new(), session = ui.Session.new((100, 60))
-  session.send_keys(keys, uses_alt: false)
+  var screen = reading(size: (100, 60))
+  _ = screen.press(keys)
   for columns in reverse 6..=100 {
-    session.resize((columns, 60))
-    rows = help_rows(render(edit session, index, edit app))
+    screen.resize((columns, 60))
+    rows = help_rows(screen.text())
     expect without_layout(rows.join(" ")) == without_layout(pairs.join(" "))
     for pair in pairs {
       if pair.char_count() <= columns { expect rows.any(row => row.contains(pair)) }
