@@ -3,9 +3,10 @@ import file_details
 import sockets { FakeSignals }
 import system { FakeDisk, FakeEnv, FakeLog, FakeStdin, FakeStdout }
 import unix { FakeStderr, FakeTerminal }
-import extra/tui { Frame }
 import ./app { Level }
+import ./keys { down, end, escape, right, up }
 import ./samples
+import ./screens { Program, Screen }
 
 fn disk_with_poems() -> FakeDisk {
   var disk = FakeDisk.new()
@@ -274,48 +275,32 @@ test "the first line that isn't UTF-8 is reported, whatever is around it in eith
   ]
 }
 
-const up = "\x1b[A"
-const down = "\x1b[B"
-const right = "\x1b[C"
-const escape = "\x1b"
+// The running program, as the editor who changes its files has it.
+type Running { options: Options, browser: Browser }
 
-// The running program, on a screen with no terminal, and the editor who changes its files.
-type Editor { options: Options, browser: Browser, session: ui.Session }
+Running is Program {
+  fn show(edit self, edit provider: ui.ViewProvider) {
+    with ui.View = edit provider { @browser.show(@options) }
+  }
+}
+
+fn Running.index(self) -> read Index { @browser.index.value }
+
+fn Running.names(self) -> List<Text> {
+  Level.all.map(level => @browser.app.heading(@index(), level).name)
+}
 
 // Starts the program on the files as they are.
-fn Editor.new(arguments: List<Text> = ["sounds.txt", "ghazals.txt"]) -> Editor {
+fn start_on(arguments: List<Text> = ["sounds.txt", "ghazals.txt"]) -> Screen<Running> {
   index = load_named(arguments) else panic("they're good")
-  var editor = Editor {
-    options: cli.read<Options>("radif"),
-    browser: Browser { index: Frozen.of(index) },
-    session: ui.Session.new((80, 24)),
-  }
-
-  _ = editor.frame()
-  editor
+  browser = Browser { index: Frozen.of(index) }
+  screens.start(Running { options: cli.read<Options>("radif"), browser })
 }
 
-fn Editor.with_samples() -> Editor {
+fn start_on_samples() -> Screen<Running> {
   Fs.write_file("sounds.txt", samples.sounds_file)
   Fs.write_file("ghazals.txt", samples.poems_file)
-  Editor.new()
-}
-
-fn Editor.frame(edit self) -> Frame {
-  @session.render((edit provider) => with ui.View = edit provider { @browser.show(@options) })
-}
-
-// Returns the screen afterward.
-fn Editor.press(edit self, keys: Str) -> Text {
-  @session.send_keys(keys, uses_alt: false)
-  @frame().text()
-}
-
-// Returns the words of the item that the keys go to.
-fn Editor.selected(edit self) -> Text { ui.highlighted_text(@frame()).words().list().join(" ") }
-
-fn Editor.names(self) -> List<Text> {
-  Level.all.map(level => @browser.app.heading(@browser.index.value, level).name)
+  start_on()
 }
 
 fn change(file: Str, from: Str, to: Str) {
@@ -332,31 +317,31 @@ fn put_under(line_number: Size, added: Str) {
 }
 
 test "r says how many poems there are until the next key, and keeps the selection" {
-  var editor = Editor.with_samples()
+  var editor = start_on_samples()
   expect not editor.press("/kya\r{right}{down}{right}/lahu\r").contains("Reloaded")
   expect editor.press("r").contains("Reloaded 13 poems")
-  expect editor.names() == ["kyā hai", "-ū", "lahū"] and editor.selected() == "lahū 1"
+  expect editor.program.names() == ["kyā hai", "-ū", "lahū"] and editor.selected() == "lahū 1"
   expect not editor.press(down).contains("Reloaded") and editor.selected() == "tū 1"
 }
 
 test "the message outlasts a change of size, but not a key that does nothing or only scrolls" {
   Fs.write_file("ghazals.txt", "poet: A\nyār\n{"dil ".repeat(999)}\nek\npār")
-  var editor = Editor.new()
+  var editor = start_on()
   expect editor.press("fr").contains("Reloaded 1 poem\n")
-  editor.session.resize((60, 20))
-  expect editor.press("").contains("Reloaded 1 poem\n")
+  editor.resize((60, 20))
+  expect editor.text().contains("Reloaded 1 poem\n")
   expect not editor.press(each("x", up, down)).contains("Reloaded")
 }
 
 test "r is in the key help, and works, on every screen" {
-  var editor = Editor.with_samples()
+  var editor = start_on_samples()
   expect editor.press(each("", right, "\t", "\t\r", "\r\r\r", "f", "f\r", "a")).contains("r reload")
   Fs.write_file("ghazals.txt", "poet: A\nyār\npār")
   expect editor.press("r").contains("Reloaded 1 poem\n")
 }
 
 test "accepting a flagged line and reloading brings up the next one" {
-  var editor = Editor.with_samples()
+  var editor = start_on_samples()
   _ = editor.press("f")
   put_under(135, "accept: rāt")
   expect editor.press("r").contains("1 flagged line ")
@@ -365,7 +350,7 @@ test "accepting a flagged line and reloading brings up the next one" {
 }
 
 test "a reload closes a poem, back to the list of flagged lines, until that's empty" {
-  var editor = Editor.with_samples()
+  var editor = start_on_samples()
   _ = editor.press("f{down}\r")
   expect editor.selected().contains("aati")
   change("ghazals.txt", "aati", "ātī")
@@ -376,7 +361,7 @@ test "a reload closes a poem, back to the list of flagged lines, until that's em
 }
 
 test "a new poem shows only after r, and doesn't move the selection" {
-  var editor = Editor.with_samples()
+  var editor = start_on_samples()
   before = editor.press("/kya\r")
   put_under(144, "poet: A\nhuā ab\ndavā ab")
   expect editor.press("{down}{up}") == before
@@ -386,16 +371,16 @@ test "a new poem shows only after r, and doesn't move the selection" {
 }
 
 test "the next refrain is selected if the selected one is gone" {
-  var editor = Editor.with_samples()
+  var editor = start_on_samples()
   expect editor.selected() == "hotā 1"
   put_under(42, "refrain: -")
   expect editor.press("r").contains("f 6 flagged") and editor.selected() == "kar chale 1"
-  expect poems_under(editor.browser.index.value, "hotā") is none
-  expect editor.press("\x1b[F").contains("3 poems: (no refrain)")
+  expect poems_under(editor.program.index(), "hotā") is none
+  expect editor.press(end).contains("3 poems: (no refrain)")
 }
 
 test "the table is read again too" {
-  var editor = Editor.with_samples()
+  var editor = start_on_samples()
   change("sounds.txt", "ā aa -a", "ā aa")
   expect editor.press("rf").contains("3 flagged lines")
   for line_number in [30, 135, 141] {
@@ -405,7 +390,7 @@ test "the table is read again too" {
 }
 
 test "a reload closes a word and its poem, back to the index, and r is a letter while finding" {
-  var editor = Editor.with_samples()
+  var editor = start_on_samples()
   expect editor.press("\r\r/etibar\r\r").contains("e'tibār: 2 couplets")
   expect editor.press("\r").contains("Rhyme -ār")
   expect editor.press("r").contains("1 poem: hotā › -ār › e'tibār")
@@ -415,11 +400,11 @@ test "a reload closes a word and its poem, back to the index, and r is a letter 
   put_under(144, "poet: A\nhuā ab\ndavā ab")
   screen = editor.press("{escape}/r")
   expect screen.contains("Find a word: r") and not screen.contains("Reloaded")
-  expect editor.browser.index.ghazals.size == 13
+  expect editor.program.index().ghazals.size == 13
 }
 
 test "a refused reload lists what a fresh start would print, and Esc goes back to the same screen" {
-  var editor = Editor.with_samples()
+  var editor = start_on_samples()
   before = editor.press(each("", "/kya\r\t{down}", "\r\r\r", "\t\r{down}", "f{down}", "f\r", "a"))
   change("sounds.txt", "v w", "v w s")
   put_under(135, "accept:")
@@ -436,7 +421,7 @@ test "a refused reload lists what a fresh start would print, and Esc goes back t
 type Damage = deleted | denied | not_utf8 | emptied
 
 test "a file that can't be read, or has no poems left, doesn't cost the editor their place" {
-  var editor = Editor.with_samples()
+  var editor = start_on_samples()
   _ = editor.press("f{down}\r")
   (damage, message) = each(
     (Damage.deleted, "radif: ghazals.txt: no such file or folder"),
@@ -460,10 +445,10 @@ test "a file that can't be read, or has no poems left, doesn't cost the editor t
 }
 
 test "every problem can be read, and another try replaces the list and keeps its position" {
-  var editor = Editor.with_samples()
-  before = editor.press("")
+  var editor = start_on_samples()
+  before = editor.text()
   Fs.write_file("ghazals.txt", "poet: A\nalone\n".repeat(100))
-  expect editor.press("r\x1b[F").contains("100 problems")
+  expect editor.press("r{end}").contains("100 problems")
   expect editor.selected().starts_with("ghazals.txt:200: ")
   Fs.write_file("ghazals.txt", "poet: A\nalone\n".repeat(50))
   expect editor.press("r").contains("50 problems")
@@ -472,7 +457,7 @@ test "every problem can be read, and another try replaces the list and keeps its
 }
 
 test "a reload is refused if the table or a file of poems is a pipe" {
-  var editor = Editor.new(["sounds.txt", "a.txt", "b.txt", "b.txt", "sounds.txt"])
+  var editor = start_on(["sounds.txt", "a.txt", "b.txt", "b.txt", "sounds.txt"])
   before = editor.press(down)
   name = each("sounds.txt", "b.txt")
   _ = Fs.files.swap_remove(name)
@@ -483,22 +468,22 @@ test "a reload is refused if the table or a file of poems is a pipe" {
 }
 
 table Move   | keys: Str {
-  down       | "\x1b[B"
-  end        | "\x1b[F"
-  next_rhyme | "\x1b[C\x1b[B"
-  last_word  | "\x1b[C\x1b[C\x1b[F"
-  back       | "\x1b"
+  down       | down
+  end        | end
+  next_rhyme | "{right}{down}"
+  last_word  | "{right}{right}{end}"
+  back       | escape
   enter      | "\r"
-  poems      | "\t\x1b[F"
-  flagged    | "f\x1b[B"
-  accepted   | "a\x1b[B"
+  poems      | "\t{end}"
+  flagged    | "f{down}"
+  accepted   | "a{down}"
 }
 
 // Each round is some moves and then a reload, of the same file or of other poems.
 data Round { moves: List<Move>, drafts: List<samples.Draft>?, accepted: u8 }
 type Rounds = List<Round> where it.size <= 4
 
-// The ticket's rule for a selection that isn't kept by its name.
+// Where README.md says that a selection goes, if it isn't kept by its name.
 fn kept_position(position: Int, count: Int) -> Int {
   if position < count { position } else if count == 0 { 0 } else { count - 1 }
 }
@@ -507,21 +492,21 @@ test "after any moves and changes, a reload gives a fresh start's index and keep
   rounds: Rounds,
 ) {
   set_time_limit(120s)
-  var editor = Editor.with_samples()
+  var editor = start_on_samples()
   for round in rounds {
     _ = editor.press(round.moves.map(move => move.keys).join(""))
-    (earlier, names) = (copy editor.browser.app, editor.names())
+    (earlier, names) = (copy editor.program.browser.app, editor.program.names())
     if round.drafts is some(drafts) {
       noted = "{samples.licensed_poem}\n".repeat(round.accepted % 3)
       Fs.write_file("ghazals.txt", "poet: A\nyār\npār\n{noted}{samples.write(drafts)}")
     }
 
     screen = editor.press("r")
-    fresh = load_or_report(editor.options) else panic("they're good")
-    expect editor.browser.index.value == fresh
+    fresh = load_or_report(editor.program.options) else panic("they're good")
+    expect editor.program.index() == fresh
     expect screen.contains("Reloaded {fresh.ghazals.size} poem")
 
-    now = editor.browser.app
+    now = editor.program.browser.app
     expect now.level == earlier.level and now.is_in_poems == earlier.is_in_poems
     for at, level in Level.all {
       column = now.headings(fresh, level).map(heading => heading.name)
@@ -553,7 +538,7 @@ test "after any moves and changes, a reload gives a fresh start's index and keep
 }
 
 test "a selection that a reload moves far down its column is still on the screen" {
-  var editor = Editor.with_samples()
+  var editor = start_on_samples()
   _ = editor.press("/kya\r")
   put_under(144, List.filled_by(50, number => "poet: A\nhuā a{number}\ndavā a{number}").join("\n"))
   expect editor.press("r").contains("Reloaded 63 poems")
@@ -561,17 +546,16 @@ test "a selection that a reload moves far down its column is still on the screen
 }
 
 // Starts the program on a file that's written with a slash between its lines.
-fn Editor.with_poems(file: Str, sounds_file: Str = samples.sounds_file) -> Editor {
+fn start_on_poems(file: Str, sounds_file: Str = samples.sounds_file) -> Screen<Running> {
   Fs.write_file("sounds.txt", sounds_file)
   Fs.write_file("ghazals.txt", file.replace(" / ", "\n"))
-  Editor.new()
+  start_on()
 }
 
 test "a space before the colon doesn't put a poem under the poet above" {
-  var editor = Editor.with_poems(
-    "poet: A / huā hai / davā hai / poet : B / refrain : hai / sadā hai / vafā hai"
-  )
-  screen = editor.press("")
+  var editor =
+    start_on_poems("poet: A / huā hai / davā hai / poet : B / refrain : hai / sadā hai / vafā hai")
+  screen = editor.text()
   expect screen.contains("2 poems: hai") and screen.contains("f 0 flagged")
   expect editor.press("\r\r/sada\r\r").contains("sadā: 1 couplet by 1 poet")
   expect editor.selected() == "B sadā hai vafā hai"
@@ -590,17 +574,17 @@ test "any note may have a space before its colon, and any other line with a colo
     "kahā : huā hai",
     "the poet : davā hai",
   ]
-  var editor = Editor.with_poems(lines.join(" / "))
-  expect editor.browser.index.ghazals.size == 2
-  expect editor.press("").contains("f 0 flagged  a 1 accepted")
+  var editor = start_on_poems(lines.join(" / "))
+  expect editor.program.index().ghazals.size == 2
+  expect editor.text().contains("f 0 flagged  a 1 accepted")
   screen = editor.press("\t\r")
   expect screen.contains("Rhyme -ā   Refrain hai ")
   expect screen.contains("│   kahā : huā hai ") and screen.contains("│   the poet : davā hai ")
 }
 
 // Each rhyme under the selected refrain, with how many poems it has, and its words.
-fn Editor.rhymes(self) -> List<Text> {
-  @browser.app.headings(@browser.index.value, :rhyme).map(rhyme => {
+fn Running.rhymes(self) -> List<Text> {
+  @browser.app.headings(@index(), :rhyme).map(rhyme => {
     "{rhyme.name} {rhyme.poems.size}: {rhyme.below.map(word => word.name).join(" ")}"
   })
 }
@@ -608,39 +592,39 @@ fn Editor.rhymes(self) -> List<Text> {
 const fath_and_rath = "ye fatḥ hai / vo sat̤ḥ hai / poet: B / ye rath hai / vo path hai"
 
 test "t and h have another heading than th, and it can be stated as it's shown" {
-  var editor = Editor.with_poems("poet: A / {each("", "rhyme: -at.h")} / {fath_and_rath}")
-  expect editor.rhymes() == ["-at.h 1: fatḥ sat̤ḥ", "-ath 1: path rath"]
-  expect editor.press("").contains("f 0 flagged")
+  var editor = start_on_poems("poet: A / {each("", "rhyme: -at.h")} / {fath_and_rath}")
+  expect editor.program.rhymes() == ["-at.h 1: fatḥ sat̤ḥ", "-ath 1: path rath"]
+  expect editor.text().contains("f 0 flagged")
   expect editor.press("\t\r").contains("Rhyme -at.h ")
 }
 
 test "a stated -ath is the one sound th" {
-  var editor = Editor.with_poems("poet: A / rhyme: -ath / {fath_and_rath}")
-  expect editor.rhymes() == ["-ath 2: path rath "]
-  index = editor.browser.index.value
+  var editor = start_on_poems("poet: A / rhyme: -ath / {fath_and_rath}")
+  expect editor.program.rhymes() == ["-ath 2: path rath "]
+  index = editor.program.index()
   expect index.flagged.map(place => index.line(place).text) == ["ye fatḥ hai", "vo sat̤ḥ hai"]
 }
 
 test "a sound is shown by its first spelling that has no hyphen" {
-  editor = Editor.with_poems(
+  editor = start_on_poems(
     "poet: A / ye yār hai / vo pār hai / poet: B / ye ghar hai / vo sar hai",
     samples.sounds_file.replace("ā aa -a", "-a ā aa"),
   )
-  expect editor.rhymes() == ["-ar 1: ghar sar", "-ār 1: pār yār"]
+  expect editor.program.rhymes() == ["-ar 1: ghar sar", "-ār 1: pār yār"]
 }
 
 test "rhymes that an odd table spells alike are numbered, in their headings and on their pages" {
   (one, other) = ("poet: A / ga'i hai / na'i hai", "poet: B / ga.i hai / na.i hai")
-  var editor = Editor.with_poems(each("{one} / {other}", "{other} / {one}"), ".")
-  expect editor.rhymes() == ["-a.i 1: ga.i na.i", "-a.i (2) 1: ga'i na'i"]
+  var editor = start_on_poems(each("{one} / {other}", "{other} / {one}"), ".")
+  expect editor.program.rhymes() == ["-a.i 1: ga.i na.i", "-a.i (2) 1: ga'i na'i"]
   expect editor.press("\r{down}\t\r").contains("Rhyme -a.i (2) ")
 }
 
 test "a reload is refused if the table or some poems were typed at the terminal" {
   (name, is_table) = (each("/dev/stdin", "/dev/tty"), each(false, true))
   Fs.write_file(name, if is_table { "ā aa" } else { "poet: A\nhua ab\ndava ab\n" })
-  var editor = Editor.new(if is_table { [name, "a.txt"] } else { ["sounds.txt", "a.txt", name] })
-  before = editor.press("")
+  var editor = start_on(if is_table { [name, "a.txt"] } else { ["sounds.txt", "a.txt", name] })
+  before = editor.text()
 
   // A real terminal would keep a second read waiting.
   Fs.write_file(name, "")
@@ -660,8 +644,8 @@ table Target | path: Text     | is_safe_to_read: Bool {
 }
 
 test "whatever the names lead to, r reads nothing that may not end, and a refusal loses no poem" {
-  var editor = Editor.new(["sounds.txt", "a.txt", "b.txt", "a.txt"])
-  (before, index) = (editor.press(down), copy editor.browser.index)
+  var editor = start_on(["sounds.txt", "a.txt", "b.txt", "a.txt"])
+  (before, index) = (editor.press(down), copy editor.program.index())
   Fs.write_file("/tmp/regular", "")
   file_details.make_pipe("/tmp/pipe", 0x180)
   for device in [Target.terminal, :endless] { Fs.write_file(device.path, "") }
@@ -681,7 +665,7 @@ test "whatever the names lead to, r reads nothing that may not end, and a refusa
   } else {
     expect Fs.read.calls.size == reads
     expect editor.selected().starts_with("radif: {unsafe_names[0]}: ")
-    expect editor.press(escape) == before and editor.browser.index.value == index.value
+    expect editor.press(escape) == before and editor.program.index() == index
   }
 
   _ = editor.press("q")
@@ -690,9 +674,8 @@ test "whatever the names lead to, r reads nothing that may not end, and a refusa
 
 test "names that differ only by a space that's left out are one poet's, and stay together" {
   poems = [("N.M. Rāshid", "burā"), ("Nāsir", "sadā"), ("N. M. Rāshid", "huā")]
-  var editor = Editor.with_poems(
-    poems.map(((poet, word)) => "poet: {poet} / {word} hai / davā hai").join(" / ")
-  )
+  var editor =
+    start_on_poems(poems.map(((poet, word)) => "poet: {poet} / {word} hai / davā hai").join(" / "))
   expect editor.press("\r\r/dava\r\r").contains("davā: 3 couplets by 2 poets")
   expect editor.selected() == "Nāsir sadā hai davā hai"
   _ = editor.press(down)

@@ -64,12 +64,20 @@ pub fn reading(poems: Str = samples.poems_file, size: (Int, Int) = (80, 24)) -> 
 }
 
 // Starts afresh, and returns the screen's text after these keys.
-pub fn screen_after(keys: Str, poems: Str = samples.poems_file, size: (Int, Int) = (80, 24)) -> Text {
+pub fn screen_after(
+  keys: Str,
+  poems: Str = samples.poems_file,
+  size: (Int, Int) = (80, 24),
+) -> Text {
   var screen = reading(poems, size)
   screen.press(keys)
 }
 
-pub fn selected_after(keys: Str, poems: Str = samples.poems_file, size: (Int, Int) = (80, 24)) -> Text {
+pub fn selected_after(
+  keys: Str,
+  poems: Str = samples.poems_file,
+  size: (Int, Int) = (80, 24),
+) -> Text {
   var screen = reading(poems, size)
   _ = screen.press(keys)
   screen.selected()

@@ -1,90 +1,81 @@
-const up = "\x1b[A"
-const down = "\x1b[B"
-const page_up = "\x1b[5~"
-const page_down = "\x1b[6~"
-const home = "\x1b[H"
-const end = "\x1b[F"
+import ./keys { down, end, home, page_down, page_up, up }
+import ./screens { Program, Screen }
 
-// A list of three items, in which "a" and "c" have six words each, and "b" has one.
-type Reader { session: ui.Session, selected: Size = 0 }
+// What's below the list. A poem's key help changes with its selected line, and so may its height.
+type Footer = absent | steady | on_even_items
 
-// The screen has room for three words, one on each row.
-fn Reader.new() -> Reader {
-  var reader = Reader { session: ui.Session.new((5, 3)) }
-  _ = reader.press("")
-  reader
+type Listing { items: List<Text>, footer: Footer = :absent, selected: Size = 0 }
+
+Listing is Program {
+  fn show(edit self, edit provider: ui.ViewProvider) {
+    with ui.View = edit provider {
+      @selected = list("items", @items.size, @selected, at => ui.text(@items[at]))
+      if @footer is :steady or (@footer is :on_even_items and @selected % 2 == 0) { ui.label("") }
+    }
+  }
 }
 
-// Returns the words that are on the screen afterward.
-fn Reader.press(edit self, keys: Str) -> Text {
-  items = ["a0 a1 a2 a3 a4 a5", "b0", "c0 c1 c2 c3 c4 c5"]
-  var selected = @selected
-  @session.send_keys(keys, uses_alt: false)
-  frame = @session.render((edit provider) => with ui.View = edit provider {
-    selected = list("items", items.size, selected, at => ui.text(items[at]))
-  })
+// The screen has room for three words, one on each row, so "a" and "c" are too tall for it.
+fn three_items() -> Screen<Listing> {
+  screens.start(Listing { items: ["a0 a1 a2 a3 a4 a5", "b0", "c0 c1 c2 c3 c4 c5"] }, (5, 3))
+}
 
-  @selected = selected
-  frame.text().replace("┃", " ").words().list().join(" ")
+fn words_after(keys: Str, edit screen: Screen<Listing>) -> Text {
+  _ = screen.press(keys)
+  screen.words().join(" ")
 }
 
 test "Down and Up go through a tall item before they leave it" {
-  var reader = Reader.new()
-  expect reader.press(down) == "a1 a2 a3"
-  expect reader.press(down.repeat(2)) == "a3 a4 a5" and reader.selected == 0
-  expect reader.press(up) == "a2 a3 a4"
-  expect reader.press(down.repeat(2)) == "a4 a5 b0" and reader.selected == 1
-  expect reader.press(down) == "c0 c1 c2" and reader.selected == 2
-  expect reader.press(down.repeat(9)) == "c3 c4 c5"
+  var screen = three_items()
+  expect words_after(down, edit screen) == "a1 a2 a3"
+  expect words_after(down.repeat(2), edit screen) == "a3 a4 a5" and screen.program.selected == 0
+  expect words_after(up, edit screen) == "a2 a3 a4"
+  expect words_after(down.repeat(2), edit screen) == "a4 a5 b0" and screen.program.selected == 1
+  expect words_after(down, edit screen) == "c0 c1 c2" and screen.program.selected == 2
+  expect words_after(down.repeat(9), edit screen) == "c3 c4 c5"
 }
 
 test "the page keys, Home and End do too" {
-  var reader = Reader.new()
-  expect reader.press(each(page_down, end)) == "a3 a4 a5"
-  expect reader.press(each(page_up, home)) == "a0 a1 a2"
-  expect reader.press(end.repeat(3)) == "c3 c4 c5"
+  var screen = three_items()
+  expect words_after(each(page_down, end), edit screen) == "a3 a4 a5"
+  expect words_after(each(page_up, home), edit screen) == "a0 a1 a2"
+  expect words_after(end.repeat(3), edit screen) == "c3 c4 c5"
 }
 
 test "Page Up comes to a tall item at its end, and Up goes on from there" {
-  var reader = Reader.new()
-  expect reader.press(page_down.repeat(3)) == "c0 c1 c2" and reader.selected == 2
-  expect reader.press(page_up.repeat(2)) == "a3 a4 a5" and reader.selected == 0
-  expect reader.press(up) == "a2 a3 a4"
+  var screen = three_items()
+  expect words_after(page_down.repeat(3), edit screen) == "c0 c1 c2"
+    and screen.program.selected == 2
+  expect words_after(page_up.repeat(2), edit screen) == "a3 a4 a5" and screen.program.selected == 0
+  expect words_after(up, edit screen) == "a2 a3 a4"
 }
 
 test "a page key turns a whole page" {
-  var session = ui.Session.new((5, 4)), selected: Size = 0
-  for (key, shown) in [("", "0123"), (page_down, "3456"), (page_down, "6789"), (page_up, "2345")] {
-    session.send_keys(key, uses_alt: false)
-    frame = session.render((edit provider) => with ui.View = edit provider {
-      selected = list("items", 20, selected, at => ui.label("{at}"))
-    })
-
-    expect frame.text().replace("┃", " ").words().list().join("") == shown
-  }
+  var screen = screens.start(Listing { items: List.filled_by(20, at => "{at}") }, (5, 4))
+  expect words_after("", edit screen) == "0 1 2 3"
+  expect words_after(page_down, edit screen) == "3 4 5 6"
+  expect words_after(page_down, edit screen) == "6 7 8 9"
+  expect words_after(page_up, edit screen) == "2 3 4 5"
 }
 
 type Step = press_up | press_down | press_page_down | press_end | resize(u8, u8)
 
 test "both ends can be reached after any keys and changes of size" (steps: List<Step>) {
-  var reader = Reader.new()
+  var screen = three_items()
   for step in steps {
-    _ = reader.press(match step {
-      :press_up => up
-      :press_down => down
-      :press_page_down => page_down
-      :press_end => end
-      :resize(columns, rows) => {
-        reader.session.resize((4 + Int(columns) % 12, 1 + Int(rows) % 7))
-        ""
-      }
-    })
+    match step {
+      :press_up => _ = screen.press(up)
+      :press_down => _ = screen.press(down)
+      :press_page_down => _ = screen.press(page_down)
+      :press_end => _ = screen.press(end)
+      :resize(columns, rows) => screen.resize((4 + Int(columns) % 12, 1 + Int(rows) % 7))
+    }
   }
 
   if each(true, false) {
-    expect reader.press(up.repeat(15)).starts_with("a0")
+    expect words_after(up.repeat(15), edit screen).starts_with("a0")
   } else {
-    expect reader.press(down.repeat(15)).ends_with("c5")
+    expect words_after(down.repeat(15), edit screen).ends_with("c5")
   }
 }
 
@@ -102,27 +93,20 @@ test "paging from either end shows every word, and shows whole each item that fi
     items.push(List.filled_by(1 + length % 10, word => "{"abcdefghijkl"[at..at + 1]}{word}"))
   }
 
-  var session = ui.Session.new((columns, rows)), selected: Size = 0
+  footer: Footer = if has_help { :on_even_items } else { :steady }
+  listing = Listing { items: items.map(item => item.join(" ")), footer }
+  var screen = screens.start(listing, (columns, rows))
   for (key, last) in [(page_down, items.size - 1), (page_up, 0)] {
-    var screens = List<List<Text>>()
-    for _ in 0..=items.sum(item => item.size) {
-      frame = session.render((edit provider) => with ui.View = edit provider {
-        selected = list("items", items.size, selected, at => ui.text(items[at].join(" ")))
-
-        // A poem's key help changes with its selected line, and so may the list's room.
-        if not has_help or selected % 2 == 0 { ui.label("") }
-      })
-
-      screens.push(frame.text().replace("┃", " ").words().map(word => "{word}"))
-      session.send_keys(key, uses_alt: false)
+    var seen: List<List<Text>> = [screen.words()]
+    for _ in 0..items.sum(item => item.size) {
+      _ = screen.press(key)
+      seen.push(screen.words())
     }
 
-    expect selected == last
+    expect screen.program.selected == last
     for item in items {
-      expect item.all(word => screens.any(screen => screen.has(word)))
-      if item.size < rows {
-        expect screens.any(screen => item.all(word => screen.has(word)))
-      }
+      expect item.all(word => seen.any(page => page.has(word)))
+      if item.size < rows { expect seen.any(page => item.all(word => page.has(word))) }
     }
   }
 }
