@@ -20,12 +20,12 @@ test "only the miscopied lines of the samples are flagged" {
 }
 
 test "the first line of a later couplet is free, even if it keeps the pattern" {
-  [poem] = samples.read("poet: A\nyār hai\npār hai\ndār hai\nbār hai") else panic("one poem")
+  poem = samples.read_one("poet: A\nyār hai\npār hai\ndār hai\nbār hai")
   expect poem.lines.map(line => line.role is :free) == [false, false, true, false]
 }
 
 test "a line divides at its rhyming word" {
-  [poem] = samples.read("poet: A\n kū-e-Yār, hai!\npār hai\nek\ndo") else panic("one poem")
+  poem = samples.read_one("poet: A\n kū-e-Yār, hai!\npār hai\nek\ndo")
   expect poem.lines[0].parts() == (" kū-e-", "Yār", ", hai!")
   expect poem.lines[3].parts() == ("do", "", "")
 }
@@ -45,7 +45,7 @@ test "any lines come through as they were written" (texts: List<Text>, ending: T
 }
 
 test "a soft hyphen doesn't make a refrain of half a word" {
-  [poem] = samples.read("poet: A\nvo jal\u{ad}te\nham chal\u{ad}te") else panic("one poem")
+  poem = samples.read_one("poet: A\nvo jal\u{ad}te\nham chal\u{ad}te")
   expect poem.pattern == Pattern { refrain: [], rhyme: ["a", "l", "t", "e"] }
 }
 
@@ -53,7 +53,7 @@ test "a soft hyphen doesn't make a refrain of half a word" {
 // a ! if it's flagged. An accepted word has a ~ before it.
 fn summary(rhyming: [Str], stated: Str = "") -> Text {
   file = "poet: A\n{stated}\n{rhyming[0]}\n{rhyming[1..].join("\nek\n")}"
-  [poem] = samples.read(file) else panic("one poem")
+  poem = samples.read_one(file)
   marks = poem.lines.filter(line => line.role is not :free).map(line => {
     match line.role {
       :rhymes(word) => word.spelling
@@ -128,8 +128,8 @@ test "numbers apart from the words change nothing in a poem, and stay in their l
     line.insert(gap, number.written())
   }
 
-  [plain] = samples.read(file) else panic("one poem")
-  [numbered] = samples.read("poet: A\n{lines.join("\n")}") else panic("one poem")
+  plain = samples.read_one(file)
+  numbered = samples.read_one("poet: A\n{lines.join("\n")}")
   expect numbered.pattern == plain.pattern
   expect numbered.lines.map(judgment) == plain.lines.map(judgment)
   expect numbered.lines.map(line => line.text) == lines
@@ -162,12 +162,11 @@ test "a stated rhyme doesn't move the refrain" {
 
 test "stating what would be found changes nothing" (draft: samples.Draft) {
   (top, some(body)) = samples.write([draft]).cut('\n') else panic("it has lines")
-  [plain] = samples.read("{top}\n{body}") else panic("one poem")
+  plain = samples.read_one("{top}\n{body}")
   (words_found, sounds_found) = (plain.pattern.refrain.join(" "), plain.pattern.rhyme.join("."))
   refrain = "refrain: {if words_found.is_empty() { "-" } else { words_found }}"
   rhyme = if sounds_found.is_empty() { "" } else { "rhyme: -{sounds_found}" }
-  [stated] = samples.read("{top}\n{each(refrain, rhyme, "{rhyme}\n{refrain}")}\n{body}")
-    else panic("one poem")
+  stated = samples.read_one("{top}\n{each(refrain, rhyme, "{rhyme}\n{refrain}")}\n{body}")
   expect stated.pattern == plain.pattern and stated.lines.map(judgment) == plain.lines.map(judgment)
 }
 
@@ -188,7 +187,7 @@ test "a line is accepted if it breaks what's stated, or its poem has no rhyme" {
 }
 
 test "if a line has the accepted word twice, the last is meant" {
-  [poem] = samples.read("poet: A\ndil hī to Dil, hai\naccept: dil\nghar") else panic("one poem")
+  poem = samples.read_one("poet: A\ndil hī to Dil, hai\naccept: dil\nghar")
   expect poem.lines[0].parts() == ("dil hī to ", "Dil", ", hai")
 }
 
@@ -198,7 +197,7 @@ test "accepting any lines changes no pattern and no other line" (
 ) {
   stated = each("", "refrain: hai", "rhyme: ār")
   lines = samples.write([draft]).lines()[1..].map(line => "{line}")
-  [plain] = samples.read("poet: A\n{stated}\n{lines.join("\n")}") else panic("one poem")
+  plain = samples.read_one("poet: A\n{stated}\n{lines.join("\n")}")
   var file = "poet: A\n{stated}\n", expected = plain.lines.map(judgment)
   for at, line in lines {
     file.add("{line}\n")
@@ -210,7 +209,7 @@ test "accepting any lines changes no pattern and no other line" (
     }
   }
 
-  [noted] = samples.read(file) else panic("one poem")
+  noted = samples.read_one(file)
   expect noted.pattern == plain.pattern and noted.lines.map(judgment) == expected
   expect noted.lines.map(line => line.text) == lines
 }
@@ -231,8 +230,7 @@ test "whatever a note says, its file is refused or is shown as written" (text: T
 test "any word of a line can be accepted as the index would spell it" (text: Text) {
   line = "<{text.replace("\n", " ")}>"
   for word in words.split(line, Table.parse(samples.sounds_file)).first_items(5) {
-    [poem] = samples.read("poet: A\nrefrain: kyā kyā kyā\n{line}\naccept: {word.spelling}\ndil")
-      else panic("one poem")
+    poem = samples.read_one("poet: A\nrefrain: kyā kyā kyā\n{line}\naccept: {word.spelling}\ndil")
     expect poem.lines[0].role is :accepted(found) and found.spelling == word.spelling
   }
 }

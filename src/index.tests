@@ -279,7 +279,7 @@ test "with the sample table, stating any rhyme as it's shown gives that rhyme" {
     each(["a", "i", "ā", "e"], ["c", "h", "ḥ", "t̤"], ["a", "ṭ", "ṣ", "h"], ["ḳ", "Ḥ", "u", "3"])
   index = index_of_rhymes(samples.sounds_file, letters + ["'{letters[1]}", ".{letters[3]}"], 3)
   for heading in index.refrains[0].below {
-    [stated] = samples.read("poet: A\nrhyme: {heading.name}\nek\ndo") else panic("one poem")
+    stated = samples.read_one("poet: A\nrhyme: {heading.name}\nek\ndo")
     for place in heading.poems {
       expect stated.pattern.rhyme == index.ghazals[place.poem].pattern.rhyme
     }

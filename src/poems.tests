@@ -88,7 +88,7 @@ test "files that were joined with their byte-order marks keep their poems apart"
 test "a refrain and a rhyme may be stated in either order, and aren't verse" {
   (refrain, rhyme) = (" Refrain:kyā hai ", "RHY\u{ad}ME: -ā")
   statements = each("{refrain}\n{rhyme}", "{rhyme}\n\n# Why\n{refrain}\n")
-  [poem] = read("poet: A\n{statements}\nhuā\nthe rhyme : davā") else panic("one poem")
+  poem = samples.only(read("poet: A\n{statements}\nhuā\nthe rhyme : davā"))
   expect poem.stated(:refrain) == "kyā hai" and poem.stated(:rhyme) == "-ā"
   expect poem.lines.map(line => line.text) == ["huā", "the rhyme : davā"]
 }
@@ -146,8 +146,7 @@ test "a note is no part of a couplet" {
 }
 
 test "an accept belongs to the line above it, even between the opening lines" {
-  [poem] = read("poet: A\nye dil\n# Why\n Accept:Dil\nghar\n\nek\nrāt hai\naccept: rāt")
-    else panic("one poem")
+  poem = samples.only(read("poet: A\nye dil\n# Why\n Accept:Dil\nghar\n\nek\nrāt hai\naccept: rāt"))
   expect poem.lines.map(line => (line.text, line.accept else "none"))
     == [("ye dil", "Dil"), ("ghar", "none"), ("ek", "none"), ("rāt hai", "rāt")]
 }

@@ -1,4 +1,4 @@
-// The sample collection, for other modules' tests.
+// The sample collection, and ways to write and read others, for other modules' tests.
 import ./ghazal { Ghazal }
 import ./index { Index }
 import ./poems
@@ -20,6 +20,13 @@ pub const licensed_poem = """
 pub fn read(contents: Str, rows: Str = sounds_file) -> List<Ghazal> {
   sound_table = Table.parse(rows)
   poems.parse("ghazals.txt", contents, sound_table).map(poem => Ghazal.of(poem, sound_table))
+}
+
+pub fn read_one(contents: Str) -> Ghazal { only(read(contents)) }
+
+pub fn only<T>(take found: List<T>) -> T {
+  if found.size != 1 { panic("the file should have just one poem") }
+  found.remove(0)
 }
 
 pub fn index_of(contents: Str, rows: Str = sounds_file) -> Index {

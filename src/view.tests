@@ -337,7 +337,7 @@ test "an empty list doesn't say that every poem keeps its pattern if one doesn't
 
 // The second line of this poem is flagged, and is line 3 of its file.
 fn flagged_screen(keys: Str, poet: Str, file: Str, columns: Int) -> Text {
-  [poem] = samples.read("poet: {poet}\nyār\nghar\nek\npār") else panic("one poem")
+  poem = samples.read_one("poet: {poet}\nyār\nghar\nek\npār")
   index = Index.new([Ghazal { ..poem, file }], Table.parse(samples.sounds_file))
   var screen = screens.start(Reader { index }, (columns, 24))
   screen.press(keys)
