@@ -144,6 +144,39 @@ test "stating a pattern mends each of the poems that README.md warns of" {
     == "ānī|hai|kahānī zabānī !"
 }
 
+// The reason for each flag in a file that's written with a slash between its lines.
+fn flags(file: Str) -> List<(Text, Text)> {
+  samples.read_one(samples.with_breaks(file)).lines.filter_map(line => {
+    if line.role is :flagged(fault) { (line.text, "{fault.message}") } else { none }
+  })
+}
+
+test "a refrain that's spelled in two ways can be taken for the rhyme, until both are stated" {
+  lines = ["pe e'tibār kiyā", "kā intizār kiyaa", "ne e'tibār kiyā"]
+  expect summary(lines) == "iyā||kiyā kiyaa kiyā"
+  expect flags("poet: A / refrain: kiyā / rhyme: -ār / {lines[0]} / {lines[1]} / ek / {lines[2]}")
+    == [("kā intizār kiyaa", "doesn't end with the refrain")]
+}
+
+test "where two spellings of one length overlap, the first wins, unless a dot parts them" {
+  expect summary(["kabhii hai", "abhii hai", "gaii hai"]) == "abhī|hai|kabhii abhii !"
+  expect flags("poet: A / kabhii hai / abhii hai / ek / gaii hai")
+    == [("gaii hai", "doesn't rhyme")]
+  word = each("ga.ii", "gaī")
+  expect summary(["kabhii hai", "abhii hai", "{word} hai"]) == "ī|hai|kabhii abhii {word}"
+}
+
+test "stating only the rhyme keeps a wrong refrain" {
+  lines = ["dekhā yār", "pāyā yār", "ā'ī bahār"]
+  expect summary(lines, "rhyme: -ār") == "ār|yār|! ! !"
+  expect summary(lines, "rhyme: -ār\nrefrain: -") == "ār||yār yār bahār"
+}
+
+test "a curly apostrophe in a refrain is a straight one, but U+02BC is a letter" {
+  expect flags("poet: A / huā kare ko'ī / davā kare ko’ī / ek / gila kare ko\u{2bc}ī")
+    == [("gila kare ko\u{2bc}ī", "doesn't end with the refrain")]
+}
+
 test "what's stated stands, even if few lines or none keep it, or only one word has it" {
   lines = ["huā kyā hai", "davā kyā thā", "vafā kyā thā"]
   expect summary(lines, "rhyme: -ā\nrefrain: Kyā hai?") == "ā|kyā hai|huā ! !"

@@ -8,4 +8,5 @@ pub const end = "\x1b[F"
 pub const page_up = "\x1b[5~"
 pub const page_down = "\x1b[6~"
 pub const back_tab = "\x1b[Z"
+pub const backspace = "\x7f"
 pub const escape = "\x1b"

@@ -51,6 +51,12 @@ test "it says so if there's no terminal" {
   expect main() == 1 and Log.lines.any(line => line.contains("can't use the terminal"))
 }
 
+test "the table needs a file of poems after it" {
+  Env.arguments = ["sounds.txt"]
+  expect main() == 2 and Stdout.out.is_empty()
+  expect Log.lines.any(line => line.contains("too few arguments"))
+}
+
 test "the problems of every file are reported, and nothing is shown" {
   Fs.files["sounds.txt"] = copy "s ṣ\nz ṣ".bytes
   Fs.files["a.txt"] = copy "poet: Mīr\nalone".bytes
@@ -548,7 +554,7 @@ test "a selection that a reload moves far down its column is still on the screen
 // Starts the program on a file that's written with a slash between its lines.
 fn start_on_poems(file: Str, sounds_file: Str = samples.sounds_file) -> Screen<Running> {
   Fs.write_file("sounds.txt", sounds_file)
-  Fs.write_file("ghazals.txt", file.replace(" / ", "\n"))
+  Fs.write_file("ghazals.txt", samples.with_breaks(file))
   start_on()
 }
 
@@ -682,4 +688,25 @@ test "names that differ only by a space that's left out are one poet's, and stay
   expect editor.selected() == "N.M. Rāshid burā hai davā hai"
   _ = editor.press(down)
   expect editor.selected() == "N. M. Rāshid huā hai davā hai"
+}
+
+test "a word's last apostrophe is dropped, and two kinds of apostrophe make two poets" {
+  var editor =
+    start_on_poems("poet: Ja'far / sham' hai / ġham hai / poet: Ja’far / sham hai / kam hai")
+  expect editor.program.rhymes() == ["-am 2: ġham kam sham"]
+  expect editor.press("\r\r/sham\r\r").contains("sham: 2 couplets by 2 poets")
+  expect editor.selected() == "Ja'far sham' hai ġham hai"
+}
+
+test "a poet whose name is spaced in two ways is placed by the name that was loaded first" {
+  (loaded, shown) = each(
+    (["MīrTaqī", "Mīrā", "Mīr Taqī"], ["Mīrā", "MīrTaqī", "Mīr Taqī"]),
+    (["Mīr Taqī", "Mīrā", "MīrTaqī"], ["Mīr Taqī", "MīrTaqī", "Mīrā"]),
+  )
+  var editor = start_on_poems(loaded.map(poet => "poet: {poet} / yār / pār").join(" / "))
+  expect editor.press("\r\r/par\r\r").contains("pār: 3 couplets by 2 poets")
+  for poet in shown {
+    expect editor.selected() == "{poet} yār pār"
+    _ = editor.press(down)
+  }
 }

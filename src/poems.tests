@@ -95,7 +95,7 @@ test "a refrain and a rhyme may be stated in either order, and aren't verse" {
 
 // Takes a file with a slash between its lines, and returns its messages.
 fn mistakes(file: Str, sound_table: Table? = Table.parse(samples.sounds_file)) -> List<Text> {
-  _ = parse("a.txt", file.replace(" / ", "\n"), sound_table) catch refused {
+  _ = parse("a.txt", samples.with_breaks(file), sound_table) catch refused {
     return refused.problems.map(found => "{found.line_number}: {found.message}")
   }
 

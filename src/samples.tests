@@ -17,6 +17,9 @@ pub const licensed_poem = """
   phir tirā vaqt-e-safar yād āyā
   """
 
+// Takes a file that's written on one line, with a slash between its lines.
+pub fn with_breaks(file: Str) -> Text { file.replace(" / ", "\n") }
+
 pub fn read(contents: Str, rows: Str = sounds_file) -> List<Ghazal> {
   sound_table = Table.parse(rows)
   poems.parse("ghazals.txt", contents, sound_table).map(poem => Ghazal.of(poem, sound_table))

@@ -1,5 +1,5 @@
 import ./ghazal { Ghazal }
-import ./keys { back_tab, down, end, escape, left, page_down, page_up, right, up }
+import ./keys { back_tab, backspace, down, end, escape, left, page_down, page_up, right, up }
 import ./samples
 import ./screens { Reader, Screen, reading, screen_after, selected_after, without_layout }
 import ./sounds { Table }
@@ -279,6 +279,13 @@ test "f lists every flagged line with its place in the file, and Enter shows it 
     == "! kuchh hamārī ḳhabar nahīñ aati └ doesn't end with the refrain"
 }
 
+test "f says so if a line is only the refrain" {
+  var screen = reading(samples.with_breaks("poet: A / huā kyā hai / davā kyā hai / ek / kyā hai"))
+  expect screen.press("f").contains("1 flagged line ")
+  expect screen.selected()
+    == "A ghazals.txt:5 Rhyme -ā Refrain kyā hai ! kyā hai └ has no word to carry the rhyme"
+}
+
 test "(stated) follows each part that was stated, and a note isn't shown as a line" {
   (stated, shown) = each(
     ("refrain: hai", "Rhyme -ī   Refrain hai (stated)"),
@@ -374,6 +381,19 @@ test "q and f are only letters while finding, and a miss leaves the selection" {
   screen = screen_after("/mqf")
   expect screen.contains("Find a refrain: mqf") and screen.contains("no match")
   expect selected_after("/mqf\r") == "meñ 1"
+}
+
+test "the selection follows each letter that's typed or deleted, and stays after Esc" {
+  var screen = reading()
+  expect screen.press("/kyz").contains("no match") and selected_refrain(screen) == "kyā hai"
+  expect not screen.press("{backspace}{backspace}i").contains("no match")
+  expect selected_refrain(screen) == "kī sī hai"
+  expect screen.press("y").contains("1 poem: kiyā") and selected_refrain(screen) == "kiyā"
+  expect not screen.press(escape).contains("Find a") and screen.selected() == "kiyā 1"
+}
+
+fn selected_refrain(screen: Screen<Reader>) -> Text {
+  screen.program.app.heading(screen.program.index, :refrain).name
 }
 
 test "Left goes from the poems back to their heading" {

@@ -1,7 +1,7 @@
 // Types into the built program, PROGRAM, on a terminal of its own, and checks what it draws.
 //
 // This covers starting with a large collection, a few keys, reloading and quitting, and poems that
-// are typed at the terminal. src/view.tests has the rest.
+// are typed at the terminal or piped in. The tests in src/ have the rest.
 import exec
 import io
 import net
@@ -14,6 +14,14 @@ const poems_file: Str = embed "../samples/ghazals.txt"
 
 const noted_poem =
   "poet: Ġhālib\nrefrain: yād āyā\nrhyme: -ar\ntar yād āyā\nfariyād āyā\naccept: fariyād\n"
+
+// It waits for Enter between the two runs, so that the first one's message can be read.
+const piping_script = """
+  cat samples.txt | "$PROGRAM" sounds.txt /dev/stdin 2>&1
+  echo "exit code $?"
+  read -r
+  exec "$PROGRAM" sounds.txt <(cat samples.txt)
+  """
 
 // This makes 56,000 ghazals, as a large poetry site might have.
 const copies = 4000
@@ -61,6 +69,9 @@ fn main() {
     )
   }
 
+  io.save("piping.sh", piping_script)
+  drive("bash piping.sh", pipe_poems)
+
   // The second name mustn't double the counts, and the table mustn't be read as poems.
   drive("{program} sounds.txt ghazals.txt ./ghazals.txt noted.txt ./sounds.txt", browse_and_reload)
 }
@@ -73,6 +84,15 @@ fn reload_typed_poem(device: Str, terminal: net.Conn, edit screen: tui.Pane) {
   wait_for(terminal, edit screen, "radif: {device}: ")
   terminal.add("\x1b".bytes)
   wait_for(terminal, edit screen, "1 poem: ab")
+}
+
+fn pipe_poems(terminal: net.Conn, edit screen: tui.Pane) {
+  wait_for(terminal, edit screen, "can't use the terminal")
+  wait_for(terminal, edit screen, "exit code 1\n")
+  terminal.add("\n".bytes)
+  wait_for(terminal, edit screen, "f 2 flagged")
+  terminal.add("r".bytes)
+  wait_for(terminal, edit screen, "a pipe can't be read again")
 }
 
 fn browse_and_reload(terminal: net.Conn, edit screen: tui.Pane) {
