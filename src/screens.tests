@@ -3,6 +3,7 @@ import extra/term_ui as ui
 import extra/tui { Frame }
 import ./app { App }
 import ./index { Index }
+import ./keys { down, end }
 import ./samples
 import ./view
 
@@ -62,6 +63,10 @@ pub Reader is Program {
 pub fn reading(poems: Str = samples.poems_file, size: (Int, Int) = (80, 24)) -> Screen<Reader> {
   start(Reader { index: samples.index_of(poems) }, size)
 }
+
+// In the samples, these keys select the refrain "kyā hai", and then its word "vafā".
+pub const kya_hai = down.repeat(5)
+pub const vafa = "{kya_hai}\r\r{end}"
 
 // Starts afresh, and returns the screen's text after these keys.
 pub fn screen_after(

@@ -1,12 +1,13 @@
 import ./keys { down, end, home, page_down, page_up, up }
-import ./screens { Program, Screen }
+import ./screens { Program, Reader, Screen, reading, without_layout }
 
 // What's below the list. A poem's key help changes with its selected line, and so may its height.
 type Footer = absent | steady | on_even_items
 
-type Listing { items: List<Text>, footer: Footer = :absent, selected: Size = 0 }
+// A list by itself, with none of the program around it.
+type BareList { items: List<Text>, footer: Footer = :absent, selected: Size = 0 }
 
-Listing is Program {
+BareList is Program {
   fn show(edit self, edit provider: ui.ViewProvider) {
     with ui.View = edit provider {
       @selected = list("items", @items.size, @selected, at => ui.text(@items[at]))
@@ -16,11 +17,11 @@ Listing is Program {
 }
 
 // The screen has room for three words, one on each row, so "a" and "c" are too tall for it.
-fn three_items() -> Screen<Listing> {
-  screens.start(Listing { items: ["a0 a1 a2 a3 a4 a5", "b0", "c0 c1 c2 c3 c4 c5"] }, (5, 3))
+fn three_items() -> Screen<BareList> {
+  screens.start(BareList { items: ["a0 a1 a2 a3 a4 a5", "b0", "c0 c1 c2 c3 c4 c5"] }, (5, 3))
 }
 
-fn words_after(keys: Str, edit screen: Screen<Listing>) -> Text {
+fn words_after(keys: Str, edit screen: Screen<BareList>) -> Text {
   _ = screen.press(keys)
   screen.words().join(" ")
 }
@@ -51,7 +52,7 @@ test "Page Up comes to a tall item at its end, and Up goes on from there" {
 }
 
 test "a page key turns a whole page" {
-  var screen = screens.start(Listing { items: List.filled_by(20, at => "{at}") }, (5, 4))
+  var screen = screens.start(BareList { items: List.filled_by(20, at => "{at}") }, (5, 4))
   expect words_after("", edit screen) == "0 1 2 3"
   expect words_after(page_down, edit screen) == "3 4 5 6"
   expect words_after(page_down, edit screen) == "6 7 8 9"
@@ -94,8 +95,8 @@ test "paging from either end shows every word, and shows whole each item that fi
   }
 
   footer: Footer = if has_help { :on_even_items } else { :steady }
-  listing = Listing { items: items.map(item => item.join(" ")), footer }
-  var screen = screens.start(listing, (columns, rows))
+  bare = BareList { items: items.map(item => item.join(" ")), footer }
+  var screen = screens.start(bare, (columns, rows))
   for (key, last) in [(page_down, items.size - 1), (page_up, 0)] {
     var seen: List<List<Text>> = [screen.words()]
     for _ in 0..items.sum(item => item.size) {
@@ -108,5 +109,71 @@ test "paging from either end shows every word, and shows whole each item that fi
       expect item.all(word => seen.any(page => page.has(word)))
       if item.size < rows { expect seen.any(page => item.all(word => page.has(word))) }
     }
+  }
+}
+
+// Presses a key until nothing moves, and returns the words of each screen on the way.
+fn pages_along(key: Str, edit screen: Screen<Reader>) -> List<List<Text>> {
+  var seen: List<List<Text>> = [screen.words()]
+  loop {
+    earlier = copy screen.program.app
+    _ = screen.press(key)
+    if screen.program.app == earlier and seen.last() == screen.words() { return seen }
+    seen.push(screen.words())
+  }
+}
+
+test "paging through a poem in a narrow window shows every line in full, down and up" {
+  couplet = ["ye na thī hamārī qismat ki visāl-e-yār hotā", "agar aur jīte rahte yahī intizār hotā"]
+  lines = List.filled_by(20, at => "({at + 1}) {couplet[at % 2]}")
+  var screen = reading("poet: Ġhālib\n{lines.join("\n")}", (40, each(20, 15, 10)))
+  _ = screen.press("\t\r")
+  for key in [page_down, page_up] {
+    seen = pages_along(key, edit screen).map(page => page.join(""))
+    expect lines.filter(line => not seen.any(page => page.contains(without_layout(line)))) == []
+  }
+}
+
+// The keys that go to each list, in a collection whose poems all have the word "yār".
+table Listing | keys: Str {
+  poems       | "\t"
+  one_poem    | "\t\r"
+  one_word    | "\r\r/yar\r\r"
+  flagged     | "f"
+  accepted    | "a"
+  problems    | ""
+  headings    | "\r\r"
+}
+
+type Lengths = List<u8> where 1 <= it.size <= 8
+
+test "paging through any list, down or up, shows all of its text" (
+  lengths: Lengths,
+  size: (u8, u8),
+) {
+  set_time_limit(120s)
+  listing = each(Listing.all)
+  var texts = List<Text>()
+  for at, length in lengths {
+    texts.push(List.filled_by(1 + length % 32, word => "w{at}x{word}").join(" "))
+  }
+
+  top = "poet: A\nrefrain: -\nrhyme: ār\n"
+  file = match listing {
+    :one_poem => "{top}{texts.map(text => "{text} yār\npār\n").join("")}"
+    :flagged => texts.map(text => "{top}yār\n{text}\n").join("")
+    :accepted => texts.map(text => "{top}yār\n{text} dil\naccept: dil\n").join("")
+    :headings => texts.join(" ").words().map(word => "{top}yār\n{word}ār\n").join("")
+    :poems | :one_word | :problems => texts.map(text => "{top}pār\n{text} yār\n").join("")
+  }
+
+  // A heading needs room for its whole name, and a list of verse for the key help below it.
+  (columns, rows) = if listing is :headings { (54, 7) } else { (24, 16) }
+  var screen = reading(file, (columns + Int(size.0) % 40, rows + Int(size.1) % 12))
+  if listing is :problems { screen.program.app.show_problems(texts) }
+  _ = screen.press(listing.keys)
+  for key in [page_down, page_up] {
+    seen = Set.of(pages_along(key, edit screen).join([]).map(word => word.replace("ār", "")))
+    expect texts.join(" ").words().filter(word => not seen.has(word)) == []
   }
 }
