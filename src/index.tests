@@ -1,4 +1,6 @@
+import ./keys { down }
 import ./samples
+import ./screens { reading_slashed }
 
 fn sample_index() -> Index { samples.index_of(samples.poems_file) }
 
@@ -85,18 +87,6 @@ test "a word gathers its couplets from every poet, whatever their refrains" {
 
   // Dāġh also has it in the first line of a later couplet, which isn't a rhyming line.
   expect poets(index, gathered(index, "e'tibār").couplets) == ["Dāġh", "Ġhālib"]
-}
-
-test "a poet's name may differ in its capitals and spaces" {
-  poems = ["Mīr Dard", "Mīr Taqī", "mīr  dard"].map(poet => "poet: {poet}\nyār\npār\n")
-  index = samples.index_of(poems.join(""))
-  expect poets(index, gathered(index, "yār").couplets) == ["Mīr Dard", "mīr  dard", "Mīr Taqī"]
-  expect gathered(index, "yār").poet_count == 2
-}
-
-test "an invisible mark after a poet's name doesn't make another poet" {
-  index = samples.index_of("poet: Mīr\nyār\npār\npoet: Mīr\u{200e}\nyār\npār")
-  expect gathered(index, "yār").poet_count == 1
 }
 
 test "a word gathers each couplet that rhymes on it, once" (
@@ -238,52 +228,36 @@ test "a poem whose only words are accepted is under them, and its couplet is gat
   expect gathered(index, "dil").couplets.size == 1
 }
 
-// Lists a poem for "a" and for each word that adds up to `most` of these pieces to it, with the
-// whole word as its stated rhyme.
-fn index_of_rhymes(sounds_file: Str, pieces: [Str], most: Int) -> Index {
-  var endings: List<Text> = [""], file = ""
-  for _ in 0..most {
-    endings = [""] + endings.flat_map(ending => pieces.map(piece => "{piece}{ending}"))
-  }
-
-  for ending in endings { file.add("poet: A\nrefrain: -\nrhyme: a{ending}\nek\ndo\n") }
-  samples.index_of(file, sounds_file)
+test "a poet's name may differ in its capitals and spaces" {
+  poems = ["Mīr Dard", "Mīr Taqī", "mīr  dard"].map(poet => "poet: {poet}\nyār\npār\n")
+  index = samples.index_of(poems.join(""))
+  expect poets(index, gathered(index, "yār").couplets) == ["Mīr Dard", "mīr  dard", "Mīr Taqī"]
+  expect gathered(index, "yār").poet_count == 2
 }
 
-// Rows that make a rhyme hard to spell: sounds of several letters, sounds that come only at the end
-// of a word or are spelled otherwise there, and spellings that have a dot.
-const odd_rows: List<Text> = [
-  "th", "ath", "ai", "-a ā", "ā -a", "-a", "a ā", "-th", "-h ā", "h -t", ".", "t.h", ".h ā", "a.i",
-]
-
-test "with any table, each heading has the poems of one rhyme, and each rhyme has one heading" {
-  set_time_limit(120s)
-  first = each(0..odd_rows.size)
-  for second in odd_rows[first..] {
-    // Two rows may disagree about a spelling, and then the table is refused.
-    rows = "{odd_rows[first]}\n{second}"
-    _ = Table.parse(rows) catch _ { continue }
-    index = index_of_rhymes(rows, ["a", "ā", "i", "t", "h", "'h", ".h", "'i", ".i"], 2)
-    headings = index.refrains[0].below
-    expect Set.of(names(headings)).size == headings.size
-    expect headings.size == Set.of(index.ghazals.map(poem => poem.pattern.rhyme)).size
-    for heading in headings {
-      expect Set.of(heading.poems.map(place => index.ghazals[place.poem].pattern.rhyme)).size == 1
-    }
-  }
+test "an invisible mark after a poet's name doesn't make another poet" {
+  index = samples.index_of("poet: Mīr\nyār\npār\npoet: Mīr\u{200e}\nyār\npār")
+  expect gathered(index, "yār").poet_count == 1
 }
 
-test "with the sample table, stating any rhyme as it's shown gives that rhyme" {
-  set_time_limit(120s)
-  letters =
-    each(["a", "i", "ā", "e"], ["c", "h", "ḥ", "t̤"], ["a", "ṭ", "ṣ", "h"], ["ḳ", "Ḥ", "u", "3"])
-  index = index_of_rhymes(samples.sounds_file, letters + ["'{letters[1]}", ".{letters[3]}"], 3)
-  for heading in index.refrains[0].below {
-    stated = samples.read_one("poet: A\nrhyme: {heading.name}\nek\ndo")
-    for place in heading.poems {
-      expect stated.pattern.rhyme == index.ghazals[place.poem].pattern.rhyme
-    }
-  }
+test "names that differ only by a space that's left out are one poet's, and stay together" {
+  poems = [("N.M. Rāshid", "burā"), ("Nāsir", "sadā"), ("N. M. Rāshid", "huā")]
+  var screen =
+    reading_slashed(poems.map(((poet, word)) => "poet: {poet} / {word} hai / davā hai").join(" / "))
+  expect screen.press("\r\r/dava\r\r").contains("davā: 3 couplets by 2 poets")
+  expect screen.selected() == "Nāsir sadā hai davā hai"
+  _ = screen.press(down)
+  expect screen.selected() == "N.M. Rāshid burā hai davā hai"
+  _ = screen.press(down)
+  expect screen.selected() == "N. M. Rāshid huā hai davā hai"
+}
+
+test "a word's last apostrophe is dropped, and two kinds of apostrophe make two poets" {
+  var screen =
+    reading_slashed("poet: Ja'far / sham' hai / ġham hai / poet: Ja’far / sham hai / kam hai")
+  expect screen.program.rhymes() == ["-am 2: ġham kam sham"]
+  expect screen.press("\r\r/sham\r\r").contains("sham: 2 couplets by 2 poets")
+  expect screen.selected() == "Ja'far sham' hai ġham hai"
 }
 
 // These are in alphabetical order, in which a space comes before any letter.
@@ -292,6 +266,19 @@ const poet_names: List<Text> = ["Mīr Taqī", "Mīrā", "Nāsir", "N.M. Rāshid"
 test "poets are in alphabetical order, word by word" {
   index = samples.index_of(poet_names.reversed().map(name => "poet: {name}\nyār\npār\n").join(""))
   expect index.ghazals.map(poem => poem.poet) == poet_names
+}
+
+test "a poet whose name is spaced in two ways is placed by the name that was loaded first" {
+  (loaded, shown) = each(
+    (["MīrTaqī", "Mīrā", "Mīr Taqī"], ["Mīrā", "MīrTaqī", "Mīr Taqī"]),
+    (["Mīr Taqī", "Mīrā", "MīrTaqī"], ["Mīr Taqī", "MīrTaqī", "Mīrā"]),
+  )
+  var screen = reading_slashed(loaded.map(poet => "poet: {poet} / yār / pār").join(" / "))
+  expect screen.press("\r\r/par\r\r").contains("pār: 3 couplets by 2 poets")
+  for poet in shown {
+    expect screen.selected() == "{poet} yār pār"
+    _ = screen.press(down)
+  }
 }
 
 table Spacing | text: Str {

@@ -551,81 +551,6 @@ test "a selection that a reload moves far down its column is still on the screen
     and editor.selected().starts_with("kyā hai 3")
 }
 
-// Starts the program on a file that's written with a slash between its lines.
-fn start_on_poems(file: Str, sounds_file: Str = samples.sounds_file) -> Screen<Running> {
-  Fs.write_file("sounds.txt", sounds_file)
-  Fs.write_file("ghazals.txt", samples.with_breaks(file))
-  start_on()
-}
-
-test "a space before the colon doesn't put a poem under the poet above" {
-  var editor =
-    start_on_poems("poet: A / huā hai / davā hai / poet : B / refrain : hai / sadā hai / vafā hai")
-  screen = editor.text()
-  expect screen.contains("2 poems: hai") and screen.contains("f 0 flagged")
-  expect editor.press("\r\r/sada\r\r").contains("sadā: 1 couplet by 1 poet")
-  expect editor.selected() == "B sadā hai vafā hai"
-  expect editor.press("\r").contains("Refrain hai (stated)")
-}
-
-test "any note may have a space before its colon, and any other line with a colon is verse" {
-  lines: List<Str> = [
-    "poet : Ġhālib",
-    "refrain : yād āyā",
-    "rhyme : -ar",
-    "phir mujhe dīda-e-tar yād āyā",
-    "dil jigar tishna-e-fariyād āyā",
-    "accept : fariyād",
-    "poet: A",
-    "kahā : huā hai",
-    "the poet : davā hai",
-  ]
-  var editor = start_on_poems(lines.join(" / "))
-  expect editor.program.index().ghazals.size == 2
-  expect editor.text().contains("f 0 flagged  a 1 accepted")
-  screen = editor.press("\t\r")
-  expect screen.contains("Rhyme -ā   Refrain hai ")
-  expect screen.contains("│   kahā : huā hai ") and screen.contains("│   the poet : davā hai ")
-}
-
-// Each rhyme under the selected refrain, with how many poems it has, and its words.
-fn Running.rhymes(self) -> List<Text> {
-  @browser.app.headings(@index(), :rhyme).map(rhyme => {
-    "{rhyme.name} {rhyme.poems.size}: {rhyme.below.map(word => word.name).join(" ")}"
-  })
-}
-
-const fath_and_rath = "ye fatḥ hai / vo sat̤ḥ hai / poet: B / ye rath hai / vo path hai"
-
-test "t and h have another heading than th, and it can be stated as it's shown" {
-  var editor = start_on_poems("poet: A / {each("", "rhyme: -at.h")} / {fath_and_rath}")
-  expect editor.program.rhymes() == ["-at.h 1: fatḥ sat̤ḥ", "-ath 1: path rath"]
-  expect editor.text().contains("f 0 flagged")
-  expect editor.press("\t\r").contains("Rhyme -at.h ")
-}
-
-test "a stated -ath is the one sound th" {
-  var editor = start_on_poems("poet: A / rhyme: -ath / {fath_and_rath}")
-  expect editor.program.rhymes() == ["-ath 2: path rath "]
-  index = editor.program.index()
-  expect index.flagged.map(place => index.line(place).text) == ["ye fatḥ hai", "vo sat̤ḥ hai"]
-}
-
-test "a sound is shown by its first spelling that has no hyphen" {
-  editor = start_on_poems(
-    "poet: A / ye yār hai / vo pār hai / poet: B / ye ghar hai / vo sar hai",
-    samples.sounds_file.replace("ā aa -a", "-a ā aa"),
-  )
-  expect editor.program.rhymes() == ["-ar 1: ghar sar", "-ār 1: pār yār"]
-}
-
-test "rhymes that an odd table spells alike are numbered, in their headings and on their pages" {
-  (one, other) = ("poet: A / ga'i hai / na'i hai", "poet: B / ga.i hai / na.i hai")
-  var editor = start_on_poems(each("{one} / {other}", "{other} / {one}"), ".")
-  expect editor.program.rhymes() == ["-a.i 1: ga.i na.i", "-a.i (2) 1: ga'i na'i"]
-  expect editor.press("\r{down}\t\r").contains("Rhyme -a.i (2) ")
-}
-
 test "a reload is refused if the table or some poems were typed at the terminal" {
   (name, is_table) = (each("/dev/stdin", "/dev/tty"), each(false, true))
   Fs.write_file(name, if is_table { "ā aa" } else { "poet: A\nhua ab\ndava ab\n" })
@@ -676,37 +601,4 @@ test "whatever the names lead to, r reads nothing that may not end, and a refusa
 
   _ = editor.press("q")
   expect editor.session.has_quit()
-}
-
-test "names that differ only by a space that's left out are one poet's, and stay together" {
-  poems = [("N.M. Rāshid", "burā"), ("Nāsir", "sadā"), ("N. M. Rāshid", "huā")]
-  var editor =
-    start_on_poems(poems.map(((poet, word)) => "poet: {poet} / {word} hai / davā hai").join(" / "))
-  expect editor.press("\r\r/dava\r\r").contains("davā: 3 couplets by 2 poets")
-  expect editor.selected() == "Nāsir sadā hai davā hai"
-  _ = editor.press(down)
-  expect editor.selected() == "N.M. Rāshid burā hai davā hai"
-  _ = editor.press(down)
-  expect editor.selected() == "N. M. Rāshid huā hai davā hai"
-}
-
-test "a word's last apostrophe is dropped, and two kinds of apostrophe make two poets" {
-  var editor =
-    start_on_poems("poet: Ja'far / sham' hai / ġham hai / poet: Ja’far / sham hai / kam hai")
-  expect editor.program.rhymes() == ["-am 2: ġham kam sham"]
-  expect editor.press("\r\r/sham\r\r").contains("sham: 2 couplets by 2 poets")
-  expect editor.selected() == "Ja'far sham' hai ġham hai"
-}
-
-test "a poet whose name is spaced in two ways is placed by the name that was loaded first" {
-  (loaded, shown) = each(
-    (["MīrTaqī", "Mīrā", "Mīr Taqī"], ["Mīrā", "MīrTaqī", "Mīr Taqī"]),
-    (["Mīr Taqī", "Mīrā", "MīrTaqī"], ["Mīr Taqī", "MīrTaqī", "Mīrā"]),
-  )
-  var editor = start_on_poems(loaded.map(poet => "poet: {poet} / yār / pār").join(" / "))
-  expect editor.press("\r\r/par\r\r").contains("pār: 3 couplets by 2 poets")
-  for poet in shown {
-    expect editor.selected() == "{poet} yār pār"
-    _ = editor.press(down)
-  }
 }

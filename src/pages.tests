@@ -1,6 +1,8 @@
 import ./keys { down, end, escape, left, up }
 import ./samples
-import ./screens { Reader, kya_hai, reading, screen_after, selected_after, vafa, without_layout }
+import ./screens {
+  Reader, kya_hai, reading, reading_slashed, screen_after, selected_after, vafa, without_layout,
+}
 import ./sounds { Table }
 
 test "opening a word gathers the couplets in which different poets rhyme on it" {
@@ -89,7 +91,7 @@ test "f lists every flagged line with its place in the file, and Enter shows it 
 }
 
 test "f says so if a line is only the refrain" {
-  var screen = reading(samples.with_breaks("poet: A / huā kyā hai / davā kyā hai / ek / kyā hai"))
+  var screen = reading_slashed("poet: A / huā kyā hai / davā kyā hai / ek / kyā hai")
   expect screen.press("f").contains("1 flagged line ")
   expect screen.selected()
     == "A ghazals.txt:5 Rhyme -ā Refrain kyā hai ! kyā hai └ has no word to carry the rhyme"

@@ -1,4 +1,5 @@
 import ./samples
+import ./screens { reading_slashed }
 
 fn read(contents: Str) -> List<Poem> { parse("a.txt", contents, Table.parse(samples.sounds_file)) }
 
@@ -300,4 +301,34 @@ test "any other line with a colon is verse, however it's typed" (typing: Typing)
   line = typing.line(label, "davā")
   expect read("poet: A\n{line}\n{line}").map(poem => poem.lines.map(verse => verse.text))
     == [[line, line]]
+}
+
+test "a space before the colon doesn't put a poem under the poet above" {
+  var screen =
+    reading_slashed("poet: A / huā hai / davā hai / poet : B / refrain : hai / sadā hai / vafā hai")
+  shown = screen.text()
+  expect shown.contains("2 poems: hai") and shown.contains("f 0 flagged")
+  expect screen.press("\r\r/sada\r\r").contains("sadā: 1 couplet by 1 poet")
+  expect screen.selected() == "B sadā hai vafā hai"
+  expect screen.press("\r").contains("Refrain hai (stated)")
+}
+
+test "any note may have a space before its colon, and any other line with a colon is verse" {
+  lines: List<Str> = [
+    "poet : Ġhālib",
+    "refrain : yād āyā",
+    "rhyme : -ar",
+    "phir mujhe dīda-e-tar yād āyā",
+    "dil jigar tishna-e-fariyād āyā",
+    "accept : fariyād",
+    "poet: A",
+    "kahā : huā hai",
+    "the poet : davā hai",
+  ]
+  var screen = reading_slashed(lines.join(" / "))
+  expect screen.program.index.ghazals.size == 2
+  expect screen.text().contains("f 0 flagged  a 1 accepted")
+  shown = screen.press("\t\r")
+  expect shown.contains("Rhyme -ā   Refrain hai ")
+  expect shown.contains("│   kahā : huā hai ") and shown.contains("│   the poet : davā hai ")
 }

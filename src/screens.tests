@@ -64,6 +64,18 @@ pub fn reading(poems: Str = samples.poems_file, size: (Int, Int) = (80, 24)) -> 
   start(Reader { index: samples.index_of(poems) }, size)
 }
 
+// Takes a file that's written with a slash between its lines.
+pub fn reading_slashed(file: Str, rows: Str = samples.sounds_file) -> Screen<Reader> {
+  start(Reader { index: samples.index_of(samples.with_breaks(file), rows) })
+}
+
+// Each rhyme under the selected refrain, with how many poems it has, and its words.
+pub fn Reader.rhymes(self) -> List<Text> {
+  @app.headings(@index, :rhyme).map(rhyme => {
+    "{rhyme.name} {rhyme.poems.size}: {rhyme.below.map(word => word.name).join(" ")}"
+  })
+}
+
 // In the samples, these keys select the refrain "kyā hai", and then its word "vafā".
 pub const kya_hai = down.repeat(5)
 pub const vafa = "{kya_hai}\r\r{end}"
