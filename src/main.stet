@@ -2,7 +2,6 @@
 //
 // Loads a collection of ghazals, and shows its index on the terminal until the reader quits.
 import cli
-import file_details
 import io
 import screen_io { ScreenIo }
 import terminal
@@ -11,7 +10,7 @@ import ./app { App }
 import ./ghazal { Ghazal }
 import ./index { Index }
 import ./poems { Poem }
-import ./repeats { without_repeats }
+import ./file_names { stream_kind, without_repeats }
 import ./sounds { Table }
 import ./source { Refused }
 import ./view
@@ -28,9 +27,6 @@ Options is cli.Cli { sounds as "SOUNDS", poems as "POEMS" }
 
 // How long the program has to finish after a signal such as SIGTERM.
 const time_to_stop = 5s
-
-// Linux's numbers for /dev/null, which is empty however often it's read.
-const null_device = (1, 3)
 
 const no_poems = "radif: there are no poems in those files"
 
@@ -184,17 +180,6 @@ fn Browser.reload(edit self, options: Options) {
 fn stream_problems(options: Options) -> List<Text> {
   files = [options.sounds] + without_repeats(options.sounds, options.poems)
   files.filter_map(file => "radif: {file.text()}: {try stream_kind(file)} can't be read again")
-}
-
-// Says what the file is, if it can be read only once.
-fn stream_kind(file: cli.File) -> Text? {
-  // Whatever stops this will be reported when the file is read.
-  found = try (file_details.metadata(file.path(), follow: true) catch _ { none })
-  match found.kind {
-    :pipe => "a pipe"
-    :char_device if (found.major, found.minor) != null_device => "a terminal or other device"
-    else => none
-  }
 }
 
 // Takes over the terminal, runs the view until it ends, and then puts the terminal back.

@@ -1,6 +1,11 @@
-// Tells which of the names on the command line lead to the same file.
+// Finds out what the names on the command line lead to: which are the same file, and which can be
+// read only once.
 import cli
-import io
+import file_details
+import unix
+
+// Linux's numbers for /dev/null, which is empty however often it's read.
+const null_device = (1, 3)
 
 // A file has one device and inode, by any path or link. A name that leads nowhere has neither.
 type Identity = on_disk(device: Int, inode: Int) | unknown(name: Text)
@@ -47,7 +52,21 @@ spec fn is_new(identities: [Identity], at: Int, sounds: Identity) -> Bool {
 }
 
 fn identify(file: cli.File) -> Identity {
+  found = look_up(file) else return :unknown(file.text())
+  :on_disk(found.device, found.inode)
+}
+
+// Says what the file is, if it can be read only once.
+pub fn stream_kind(file: cli.File) -> Text? {
+  found = try look_up(file)
+  match found.kind {
+    :pipe => "a pipe"
+    :char_device if (found.major, found.minor) != null_device => "a terminal or other device"
+    else => none
+  }
+}
+
+fn look_up(file: cli.File) -> unix.Metadata? {
   // Whatever stops this will be reported when the file is read.
-  found = io.stat(file.path()) catch _ { none }
-  if found is some(stat) { :on_disk(stat.device, stat.inode) } else { :unknown(file.text()) }
+  file_details.metadata(file.path(), follow: true) catch _ { none }
 }
