@@ -29,7 +29,7 @@ test "the poems of every file are shown, q quits, and the terminal is put back" 
   // If the q were lost, the program would rightly keep running.
   run_as_written()
   Stdin.after(1s, "q")
-  expect main() == 0 and Terminal.mode is :normal
+  expect main() == 0 and Terminal.mode is :normal and Stderr.bytes.is_empty()
   expect Stdout.out.contains("kar chale") and Stdout.out.contains("kiyā")
 }
 
@@ -94,7 +94,7 @@ test "one missing file stops the load, so that its poems aren't quietly left out
 
 test "it says so if there are no poems" {
   for name in ["a.txt", "b.txt"] { Fs.files[name] = [] }
-  expect main() == 1 and Log.lines.any(line => line.contains("no poems"))
+  expect main() == 1 and Stderr.bytes.utf8_lossy() == "radif: there are no poems in those files\n"
 }
 
 test "a file with old Mac line endings isn't taken for one long comment, and left out" {
@@ -104,9 +104,16 @@ test "a file with old Mac line endings isn't taken for one long comment, and lef
   expect Stderr.bytes.utf8_lossy().lines() == ["b.txt:1: a poem has to begin with \"poet: NAME\""]
 }
 
-fn load_named(arguments: List<Text>) -> Index? {
+fn options_for(arguments: List<Text>) -> Options {
   Env.arguments = arguments
-  load_or_report(cli.read<Options>("radif"))
+  cli.read<Options>("radif") catch _ { panic("the command line is good") }
+}
+
+fn load_named(arguments: List<Text>) -> Index { load(options_for(arguments)) }
+
+fn problems_with(arguments: List<Text>) -> List<Text> {
+  _ = load_named(arguments) catch refusal { return refusal.problems }
+  []
 }
 
 // Loads the samples and then `others`, which may name a link to them or a copy of them.
@@ -114,7 +121,7 @@ fn load_samples_and(others: List<Text>) -> Index {
   Fs.write_file("samples/sounds.txt", samples.sounds_file)
   for name in ["samples/ghazals.txt", "copy.txt"] { Fs.write_file(name, samples.poems_file) }
   file_details.make_symlink("samples/ghazals.txt", "link.txt")
-  load_named(["samples/sounds.txt", "samples/ghazals.txt"] + others) else panic("they're good")
+  load_named(["samples/sounds.txt", "samples/ghazals.txt"] + others)
 }
 
 fn poems_under(index: Index, refrain: Str) -> Int? {
@@ -174,13 +181,11 @@ test "however files are named, each is loaded or reported once, as it was first 
     if not first_names.has(folder) { first_names[folder] = name_of(folder, naming) }
   }
 
-  loaded = load_named(["sounds.txt"] + names.map(((folder, naming)) => name_of(folder, naming)))
+  arguments: List<Text> = ["sounds.txt"] + names.map(((folder, naming)) => name_of(folder, naming))
   if first_names.get(:mistaken) is some(name) {
-    expect loaded is none
-    expect Stderr.bytes.utf8_lossy() == "{name}:2: this line has no partner in its couplet\n"
+    expect problems_with(arguments) == ["{name}:2: this line has no partner in its couplet"]
   } else {
-    expect loaded.map(index => index.ghazals.map(poem => poem.file)) == first_names.values()
-    expect Stderr.bytes.is_empty()
+    expect load_named(arguments).ghazals.map(poem => poem.file) == first_names.values()
   }
 }
 
@@ -189,8 +194,7 @@ test "the table is skipped if any path or link names it again among the poems" {
   file_details.make_hard_link("sounds.txt", "hard.txt")
   var names: List<Text> = ["sounds.txt", "a.txt", "b.txt"]
   names.insert(each(1..=3), each("sounds.txt", "./sounds.txt", "soft.txt", "hard.txt"))
-  expect load_named(names).map(index => index.ghazals.map(poem => poem.file)) == ["b.txt", "a.txt"]
-  expect Stderr.bytes.is_empty()
+  expect load_named(names).ghazals.map(poem => poem.file) == ["b.txt", "a.txt"]
 }
 
 test "accepting a line of the samples takes it from the flagged lines to the accepted ones" {
@@ -198,7 +202,7 @@ test "accepting a line of the samples takes it from the flagged lines to the acc
   lines.insert(135, "accept: rāt")
   Fs.write_file("sounds.txt", samples.sounds_file)
   Fs.write_file("copy.txt", lines.join("\n"))
-  index = load_named(["sounds.txt", "copy.txt", "sounds.txt"]) else panic("they're good")
+  index = load_named(["sounds.txt", "copy.txt", "sounds.txt"])
   expect index.flagged.map(place => index.line(place).number) == [142]
   expect index.accepted.map(place => index.line(place).number) == [135]
   gathering = index.gatherings["rāt"]
@@ -207,15 +211,17 @@ test "accepting a line of the samples takes it from the flagged lines to the acc
 
 test "a copy of the table is read as poems" {
   Fs.write_file("copy.txt", "ā aa")
-  expect load_named(["sounds.txt", "a.txt", "copy.txt"]) is none
-  expect Stderr.bytes.utf8_lossy() == "copy.txt:1: a poem has to begin with \"poet: NAME\"\n"
+  expect problems_with(["sounds.txt", "a.txt", "copy.txt"])
+    == ["copy.txt:1: a poem has to begin with \"poet: NAME\""]
 }
 
 test "the table alone has no poems, and a missing one is reported once" {
   Env.arguments = ["sounds.txt", "sounds.txt"]
-  expect main() == 1 and Log.lines.any(line => line.contains("no poems"))
+  expect main() == 1
   _ = Fs.files.swap_remove("sounds.txt")
-  expect main() == 1 and Stderr.bytes.utf8_lossy() == "radif: sounds.txt: no such file or folder\n"
+  expect main() == 1
+  expect Stderr.bytes.utf8_lossy().lines()
+    == ["radif: there are no poems in those files", "radif: sounds.txt: no such file or folder"]
 }
 
 test "a file that can't be read is reported once, and so is each other such file" {
@@ -224,9 +230,9 @@ test "a file that can't be read is reported once, and so is each other such file
     if is_missing { _ = Fs.files.swap_remove(name) } else { Fs.denied.push(name) }
   }
 
-  expect load_named(["sounds.txt", "a.txt", "b.txt", "a.txt"]) is none
   reason = if is_missing { "no such file or folder" } else { "access is denied" }
-  expect Stderr.bytes.utf8_lossy() == "radif: a.txt: {reason}\nradif: b.txt: {reason}\n"
+  expect problems_with(["sounds.txt", "a.txt", "b.txt", "a.txt"])
+    == ["radif: a.txt: {reason}", "radif: b.txt: {reason}"]
 }
 
 test "a file that isn't UTF-8 is reported once, at its first such line" {
@@ -298,9 +304,8 @@ fn Running.names(self) -> List<Text> {
 
 // Starts the program on the files as they are.
 fn start_on(arguments: List<Text> = ["sounds.txt", "ghazals.txt"]) -> Screen<Running> {
-  index = load_named(arguments) else panic("they're good")
-  browser = Browser { index: Frozen.of(index) }
-  screens.start(Running { options: cli.read<Options>("radif"), browser })
+  options = options_for(arguments)
+  screens.start(Running { options, browser: Browser { index: Frozen.of(load(options)) } })
 }
 
 fn start_on_samples() -> Screen<Running> {
@@ -508,7 +513,7 @@ test "after any moves and changes, a reload gives a fresh start's index and keep
     }
 
     screen = editor.press("r")
-    fresh = load_or_report(editor.program.options) else panic("they're good")
+    fresh = load(editor.program.options)
     expect editor.program.index() == fresh
     expect screen.contains("Reloaded {fresh.ghazals.size} poem")
 
