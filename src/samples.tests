@@ -81,3 +81,7 @@ pub fn with_endings(lines: [Str], ending: Ending, start: Int, end: Int) -> Text 
 
   file
 }
+
+pub fn poems_under(index: Index, refrain: Str) -> Int? {
+  index.refrains.first_where(heading => heading.name == refrain)?.poems.size
+}
