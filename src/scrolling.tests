@@ -51,6 +51,22 @@ test "Page Up comes to a tall item at its end, and Up goes on from there" {
   expect words_after(up, edit screen) == "a2 a3 a4"
 }
 
+test "after Page Up, the end of the item stays in view at any size, until the next key" {
+  var screen = three_items()
+  _ = screen.press("{page_down.repeat(3)}{page_up.repeat(2)}")
+  screen.resize((5, 2))
+  expect screen.words() == ["a4", "a5"]
+  _ = screen.press("x")
+  screen.resize((5, 1))
+  expect screen.words() == ["a4"]
+}
+
+test "a tall item starts at its top, however far the one before it was scrolled" {
+  var screen = screens.start(BareList { items: ["a0 a1 a2 a3", "b0 b1 b2 b3"] }, (5, 2))
+  expect words_after(down.repeat(3), edit screen) == "b0 b1"
+  expect words_after(down, edit screen) == "b1 b2"
+}
+
 test "a page key turns a whole page" {
   var screen = screens.start(BareList { items: List.filled_by(20, at => "{at}") }, (5, 4))
   expect words_after("", edit screen) == "0 1 2 3"
