@@ -1,5 +1,7 @@
 // Reads a file of poems. Each begins with a line such as "poet: Mīr", and its couplets follow.
-import ./notes { Kind, Note }
+part poems_rules, proofs/poems
+
+import ./notes { Context, Kind, Note }
 import ./pattern { should_rhyme }
 import ./sounds { Table }
 import ./source { Line, Problem, Refused }
@@ -22,30 +24,6 @@ pub fn Poem.stated(self, kind: Kind) -> Text? {
   @statements.first_where(note => note.kind == kind)?.text
 }
 
-// What a line that isn't blank says.
-spec type Entry = poet(Text) | note(Kind, Text) | verse(Text, Int)
-
-spec fn entry_of(line: Line) -> Entry {
-  if poet_named(line) is some(poet) { return :poet(poet) }
-  if notes.on(line) is some(note) { return :note(note.kind, note.text) }
-  :verse(line.text, line.number)
-}
-
-spec fn entries_in(lines: [Line]) -> [Entry] {
-  lines.filter(line => not is_blank(line)).map(line => entry_of(line))
-}
-
-spec fn written_out(poem: Poem) -> [Entry] {
-  [Entry.poet(poem.poet)]
-    + poem.statements.map(note => Entry.note(note.kind, note.text))
-    + poem.lines.flat_map(verse => with_its_note(verse))
-}
-
-spec fn with_its_note(verse: Verse) -> [Entry] {
-  line = Entry.verse(verse.text, verse.number)
-  if verse.accept is some(text) { [line, Entry.note(:accept, text)] } else { [line] }
-}
-
 // `file` is the name by which the editor knows the file. `sound_table` is none if it was refused.
 pub fn parse(file: Str, contents: Str, sound_table: Table?) -> List<Poem> {
   // Writing the poems out gives back the file, but for its comments and blank lines.
@@ -58,171 +36,132 @@ pub fn parse(file: Str, contents: Str, sound_table: Table?) -> List<Poem> {
   }
 
   lines = source.lines(contents)
-  var found = List<Poem>(), problems = List<Problem>()
-  first = next_heading(lines, 0)
-  if lines[..first].first_where(is_verse) is some(stray) {
-    problems.push(problem(stray, "a poem has to begin with \"poet: NAME\""))
-  }
+  var parser = Parser { file }
+  for at, line in lines {
+    invariant parser.file == file
+    invariant if parser.problems.is_empty() {
+      all_written_out(parser.poems) == entries_in(lines[..at])
+    }
 
-  for line in lines[..first] {
-    if notes.on(line) is not none {
-      problems.push(problem(line, "a note has to come after \"poet: NAME\""))
+    proof one_more_entry(lines, at)
+    match kind_of(line) {
+      :heading(poet) => parser.begin_poem(line, poet)
+      :verse => parser.add_verse(line)
+      :note(note) => parser.add_note(line, note, sound_table)
+      :blank => parser.end_stanza()
     }
   }
 
-  var start = first
-  while start < lines.size {
-    invariant if problems.is_empty() {
-      found.flat_map(poem => written_out(poem)) == entries_in(lines[..start])
-    }
-
-    end = next_heading(lines, start + 1)
-    proof entries_join(lines[..start], lines[start], lines[start + 1..end])
-    found.push(parse_poem(file, lines[start], lines[start + 1..end], sound_table, edit problems))
-    start = end
+  parser.end_poem()
+  if not parser.problems.is_empty() {
+    fail Refused { problems: parser.problems.sorted_by(problem => problem.line_number) }
   }
 
-  if not problems.is_empty() {
-    fail Refused { problems: problems.sorted_by(mistake => mistake.line_number) }
-  }
-
-  found
+  parser.poems
 }
 
-fn parse_poem(
+// A heading begins a poem, and a blank line ends a stanza of one or more couplets.
+type LineKind = heading(poet: Str) | verse | note(Note) | blank
+
+fn kind_of(line: Line) -> LineKind {
+  if source.trim(line.text).is_empty() { return :blank }
+  (label, text) = source.labeled(line.text) else return :verse
+  if label == "poet" { return :heading(text) }
+  if Kind.from_name(label) is some(kind) { :note(Note { kind, text }) } else { :verse }
+}
+
+// A file that has been read as far as some line.
+type Parser {
   file: Str,
-  top: Line,
-  body: [Line],
-  sound_table: Table?,
-  edit problems: List<Problem>,
-) -> Poem {
-  proved require every line in body { poet_named(line) is none }
-  claim if problems.is_empty() { written_out(result) == [entry_of(top)] + entries_in(body) }
-  claim result.file == file and problems.size >= (old problems).size
+  poems: List<Poem> = [],  // The last is the one that's being read.
+  problems: List<Problem> = [],
+  heading_number: Int = 0,  // The line on which that poem begins.
+  // Where the next line goes in that poem, counting any that are missing.
+  position: Size = 0,
+  context: Context = :before_any_poem,
+  has_stray: Bool = false,  // Whether there's verse before the first heading.
+}
+  claim every poem in @poems { poem.file == @file }
+  claim if @has_stray { not @problems.is_empty() }
+  claim has_room(@poems, @context)
 
-  poet = poet_named(top) else panic("a poem begins at a heading")
-  if poet.is_empty() { problems.push(problem(top, "the poet's name is missing")) }
-  if source.has_line_break(top.text) { problems.push(problem(top, source.line_break_message)) }
-  if not body.any(is_verse) { problems.push(problem(top, "this poem has no couplets")) }
+fn Parser.begin_poem(edit self, line: Line, poet: Str) {
+  claim has_added(old self, self, [Entry.poet(poet)])
 
-  // A line that's missing would pair up all of the later ones wrongly, so it isn't guessed at.
-  for stanza in body.split_where(is_blank) {
-    if stanza.count(is_verse) % 2 == 1 and stanza.last_where(is_verse) is some(last) {
-      problems.push(problem(last, "this line has no partner in its couplet"))
-    }
-  }
-
-  var poem = Poem { poet, file, lines: [] }, position = 0, is_under_rhyming = false
-  for at, line in body {
-    invariant if is_under_rhyming { poem.lines.last() is some(verse) and verse.accept is none }
-    invariant if problems.is_empty() {
-      written_out(poem) == [entry_of(top)] + entries_in(body[..at])
-    }
-
-    proof one_more_entry(body, at)
-    if notes.on(line) is some(note) {
-      if poem.check(line, note, is_under_rhyming, sound_table) is some(message) {
-        problems.push(problem(line, message))
-      }
-
-      poem.add_note(note)
-      is_under_rhyming = false
-    } else if is_blank(line) {
-      // A couplet begins here, so a line that's missing doesn't make later notes look misplaced.
-      position += position % 2
-      is_under_rhyming = false
-    } else {
-      poem.add_verse(line)
-      is_under_rhyming = should_rhyme(position)
-      position += 1
-    }
-  }
-
-  poem
+  @end_poem()
+  if poet.is_empty() { @report(line.number, "the poet's name is missing") }
+  if source.has_line_break(line.text) { @report(line.number, source.line_break_message) }
+  @poems.push(Poem { poet, file: @file, lines: [] })
+  @heading_number = line.number
+  @position = 0
+  @context = :before_verse([])
 }
 
-// Returns the first thing that's wrong with a note, if the poem has been read as far as its line.
-fn Poem.check(self, line: Line, note: Note, is_under_rhyming: Bool, sound_table: Table?) -> Text? {
-  claim if result is none {
-    if note.kind is :accept {
-      is_under_rhyming
-    } else {
-      @lines.is_empty() and @stated(note.kind) is none
+fn Parser.add_verse(edit self, line: Line) {
+  from line
+
+  claim has_added(old self, self, [Entry.verse(line.text, line.number)])
+
+  if @poems.is_empty() {
+    if not @has_stray {
+      @report(line.number, "a poem has to begin with \"poet: NAME\"")
     }
+
+    @has_stray = true
+    return
   }
 
-  if source.has_line_break(line.text) { return source.line_break_message }
-  if note.text.is_empty() { return "this note has nothing after its colon" }
-  match note.kind {
-    :accept if is_under_rhyming =>
-      notes.check_accept(note.text, @lines[@lines.size - 1].text, sound_table)
-    :accept => "an accept has to be directly under a line that should rhyme"
-    _ if not @lines.is_empty() => "a {note.kind.name} has to be stated before the poem's first line"
-    _ if @stated(note.kind) is not none => "this poem's {note.kind.name} is already stated"
-    :refrain => notes.check_refrain(note.text)
-    :rhyme => notes.check_rhyme(note.text, sound_table)
-  }
-}
-
-fn Poem.add_verse(edit self, line: Line) {
-  claim written_out(self) == written_out(old self) + [Entry.verse(line.text, line.number)]
-  claim @file == old @file and @lines.last() is some(verse) and verse.accept is none
-
-  @lines.push(Verse { text: line.text, number: line.number })
-}
-
-// A bad statement is kept too, so that a second of its kind is reported.
-fn Poem.add_note(edit self, note: Note) {
-  claim @file == old @file
-  claim if has_room_for(old self, note.kind) {
-    written_out(self) == written_out(old self) + [Entry.note(note.kind, note.text)]
-  }
-
-  if note.kind is :accept {
-    if edit @lines.last() is some(verse) { verse.accept = note.text }
-  } else if @stated(note.kind) is none {
-    @statements.push(note)
-  }
-}
-
-spec fn has_room_for(poem: Poem, kind: Kind) -> Bool {
-  if kind is :accept {
-    poem.lines.last() is some(verse) and verse.accept is none
+  @poems[@poems.size - 1].lines.push(Verse { text: line.text, number: line.number })
+  @context = if should_rhyme(@position) {
+    :under_rhyming_line(line.text)
   } else {
-    poem.lines.is_empty() and poem.stated(kind) is none
+    :elsewhere_in_verse
+  }
+
+  @position += 1
+}
+
+fn Parser.add_note(edit self, line: Line, note: Note, sound_table: Table?) {
+  claim has_added(old self, self, [Entry.note(note.kind, note.text)])
+
+  if notes.find_mistake(note, line.text, @context, sound_table) is some(message) {
+    @report(line.number, message)
+  } else {
+    edit poem = @poems[@poems.size - 1]
+    if note.kind is :accept {
+      poem.lines[poem.lines.size - 1].accept = note.text
+    } else {
+      poem.statements.push(note)
+    }
+  }
+
+  @context.pass_note(note.kind)
+}
+
+// A line that's missing would pair up all of the later ones wrongly, so it isn't guessed at.
+fn Parser.end_stanza(edit self) {
+  claim has_added(old self, self, [])
+
+  if @position % 2 == 1 {
+    last = @poems.last()?.lines.last() else panic("a line was counted")
+    @report(last.number, "this line has no partner in its couplet")
+
+    // The next line still begins a couplet, so that later accepts don't look misplaced.
+    @position += 1
+  }
+
+  @context.pass_blank()
+}
+
+fn Parser.end_poem(edit self) {
+  claim has_added(old self, self, [])
+
+  @end_stanza()
+  if @poems.last() is some(poem) and poem.lines.is_empty() {
+    @report(@heading_number, "this poem has no couplets")
   }
 }
 
-// Returns the position of the first heading from `start` on, or else the end.
-fn next_heading(lines: [Line], start: Size) -> Size {
-  claim start <= result <= lines.size
-    and every line in lines[start..result] { poet_named(line) is none }
-  claim if result < lines.size { poet_named(lines[result]) is not none }
-
-  offset = lines[start..].find_where(line => poet_named(line) is not none) else return lines.size
-  start + offset
-}
-
-fn poet_named(line: Line) -> Str? {
-  (label, name) = try source.labeled(line.text)
-  if label == "poet" { name } else { none }
-}
-
-// `line` isn't a heading.
-fn is_verse(line: Line) -> Bool { not is_blank(line) and notes.on(line) is none }
-
-fn is_blank(line: Line) -> Bool { source.trim(line.text).is_empty() }
-
-fn problem(line: Line, message: Str) -> Problem { Problem { line_number: line.number, message } }
-
-proof fn entries_join(earlier: [Line], top: Line, body: [Line]) {
-  require poet_named(top) is not none
-  claim entries_in(earlier + [top] + body)
-    == entries_in(earlier) + [entry_of(top)] + entries_in(body)
-}
-
-proof fn one_more_entry(lines: [Line], at: Size) {
-  require at < lines.size
-  claim entries_in(lines[..at + 1])
-    == entries_in(lines[..at]) + if is_blank(lines[at]) { [] } else { [entry_of(lines[at])] }
+fn Parser.report(edit self, line_number: Int, message: Str) {
+  @problems.push(Problem { line_number, message })
 }
