@@ -1,6 +1,7 @@
 // Where the reader is in the index. This module knows nothing about the screen.
+import ./alphabet
 import ./ghazal { Ruling }
-import ./index { Heading, Index, Place, find }
+import ./index { Heading, Index, Place }
 
 // Each of these is a column of the index.
 pub type Level = refrain | rhyme | word
@@ -78,7 +79,7 @@ pub fn App.start_finding(edit self) {
 // The selection stays where it is if nothing matches.
 pub fn App.look_for(edit self, index: Index, typed: Str) {
   @query = typed
-  if find(@headings(index, @level), typed) is some(position) { @choose(@level, position) }
+  if alphabet.find(@headings(index, @level), typed) is some(position) { @choose(@level, position) }
 }
 
 pub fn App.stop_finding(edit self) { @query = none }

@@ -1,7 +1,7 @@
 // Lists the poems by refrain, then rhyme, then rhyming word.
 part index_rules, proofs/index
 
-import unicode
+import ./alphabet
 import ./ghazal { Ghazal, Line, Role, Ruling, folded_name, has_ruling }
 import ./rhymes { RhymeNames }
 import ./sounds { Table }
@@ -91,7 +91,7 @@ fn by_poet(take ghazals: List<Ghazal>) -> List<Ghazal> {
 
   // Spaces do count in the order, so "Mīr Taqī" comes before "Mīrā".
   poets = groups.keys().sorted_by(poet => {
-    sort_key(folded_name(groups[poet][0].poet, between_words: " "))
+    alphabet.sort_key(folded_name(groups[poet][0].poet, between_words: " "))
   })
 
   for at, poet in poets {
@@ -202,7 +202,7 @@ fn refrain_headings(ghazals: [Ghazal], poems: [Place], names: RhymeNames) -> Lis
     any heading in headings { has_below(heading.below, place.poem) }
   }
 
-  in_order(headings)
+  alphabet.sorted(headings)
 }
 
 fn rhyme_headings(ghazals: [Ghazal], poems: [Place], names: RhymeNames) -> List<Heading> {
@@ -236,14 +236,14 @@ fn rhyme_headings(ghazals: [Ghazal], poems: [Place], names: RhymeNames) -> List<
   prove every place in poems { groups[names.of(ghazals[place.poem])].has(place) }
 
   prove every place in poems { has_below(headings, place.poem) }
-  in_order(headings)
+  alphabet.sorted(headings)
 }
 
 fn word_headings(ghazals: [Ghazal], poems: [Place]) -> List<Heading> {
   proved require every place in poems { place.poem < ghazals.size }
   claim lists_words(result, poems, ghazals)
 
-  in_order(group_by_word(ghazals, poems)
+  alphabet.sorted(group_by_word(ghazals, poems)
     .map((name, users) => Heading { name, poems: users, below: [] }))
 }
 
@@ -282,39 +282,3 @@ fn group_by_word(ghazals: [Ghazal], poems: [Place]) -> Map<Text, List<Place>> {
 }
 
 pub fn refrain_name(refrain: [Text]) -> Text { refrain.join(" ") }
-
-// A heading with no name goes last.
-fn in_order(take headings: List<Heading>) -> List<Heading> {
-  claim every heading in result { (old headings).has(heading) }
-  claim every heading in old headings { result.has(heading) }
-  claim if has_distinct_names(old headings) { has_distinct_names(result) }
-
-  keys = headings.map(heading => (heading.name.is_empty(), sort_key(heading.name)))
-  keys.sorted_indexes((a, b) => a < b).map(at => headings[at])
-}
-
-// Returns the position of the first heading whose name begins with what a reader typed.
-pub fn find(headings: [Heading], typed: Str) -> Size? {
-  wanted = plain(typed)
-  at = headings.partition_point(heading => {
-    not heading.name.is_empty() and plain(heading.name) < wanted
-  })
-
-  if plain((try headings.get(at)).name).starts_with(wanted) { at } else { none }
-}
-
-fn sort_key(name: Str) -> (Text, Text) { (plain(name), name) }
-
-// Leaves out accents, capitals and punctuation, as a reader does when looking something up.
-fn plain(name: Str) -> Text {
-  var letters = ""
-  for char in unicode.nfd(name).chars {
-    // Unicode counts ʿ and ʾ as letters, but they're written where others put an apostrophe.
-    if unicode.category(char) is :modifier_letter { continue }
-    if unicode.is_letter(char) or unicode.is_digit(char) or char == ' ' {
-      letters.push_char(unicode.lower_char(char))
-    }
-  }
-
-  letters
-}

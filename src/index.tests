@@ -1,3 +1,4 @@
+import unicode
 import ./keys { down }
 import ./samples
 import ./screens { reading_slashed }
@@ -112,13 +113,6 @@ test "a word gathers each couplet that rhymes on it, once" (
   expect gathering.poet_count == Set.of(expected.map(use => use.0)).size
 }
 
-test "finding a heading agrees with reading down the list" (written: List<Text>, typed: Text) {
-  headings = in_order(written.map(name => Heading { name, poems: [], below: [] }))
-  wanted = each(typed, unicode.first_graphemes(written.first() else "", 2))
-  expect find(headings, wanted)
-    == headings.find_where(heading => plain(heading.name).starts_with(plain(wanted)))
-}
-
 // Where each word is listed, how many poets have it, and which lines are flagged.
 fn outline(sounds_file: Str, poems_file: Str) -> List<Text> {
   index = samples.index_of(poems_file, sounds_file)
@@ -169,42 +163,6 @@ test "a character that can't be seen changes nothing, wherever it is in either f
   for (at, _) in unicode.char_indices("{poems_file}.") {
     expect outline(sounds_file, "{poems_file[..at]}{mark}{poems_file[at..]}") == expected
   }
-}
-
-test "a word with ʿ is listed and found by its letters" {
-  index = samples.index_of("poet: A\nġham hai\nʿālam hai\nek\nsitam hai")
-  words = index.refrains[0].below[0].below
-  expect names(words) == ["ʿālam", "ġham", "sitam"] and find(words, "al") == 0
-}
-
-// What Roman spellings of Urdu put in a word, and what a reader would type for it.
-table Mark     | written: Str | typed: Str {
-  plain_a      | "a"          | "a"
-  plain_z      | "z"          | "z"
-  macron       | "ā"          | "a"
-  dot_below    | "ḳ"          | "k"
-  tilde        | "ñ"          | "n"
-  loose_accent | "t\u{324}"   | "t"
-  capital      | "T"          | "t"
-  apostrophe   | "'"          | ""
-  dot          | "."          | ""
-  ain          | "ʿ"          | ""
-  hamza        | "ʾ"          | ""
-  turned_comma | "ʻ"          | ""
-  raised_comma | "ʼ"          | ""
-}
-
-test "headings are in the order of what a reader types, and that finds them" (
-  drawn: List<List<Mark>>,
-) {
-  typed = Map.of(drawn, marks => {
-    ("{marks.map(mark => mark.written).join("")}r", "{marks.map(mark => mark.typed).join("")}r")
-  })
-
-  headings = in_order(typed.keys().map(name => Heading { name, poems: [], below: [] }))
-  listed = headings.map(heading => typed[heading.name])
-  expect listed.is_sorted()
-  for letters in listed { expect find(headings, letters) == listed.find(letters) }
 }
 
 test "a poem with a stated pattern shares the headings of those that have it anyway" {

@@ -68,7 +68,7 @@ spec fn has_couplet(couplets: [Place], poem: Int, at: Int) -> Bool {
 }
 
 // So poems that share a refrain, a rhyme or a word are under one heading.
-spec fn has_distinct_names(headings: [Heading]) -> Bool {
+pub spec fn has_distinct_names(headings: [Heading]) -> Bool {
   headings.all_distinct(heading => heading.name)
 }
 

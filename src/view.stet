@@ -1,8 +1,9 @@
 // What the screen shows, and what each key does.
 import extra/term_ui as ui
 import extra/tui { Style }
+import ./alphabet
 import ./app { App, Level }
-import ./index { Heading, Index, find }
+import ./index { Heading, Index }
 import ./pages
 import ./scrolling
 import ./shortcuts { Shortcuts }
@@ -72,7 +73,7 @@ fn find_line(index: Index, edit app: App, query: Str) {
   ui.row(gap: 1, () => {
     ui.label("Find a {app.level.name}:", style: bold)
     is_done = ui.text_input("find", edit typed, placeholder: "its first letters, then Enter")
-    if find(app.headings(index, app.level), typed) is none {
+    if alphabet.find(app.headings(index, app.level), typed) is none {
       ui.label("no match", style: verse.flag_style)
     }
   })
