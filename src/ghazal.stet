@@ -1,16 +1,15 @@
 // A poem with its pattern worked out, and what that makes of each line.
-import unicode
 import ./detect { Stated }
 import ./notes
 import ./pattern { Fault, Pattern, is_kept, should_rhyme }
-import ./poems { Poem, Verse }
+import ./poems { Poem }
+import ./poets
 import ./sounds { Table }
-import ./source
 import ./words { Word }
 
 pub data Ghazal {
   poet: Text,
-  poet_key: Text,  // Names that differ only in their capitals or spacing are one poet's.
+  poet_key: Text,  // It's the same for all of one poet's poems, however the name is written.
   file: Text,
   pattern: Pattern,
   is_refrain_stated: Bool,
@@ -139,18 +138,13 @@ pub fn Ghazal.of(poem: Poem, sound_table: Table) -> Ghazal {
 
   Ghazal {
     poet: poem.poet,
-    poet_key: folded_name(poem.poet, between_words: ""),
+    poet_key: poets.identity(poem.poet),
     file: poem.file,
     pattern: found,
     is_refrain_stated: stated.refrain is not none,
     is_rhyme_stated: stated.rhyme is not none,
     lines,
   }
-}
-
-// Leaves out a poet's capitals, and the spacing that was typed.
-pub fn folded_name(poet: Str, between_words: Str) -> Text {
-  unicode.name_key(unicode.words(source.visible(poet)).join(between_words))
 }
 
 fn stated_for(poem: Poem, sound_table: Table) -> Stated {

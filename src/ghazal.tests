@@ -32,15 +32,15 @@ test "a line divides at its rhyming word" {
 
 test "any lines come through as they were written" (texts: List<Text>, ending: Text) {
   set_time_limit(120s)
-  var verses = List<Verse>()
+  var verses = List<poems.Verse>()
   for number, text in texts {
-    verses.push(Verse { text: "{text} {number}ār {ending}", number })
+    verses.push(poems.Verse { text: "{text} {number}ār {ending}", number })
   }
 
   poem = Ghazal.of(Poem { poet: "A", file: "a.txt", lines: verses }, Table.parse(""))
   expect poem.lines.map(line => {
     (before, word, after) = line.parts()
-    Verse { text: "{before}{word}{after}", number: line.number }
+    poems.Verse { text: "{before}{word}{after}", number: line.number }
   }) == verses
 }
 

@@ -2,7 +2,8 @@
 part index_rules, proofs/index
 
 import ./alphabet
-import ./ghazal { Ghazal, Line, Role, Ruling, folded_name, has_ruling }
+import ./ghazal { Ghazal, Line, Role, Ruling, has_ruling }
+import ./poets
 import ./rhymes { RhymeNames }
 import ./sounds { Table }
 
@@ -89,12 +90,9 @@ fn by_poet(take ghazals: List<Ghazal>) -> List<Ghazal> {
     groups.get_or_insert(poem.poet_key, []).push(poem)
   }
 
-  // Spaces do count in the order, so "Mīr Taqī" comes before "Mīrā".
-  poets = groups.keys().sorted_by(poet => {
-    alphabet.sort_key(folded_name(groups[poet][0].poet, between_words: " "))
-  })
-
-  for at, poet in poets {
+  // Each poet is placed by the name on the first of their poems.
+  poet_keys = groups.keys().sorted_by(key => poets.sort_key(groups[key][0].poet))
+  for at, poet_key in poet_keys {
     invariant every key, group in groups {
       every other in group { other.poet_key == key and given.has(other) }
     }
@@ -104,9 +102,9 @@ fn by_poet(take ghazals: List<Ghazal>) -> List<Ghazal> {
       sorted.count_of(other) + count_in(groups, other) == given.count_of(other)
     }
 
-    invariant every key, _ in groups { poets[at..].has(key) }
+    invariant every key, _ in groups { poet_keys[at..].has(key) }
 
-    sorted.append(groups.swap_remove(poet) else panic("each poet has a group"))
+    sorted.append(groups.swap_remove(poet_key) else panic("each poet has a group"))
   }
 
   sorted

@@ -1,15 +1,9 @@
 import unicode
-import ./keys { down }
-import ./samples
-import ./screens { reading_slashed }
+import ./samples { gathered, poets_of }
 
 fn sample_index() -> Index { samples.index_of(samples.poems_file) }
 
 fn names(headings: [Heading]) -> List<Text> { headings.map(heading => heading.name) }
-
-fn poets(index: Index, places: [Place]) -> List<Text> {
-  places.map(place => index.ghazals[place.poem].poet)
-}
 
 test "refrains are in alphabetical order, and the poems with none come last" {
   expect names(sample_index().refrains) == [
@@ -22,7 +16,7 @@ test "a refrain has its rhymes below it, and a rhyme its words" {
   index = sample_index()
   refrain = index.refrains[5]
   expect names(refrain.below) == ["-ā", "-ū"]
-  expect poets(index, refrain.poems) == ["Ġhālib", "Iqbāl", "Ġhālib"]
+  expect poets_of(index, refrain.poems) == ["Ġhālib", "Iqbāl", "Ġhālib"]
   expect names(refrain.below[0].below)
     == ["burā", "davā", "du'ā", "huā", "ibtidā", "intihā", "mājrā", "razā", "vafā"]
   expect refrain.below[0].below[1].poems.map(place => index.line(place).text)
@@ -78,16 +72,14 @@ test "each poem is under its own refrain, rhyme and words, and no others" (
   expect index.refrains.sum(refrain => refrain.poems.size) == drafts.size
 }
 
-fn gathered(index: Index, word: Str) -> Gathering { index.gatherings.get(word) else Gathering {} }
-
 test "a word gathers its couplets from every poet, whatever their refrains" {
   index = sample_index()
-  expect poets(index, gathered(index, "ḳhudā").couplets) == ["Ġhālib", "Mīr", "Momin"]
-  expect poets(index, gathered(index, "burā").couplets) == ["Ġhālib", "Ġhālib"]
+  expect poets_of(index, gathered(index, "ḳhudā").couplets) == ["Ġhālib", "Mīr", "Momin"]
+  expect poets_of(index, gathered(index, "burā").couplets) == ["Ġhālib", "Ġhālib"]
   expect gathered(index, "burā").poet_count == 1
 
   // Dāġh also has it in the first line of a later couplet, which isn't a rhyming line.
-  expect poets(index, gathered(index, "e'tibār").couplets) == ["Dāġh", "Ġhālib"]
+  expect poets_of(index, gathered(index, "e'tibār").couplets) == ["Dāġh", "Ġhālib"]
 }
 
 test "a word gathers each couplet that rhymes on it, once" (
@@ -177,106 +169,11 @@ test "a poem is listed under an accepted word, which gathers the couplet" {
   refrain = index.refrains[0]
   expect refrain.name == "yād āyā" and names(refrain.below) == ["-ar"]
   expect names(refrain.below[0].below) == ["fariyād", "safar", "tar"] and index.flagged.is_empty()
-  expect poets(index, gathered(index, "fariyād").couplets) == ["A", "Ġhālib"]
+  expect poets_of(index, gathered(index, "fariyād").couplets) == ["A", "Ġhālib"]
 }
 
 test "a poem whose only words are accepted is under them, and its couplet is gathered once" {
   index = samples.index_of("poet: A\nye dil\naccept: dil\ndil hai\naccept: dil")
   expect names(index.refrains[0].below[0].below) == ["dil"]
   expect gathered(index, "dil").couplets.size == 1
-}
-
-test "a poet's name may differ in its capitals and spaces" {
-  poems = ["Mīr Dard", "Mīr Taqī", "mīr  dard"].map(poet => "poet: {poet}\nyār\npār\n")
-  index = samples.index_of(poems.join(""))
-  expect poets(index, gathered(index, "yār").couplets) == ["Mīr Dard", "mīr  dard", "Mīr Taqī"]
-  expect gathered(index, "yār").poet_count == 2
-}
-
-test "an invisible mark after a poet's name doesn't make another poet" {
-  index = samples.index_of("poet: Mīr\nyār\npār\npoet: Mīr\u{200e}\nyār\npār")
-  expect gathered(index, "yār").poet_count == 1
-}
-
-test "names that differ only by a space that's left out are one poet's, and stay together" {
-  poems = [("N.M. Rāshid", "burā"), ("Nāsir", "sadā"), ("N. M. Rāshid", "huā")]
-  var screen =
-    reading_slashed(poems.map(((poet, word)) => "poet: {poet} / {word} hai / davā hai").join(" / "))
-  expect screen.press("\r\r/dava\r\r").contains("davā: 3 couplets by 2 poets")
-  expect screen.selected() == "Nāsir sadā hai davā hai"
-  _ = screen.press(down)
-  expect screen.selected() == "N.M. Rāshid burā hai davā hai"
-  _ = screen.press(down)
-  expect screen.selected() == "N. M. Rāshid huā hai davā hai"
-}
-
-test "a word's last apostrophe is dropped, and two kinds of apostrophe make two poets" {
-  var screen =
-    reading_slashed("poet: Ja'far / sham' hai / ġham hai / poet: Ja’far / sham hai / kam hai")
-  expect screen.program.rhymes() == ["-am 2: ġham kam sham"]
-  expect screen.press("\r\r/sham\r\r").contains("sham: 2 couplets by 2 poets")
-  expect screen.selected() == "Ja'far sham' hai ġham hai"
-}
-
-// These are in alphabetical order, in which a space comes before any letter.
-const poet_names: List<Text> = ["Mīr Taqī", "Mīrā", "Nāsir", "N.M. Rāshid"]
-
-test "poets are in alphabetical order, word by word" {
-  index = samples.index_of(poet_names.reversed().map(name => "poet: {name}\nyār\npār\n").join(""))
-  expect index.ghazals.map(poem => poem.poet) == poet_names
-}
-
-test "a poet whose name is spaced in two ways is placed by the name that was loaded first" {
-  (loaded, shown) = each(
-    (["MīrTaqī", "Mīrā", "Mīr Taqī"], ["Mīrā", "MīrTaqī", "Mīr Taqī"]),
-    (["Mīr Taqī", "Mīrā", "MīrTaqī"], ["Mīr Taqī", "MīrTaqī", "Mīrā"]),
-  )
-  var screen = reading_slashed(loaded.map(poet => "poet: {poet} / yār / pār").join(" / "))
-  expect screen.press("\r\r/par\r\r").contains("pār: 3 couplets by 2 poets")
-  for poet in shown {
-    expect screen.selected() == "{poet} yār pār"
-    _ = screen.press(down)
-  }
-}
-
-table Spacing | text: Str {
-  left_out    | ""
-  single      | " "
-  doubled     | "  "
-  tab         | "\t"
-  hard_space  | "\u{a0}"
-}
-
-// One of those names, with the spacing before each of its later letters, and which are capitals.
-data Signature { poet: u8, letters: List<(Spacing, Bool)> }
-
-fn Signature.written(self) -> Text {
-  var name = ""
-  for at, char in poet_names[@poet % poet_names.size].replace(" ", "").char_list() {
-    (spacing, is_capital) = @letters.get(at) else (Spacing.left_out, false)
-    if at > 0 { name.add(spacing.text) }
-    name.push_char(if is_capital { unicode.upper_char(char) } else { char })
-  }
-
-  name
-}
-
-test "however names are spaced and capitalized, each poet counts once, with their poems together" (
-  signatures: List<Signature>,
-) {
-  index = samples.index_of(signatures.map(name => "poet: {name.written()}\nyār\npār\n").join(""))
-  by_poet = signatures.group_by(name => name.poet % poet_names.size)
-  gathering = gathered(index, "yār")
-  expect gathering.poet_count == by_poet.size and gathering.couplets.size == signatures.size
-
-  // Each poem takes three lines, so this gives the signatures in the order that they're listed.
-  loaded_at = gathering.couplets.map(place => index.line(place).number / 3)
-  expect poets(index, gathering.couplets) == loaded_at.map(at => signatures[at].written())
-  var runs = 0
-  for run in loaded_at.chunks_by(at => signatures[at].poet % poet_names.size) {
-    expect run.is_sorted()
-    runs += 1
-  }
-
-  expect runs == by_poet.size
 }

@@ -1,6 +1,6 @@
 // The sample collection, and ways to write and read others, for other modules' tests.
 import ./ghazal { Ghazal }
-import ./index { Index }
+import ./index { Gathering, Index, Place }
 import ./poems
 import ./sounds { Table }
 
@@ -84,4 +84,12 @@ pub fn with_endings(lines: [Str], ending: Ending, start: Int, end: Int) -> Text 
 
 pub fn poems_under(index: Index, refrain: Str) -> Int? {
   index.refrains.first_where(heading => heading.name == refrain)?.poems.size
+}
+
+pub fn poets_of(index: Index, places: [Place]) -> List<Text> {
+  places.map(place => index.ghazals[place.poem].poet)
+}
+
+pub fn gathered(index: Index, word: Str) -> Gathering {
+  index.gatherings.get(word) else Gathering {}
 }
