@@ -3,8 +3,8 @@ part index_rules, proofs/index
 
 import ./alphabet
 import ./ghazal { Ghazal, Line, Role, Ruling, has_ruling }
+import ./pattern_names { RhymeNames, refrain_name }
 import ./poets
-import ./rhymes { RhymeNames }
 import ./sounds { Table }
 
 // A line of a poem, by their positions in the index.
@@ -278,5 +278,3 @@ fn group_by_word(ghazals: [Ghazal], poems: [Place]) -> Map<Text, List<Place>> {
 
   groups
 }
-
-pub fn refrain_name(refrain: [Text]) -> Text { refrain.join(" ") }

@@ -4,7 +4,8 @@ import extra/term_ui as ui
 import extra/tui { Run }
 import ./app { App, Page }
 import ./ghazal { Ghazal, Ruling }
-import ./index { Index, Place, refrain_name }
+import ./index { Index, Place }
+import ./pattern_names { refrain_name }
 import ./scrolling
 import ./shortcuts { Shortcuts }
 import ./verse { bold, dim }

@@ -1,7 +1,11 @@
-// Gives each rhyme of a collection the name that it's shown by.
+// Gives each refrain and rhyme the name that it's shown by.
 import ./ghazal { Ghazal }
 import ./sounds { Sound, Table }
 
+// It's empty if the poem has no refrain.
+pub fn refrain_name(refrain: [Text]) -> Text { refrain.join(" ") }
+
+// A rhyme's name can depend on the others in its collection.
 pub type RhymeNames { pub readonly by_rhyme: Map<List<Sound>, Text> }
   claim are_distinct(@by_rhyme)
 
