@@ -8,7 +8,8 @@ import ./index { Index, Place }
 import ./pattern_names { refrain_name }
 import ./scrolling
 import ./shortcuts { Shortcuts }
-import ./verse { bold, dim }
+import ./styles { bold, dim }
+import ./verse_view
 
 pub fn show(index: Index, edit app: App, edit keys: Shortcuts, page: Page) {
   // Each page has a name of its own, so that it doesn't take over the last one's scrolling.
@@ -39,7 +40,7 @@ fn word_page(
     app.choose_on_page(scrolling.list(name, couplets.size, chosen, at => {
       place = couplets[at]
       ui.label(index.ghazals[place.poem].poet, style: bold)
-      verse.couplet(index, place)
+      verse_view.couplet(index, place)
       ui.label("")
     }))
   })
@@ -53,7 +54,7 @@ fn poem_page(index: Index, edit app: App, edit keys: Shortcuts, name: Str, chose
     pattern_line(index, poem)
     ui.separator()
     row = scrolling.list(name, row_of(poem.lines.size - 1) + 1, row_of(chosen.line), at => {
-      if is_gap(at) { ui.label("") } else { verse.line(poem.lines[line_at(at)]) }
+      if is_gap(at) { ui.label("") } else { verse_view.line(poem.lines[line_at(at)]) }
     })
 
     // The selection steps over a gap, the way that it was going.
@@ -99,7 +100,7 @@ fn lines_page(
       ui.label(poem.poet, style: bold)
       source_line(index, place, :left)
       pattern_line(index, poem)
-      verse.line(index.line(place))
+      verse_view.line(index.line(place))
       ui.label("")
     }))
   })
@@ -131,10 +132,10 @@ fn source_line(index: Index, place: Place, align: ui.Align) {
 fn pattern_line(index: Index, poem: Ghazal) {
   ui.styled_text([
     Run { text: "Rhyme ", style: dim },
-    Run { text: or_none(index.rhyme_names.of(poem)), style: verse.word_style },
+    Run { text: or_none(index.rhyme_names.of(poem)), style: styles.word },
     stated_mark(poem.is_rhyme_stated),
     Run { text: "   Refrain ", style: dim },
-    Run { text: or_none(refrain_name(poem.pattern.refrain)), style: verse.refrain_style },
+    Run { text: or_none(refrain_name(poem.pattern.refrain)), style: styles.refrain },
     stated_mark(poem.is_refrain_stated),
   ])
 }

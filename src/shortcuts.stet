@@ -1,7 +1,7 @@
 // The key help at the foot of the screen. `ui.key_help` would wrap between a key and its label.
 import extra/term_ui as ui
 import extra/tui { Key, Keystroke, Run }
-import ./verse { dim }
+import ./styles { dim }
 
 // Collects the keys that one pass of the view listens for, each with its label.
 pub type Shortcuts { pairs: List<List<Run>> = [] }

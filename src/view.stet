@@ -7,14 +7,15 @@ import ./index { Heading, Index }
 import ./pages
 import ./scrolling
 import ./shortcuts { Shortcuts }
-import ./verse { bold, dim }
+import ./styles { bold, dim }
+import ./verse_view
 
 data Column { title: Str, no_name: Str, style: Style }
 
 table column_of(level: Level) -> Column {
-  :refrain => Column { title: "Refrain", no_name: "(no refrain)", style: verse.refrain_style }
+  :refrain => Column { title: "Refrain", no_name: "(no refrain)", style: styles.refrain }
   :rhyme   => Column { title: "Rhyme", no_name: "(no rhyme)", style: Style {} }
-  :word    => Column { title: "Rhyming word", no_name: "(no word)", style: verse.word_style }
+  :word    => Column { title: "Rhyming word", no_name: "(no word)", style: styles.word }
 }
 
 // This runs again after every key, so change the state only inside a handler.
@@ -74,7 +75,7 @@ fn find_line(index: Index, edit app: App, query: Str) {
     ui.label("Find a {app.level.name}:", style: bold)
     is_done = ui.text_input("find", edit typed, placeholder: "its first letters, then Enter")
     if alphabet.find(app.headings(index, app.level), typed) is none {
-      ui.label("no match", style: verse.flag_style)
+      ui.label("no match", style: styles.flag)
     }
   })
 
@@ -117,7 +118,7 @@ fn poem_list(index: Index, edit app: App) {
     chosen = scrolling.list("poems", poems.size, app.chosen_poem, at => {
       place = poems[at]
       ui.label(index.ghazals[place.poem].poet, style: bold)
-      verse.couplet(index, place)
+      verse_view.couplet(index, place)
     })
 
     app.choose_poem(chosen)

@@ -3,14 +3,7 @@ import extra/term_ui as ui
 import extra/tui { Run, Style }
 import ./ghazal { Line }
 import ./index { Index, Place }
-
-// Each of these can be told from the others without its color.
-pub const word_style = Style { color: :yellow, bold: true }
-pub const refrain_style = Style { color: :cyan, italic: true }
-pub const flag_style = Style { color: :red }
-const accepted_style = Style { color: :green }
-pub const bold = Style { bold: true }
-pub const dim = Style { dim: true }
+import ./styles
 
 // Draws the couplet that this line is in.
 pub fn couplet(index: Index, place: Place) {
@@ -22,19 +15,19 @@ pub fn couplet(index: Index, place: Place) {
 pub fn line(shown: Line) {
   (before, word, after) = shown.parts()
   (mark, reason, style): (Str, Str, Style) = match shown.role {
-    :flagged(fault) => ("!", fault.message, flag_style)
-    :accepted(_) => ("~", "accepted by the editor", accepted_style)
+    :flagged(fault) => ("!", fault.message, styles.flag)
+    :accepted(_) => ("~", "accepted by the editor", styles.accepted)
     :free | :rhymes(_) => ("", "", Style {})
   }
 
   // What follows an accepted word may not be the refrain.
-  after_style = if shown.role is :rhymes(_) { refrain_style } else { Style {} }
+  after_style = if shown.role is :rhymes(_) { styles.refrain } else { Style {} }
   ui.row(() => {
     ui.label(mark, style: style, width: :fixed(2))
     ui.column(width: :fill, () => {
       ui.styled_text([
         Run { text: unbroken(before) },
-        Run { text: word, style: word_style },
+        Run { text: word, style: styles.word },
         Run { text: unbroken(after), style: after_style },
       ])
       if not reason.is_empty() { ui.text("└ {reason}", style: style) }
