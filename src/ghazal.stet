@@ -14,11 +14,11 @@ pub data Ghazal {
   pattern: Pattern,
   is_refrain_stated: Bool,
   is_rhyme_stated: Bool,
-  lines: List<Line>,
+  lines: List<JudgedLine>,
 }
 
-// `text` is the line exactly as it's written, and `number` is where it is in the file.
-pub data Line { text: Text, number: Int, role: Role }
+// A `WrittenLine`, once it's been judged by its poem's pattern. Its text and number are the same.
+pub data JudgedLine { text: Text, number: Int, role: Role }
 
 pub type Role =
   | free  // The first line of a later couplet may end in any way.
@@ -38,7 +38,7 @@ pub table has_ruling(role: Role, ruling: Ruling) -> Bool {
   _            | _         => false
 }
 
-pub fn Line.rhyming_word(self) -> read RhymingWord? {
+pub fn JudgedLine.rhyming_word(self) -> read RhymingWord? {
   match @role {
     :rhymes(word) | :accepted(word) => word
     :free | :flagged(_) => none
@@ -85,9 +85,13 @@ pub fn Ghazal.of(poem: Poem, sound_table: Table) -> Ghazal {
   // A line's role depends on no other line's accept, and the pattern depends on none at all.
   claim every at, line in result.lines {
     if line.role is not :free {
-      verse = poem.lines[at]
-      line.role
-        == role_of(words.split(verse.text, sound_table), result.pattern, verse.accept, sound_table)
+      written = poem.lines[at]
+      line.role == role_of(
+        words.split(written.text, sound_table),
+        result.pattern,
+        written.accept,
+        sound_table,
+      )
     }
   }
 
@@ -118,8 +122,8 @@ pub fn Ghazal.of(poem: Poem, sound_table: Table) -> Ghazal {
   rhyming = rhyming_lines(poem, sound_table)
   stated = stated_for(poem, sound_table)
   found = detect.settle(stated, rhyming)
-  var lines = List<Line>()
-  for position, verse in poem.lines {
+  var lines = List<JudgedLine>()
+  for position, written in poem.lines {
     invariant lines.size == position
     invariant lines.count(line => line.role is :rhymes(_))
       == rhyming[..rhyming_among(position)].count(line => is_kept(found, line))
@@ -128,12 +132,12 @@ pub fn Ghazal.of(poem: Poem, sound_table: Table) -> Ghazal {
       == rhyming_among(position)
 
     role: Role = if should_rhyme(position) {
-      role_of(rhyming[(position + 1) / 2], found, verse.accept, sound_table)
+      role_of(rhyming[(position + 1) / 2], found, written.accept, sound_table)
     } else {
       :free
     }
 
-    lines.push(Line { text: verse.text, number: verse.number, role })
+    lines.push(JudgedLine { text: written.text, number: written.number, role })
   }
 
   Ghazal {
@@ -166,13 +170,15 @@ spec fn rhyming_among(count: Int) -> Int {
 fn rhyming_lines(poem: Poem, sound_table: Table) -> List<List<Word>> {
   // They're lines 0, 1, 3, 5 and so on.
   claim result.size == rhyming_among(poem.lines.size)
-  claim every at, verse in poem.lines {
-    if at < 2 or at % 2 == 1 { result[(at + 1) / 2] == words.split(verse.text, sound_table) }
+  claim every at, written in poem.lines {
+    if at < 2 or at % 2 == 1 {
+      result[(at + 1) / 2] == words.split(written.text, sound_table)
+    }
   }
 
   var rhyming = List<List<Word>>()
-  for position, verse in poem.lines {
-    if should_rhyme(position) { rhyming.push(words.split(verse.text, sound_table)) }
+  for position, written in poem.lines {
+    if should_rhyme(position) { rhyming.push(words.split(written.text, sound_table)) }
   }
 
   rhyming
@@ -215,7 +221,7 @@ fn RhymingWord.of(word: Word) -> RhymingWord {
 
 // Divides the line into what comes before the rhyming word, that word, and what follows. A line
 // with no rhyming word is all in the first part.
-pub fn Line.parts(self) -> (Str, Str, Str) {
+pub fn JudgedLine.parts(self) -> (Str, Str, Str) {
   claim result.0.bytes + result.1.bytes + result.2.bytes == @text.bytes
   claim if @role is :rhymes(word) | :accepted(word) {
     result.0.size == word.start and result.1.size == word.end - word.start

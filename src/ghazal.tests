@@ -1,3 +1,4 @@
+import ./poems { WrittenLine }
 import ./samples
 
 test "real ghazals get the refrains and rhymes that a reader would give them" {
@@ -32,16 +33,16 @@ test "a line divides at its rhyming word" {
 
 test "any lines come through as they were written" (texts: List<Text>, ending: Text) {
   set_time_limit(120s)
-  var verses = List<poems.Verse>()
+  var written = List<WrittenLine>()
   for number, text in texts {
-    verses.push(poems.Verse { text: "{text} {number}ār {ending}", number })
+    written.push(WrittenLine { text: "{text} {number}ār {ending}", number })
   }
 
-  poem = Ghazal.of(Poem { poet: "A", file: "a.txt", lines: verses }, Table.parse(""))
+  poem = Ghazal.of(Poem { poet: "A", file: "a.txt", lines: written }, Table.parse(""))
   expect poem.lines.map(line => {
     (before, word, after) = line.parts()
-    poems.Verse { text: "{before}{word}{after}", number: line.number }
-  }) == verses
+    WrittenLine { text: "{before}{word}{after}", number: line.number }
+  }) == written
 }
 
 test "a soft hyphen doesn't make a refrain of half a word" {
@@ -102,7 +103,7 @@ fn Number.written(self) -> Text {
 }
 
 // What's made of a line, apart from where its rhyming word stands.
-fn judgment(line: Line) -> Text {
+fn judgment(line: JudgedLine) -> Text {
   match line.role {
     :free => "free"
     :rhymes(word) => "{word.spelling}, written {line.parts().1}"

@@ -2,7 +2,7 @@
 part index_rules, proofs/index
 
 import ./alphabet
-import ./ghazal { Ghazal, Line, Role, Ruling, has_ruling }
+import ./ghazal { Ghazal, JudgedLine, Role, Ruling, has_ruling }
 import ./pattern_names { RhymeNames, refrain_name }
 import ./poets
 import ./sounds { Table }
@@ -65,7 +65,7 @@ pub fn Index.new(take ghazals: List<Ghazal>, sound_table: Table) -> Index {
   Index { ghazals: sorted, refrains, rhyme_names, gatherings, flagged, accepted }
 }
 
-pub fn Index.line(self, place: Place) -> read Line { @ghazals[place.poem].lines[place.line] }
+pub fn Index.line(self, place: Place) -> read JudgedLine { @ghazals[place.poem].lines[place.line] }
 
 pub fn Index.ruled(self, ruling: Ruling) -> [Place] {
   if ruling is :flagged { @flagged[..] } else { @accepted[..] }

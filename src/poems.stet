@@ -4,17 +4,17 @@ part poems_rules, proofs/poems
 import ./notes { Context, Kind, Note }
 import ./pattern { should_rhyme }
 import ./sounds { Table }
-import ./source { Line, Problem, Refused }
+import ./source { FileLine, Problem, Refused }
 
 pub data Poem {
   poet: Text,
   file: Text,
   statements: List<Note> = [],  // Its refrain, its rhyme, both or neither.
-  lines: List<Verse>,           // Two for each couplet.
+  lines: List<WrittenLine>,     // Two for each couplet.
 }
 
-// `text` is the line exactly as it's written, and `number` is where it is in the file.
-pub data Verse {
+// A line of verse. `text` is exactly as it's written, and `number` is where it is in the file.
+pub data WrittenLine {
   text: Text,
   number: Int,
   accept: Text? = none,  // What the note under it says.
@@ -63,7 +63,7 @@ pub fn parse(file: Str, contents: Str, sound_table: Table?) -> List<Poem> {
 // A heading begins a poem, and a blank line ends a stanza of one or more couplets.
 type LineKind = heading(poet: Str) | verse | note(Note) | blank
 
-fn kind_of(line: Line) -> LineKind {
+fn kind_of(line: FileLine) -> LineKind {
   if source.trim(line.text).is_empty() { return :blank }
   (label, text) = source.labeled(line.text) else return :verse
   if label == "poet" { return :heading(text) }
@@ -85,7 +85,7 @@ type Parser {
   claim if @has_stray { not @problems.is_empty() }
   claim has_room(@poems, @context)
 
-fn Parser.begin_poem(edit self, line: Line, poet: Str) {
+fn Parser.begin_poem(edit self, line: FileLine, poet: Str) {
   claim has_added(old self, self, [Entry.poet(poet)])
 
   @end_poem()
@@ -97,7 +97,7 @@ fn Parser.begin_poem(edit self, line: Line, poet: Str) {
   @context = :before_verse([])
 }
 
-fn Parser.add_verse(edit self, line: Line) {
+fn Parser.add_verse(edit self, line: FileLine) {
   from line
 
   claim has_added(old self, self, [Entry.verse(line.text, line.number)])
@@ -111,7 +111,7 @@ fn Parser.add_verse(edit self, line: Line) {
     return
   }
 
-  @poems[@poems.size - 1].lines.push(Verse { text: line.text, number: line.number })
+  @poems[@poems.size - 1].lines.push(WrittenLine { text: line.text, number: line.number })
   @context = if should_rhyme(@position) {
     :under_rhyming_line(line.text)
   } else {
@@ -121,7 +121,7 @@ fn Parser.add_verse(edit self, line: Line) {
   @position += 1
 }
 
-fn Parser.add_note(edit self, line: Line, note: Note, sound_table: Table?) {
+fn Parser.add_note(edit self, line: FileLine, note: Note, sound_table: Table?) {
   claim has_added(old self, self, [Entry.note(note.kind, note.text)])
 
   if notes.find_mistake(note, line.text, @context, sound_table) is some(message) {

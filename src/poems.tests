@@ -11,8 +11,10 @@ test "a heading begins each poem, and blank lines between couplets are optional"
 }
 
 test "a line keeps its spaces, capitals, accents and punctuation" {
-  expect read("poet: Mīr\r\n  Ya\u{304}r,  hai! \r\n\t'b'\r\n")[0].lines
-    == [Verse { text: "  Ya\u{304}r,  hai! ", number: 2 }, Verse { text: "\t'b'", number: 3 }]
+  expect read("poet: Mīr\r\n  Ya\u{304}r,  hai! \r\n\t'b'\r\n")[0].lines == [
+    WrittenLine { text: "  Ya\u{304}r,  hai! ", number: 2 },
+    WrittenLine { text: "\t'b'", number: 3 },
+  ]
 }
 
 test "a file may have no poems" { expect read(each("", "# Soon\n\n")).is_empty() }
@@ -136,7 +138,7 @@ test "however its headings and notes are typed, each poem has its own poet, note
   drawn: List<(Typing, Typing?, Typing?, Typing?)>,
 ) {
   var lines: List<Text> = ["poet: A", "yār", "pār"]
-  var expected: List<Poem> = [Poem { poet: "A", file: "a.txt", lines: verses_at_end(lines) }]
+  var expected: List<Poem> = [Poem { poet: "A", file: "a.txt", lines: couplet_at_end(lines) }]
   for number, (heading, refrain, rhyme, accept) in drawn {
     var poem = Poem { poet: "P {number}", file: "a.txt", lines: [] }
     lines.push(heading.line("poet", poem.poet))
@@ -147,7 +149,7 @@ test "however its headings and notes are typed, each poem has its own poet, note
     }
 
     lines.append(["yār", "dil"])
-    poem.lines = verses_at_end(lines)
+    poem.lines = couplet_at_end(lines)
     if accept is some(typed) {
       lines.push(typed.line("accept", "dil"))
       poem.lines[1].accept = "dil"
@@ -160,14 +162,14 @@ test "however its headings and notes are typed, each poem has its own poet, note
 }
 
 // The last two of these lines, as a couplet.
-fn verses_at_end(lines: [Text]) -> List<Verse> {
-  [lines.size - 1, lines.size].map(number => Verse { text: lines[number - 1], number })
+fn couplet_at_end(lines: [Text]) -> List<WrittenLine> {
+  [lines.size - 1, lines.size].map(number => WrittenLine { text: lines[number - 1], number })
 }
 
 test "any other line with a colon is verse, however it's typed" (typing: Typing) {
   label = each("", "kahā", "the poet", "poet B", "poets", "po et", "poet-", "re frain", "accept 1")
   line = typing.line(label, "davā")
-  expect read("poet: A\n{line}\n{line}").map(poem => poem.lines.map(verse => verse.text))
+  expect read("poet: A\n{line}\n{line}").map(poem => poem.lines.map(written => written.text))
     == [[line, line]]
 }
 

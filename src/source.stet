@@ -1,7 +1,8 @@
 // What the editor's two kinds of file, poems and sounds, have in common.
 import unicode
 
-pub data Line { number: Int, text: Str }
+// Any line of either file, before it's known what it says.
+pub data FileLine { number: Int, text: Str }
 
 pub data Problem { line_number: Int, message: Text }
 
@@ -20,7 +21,7 @@ pub fn decode(file: [u8]) -> Str {
 }
 
 // Returns the lines that aren't comments, each with its number in the file and no line ending.
-pub fn lines(file: Str) -> List<Line> {
+pub fn lines(file: Str) -> List<FileLine> {
   claim every line in result {
     written = file.trim_prefix("\u{feff}").lines()
     1 <= line.number <= written.size
@@ -34,9 +35,9 @@ pub fn lines(file: Str) -> List<Line> {
 
   claim every i in 1..result.size { result[i - 1].number < result[i].number }
 
-  var found = List<Line>()
+  var found = List<FileLine>()
   for index, text in file.trim_prefix("\u{feff}").lines() {
-    if not is_comment(text) { found.push(Line { number: index + 1, text }) }
+    if not is_comment(text) { found.push(FileLine { number: index + 1, text }) }
   }
 
   found
@@ -77,7 +78,7 @@ fn is_space_or_tab(char: Char) -> Bool {
 }
 
 expect lines("\u{feff}a \r\n # note\n\nb # c") == [
-  Line { number: 1, text: "a " },
-  Line { number: 3, text: "" },
-  Line { number: 4, text: "b # c" },
+  FileLine { number: 1, text: "a " },
+  FileLine { number: 3, text: "" },
+  FileLine { number: 4, text: "b # c" },
 ]

@@ -1,7 +1,7 @@
 // Draws lines of verse. They wrap and are never cut short, so all that was written can be read.
 import extra/term_ui as ui
 import extra/tui { Run, Style }
-import ./ghazal { Line }
+import ./ghazal { JudgedLine }
 import ./index { Index, Place }
 import ./styles
 
@@ -12,7 +12,7 @@ pub fn couplet(index: Index, place: Place) {
 }
 
 // A mark goes in the margin and its reason below, so that the line itself is left alone.
-pub fn line(shown: Line) {
+pub fn line(shown: JudgedLine) {
   (before, word, after) = shown.parts()
   (mark, reason, style): (Str, Str, Style) = match shown.role {
     :flagged(fault) => ("!", fault.message, styles.flag)

@@ -6,7 +6,7 @@ spec fn has_room(poems: [Poem], context: Context) -> Bool {
   match context {
     :before_verse(_) => poems.last() is some(poem) and poem.lines.is_empty()
     :under_rhyming_line(_) =>
-      poems.last() is some(poem) and poem.lines.last() is some(verse) and verse.accept is none
+      poems.last() is some(poem) and poem.lines.last() is some(line) and line.accept is none
     :before_any_poem | :elsewhere_in_verse => true
   }
 }
@@ -22,7 +22,7 @@ spec fn has_added(before: Parser, after: Parser, entries: [Entry]) -> Bool {
     }
 }
 
-proof fn one_more_entry(lines: [Line], at: Size) {
+proof fn one_more_entry(lines: [FileLine], at: Size) {
   require at < lines.size
   claim entries_in(lines[..at + 1])
     == entries_in(lines[..at])
