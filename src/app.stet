@@ -120,7 +120,7 @@ pub fn App.carry_over(edit self, before: Index, after: Index) {
   claim is_followed(old self, before, self, after, :rhyme)
   claim is_followed(old self, before, self, after, :word)
 
-  claim is_kept(old @chosen_poem, @chosen_poem, @heading(after, @level).poems.size)
+  claim holds_position(old @chosen_poem, @chosen_poem, @heading(after, @level).poems.size)
 
   // Only a list of lines stays open.
   claim if (old @pages).first() is some(page) and page.subject is :lines(ruling) {
@@ -128,7 +128,7 @@ pub fn App.carry_over(edit self, before: Index, after: Index) {
     @pages.size == 1
       and @pages[0].subject is :lines(still)
       and still == ruling
-      and is_kept(page.chosen, @pages[0].chosen, count)
+      and holds_position(page.chosen, @pages[0].chosen, count)
   } else {
     @pages.is_empty()
   }
@@ -161,12 +161,12 @@ spec fn is_followed(earlier: App, before: Index, now: App, after: Index, level: 
   if column.any(heading => heading.name == name) {
     now.chosen(level) < column.size and column[now.chosen(level)].name == name
   } else {
-    is_kept(earlier.chosen(level), now.chosen(level), column.size)
+    holds_position(earlier.chosen(level), now.chosen(level), column.size)
   }
 }
 
 // A selection keeps its position, or moves to the last entry if the list is too short for that.
-spec fn is_kept(earlier: Int, now: Int, count: Int) -> Bool {
+spec fn holds_position(earlier: Int, now: Int, count: Int) -> Bool {
   if earlier < count { now == earlier } else if count > 0 { now == count - 1 } else { now == 0 }
 }
 

@@ -6,7 +6,7 @@ import ./criteria {
   is_common_refrain, is_kept_by_most, words_differ,
 }
 import ./endings { common_ending, has_ending, is_common, is_most }
-import ./pattern { Pattern, has_refrain, is_kept }
+import ./pattern { Pattern, has_refrain, is_kept_by }
 import ./sounds { Sound, is_vowel }
 import ./words { Word }
 
@@ -213,7 +213,7 @@ fn opens_with(candidate: Pattern, lines: [List<Word>]) -> Bool {
 }
 
 fn count_keeping(candidate: Pattern, lines: [List<Word>]) -> Int {
-  claim result == lines.count(line => is_kept(candidate, line))
+  claim result == lines.count(line => is_kept_by(candidate, line))
 
   lines.count(line => candidate.judge(line) is :keeps(_))
 }

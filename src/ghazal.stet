@@ -1,7 +1,7 @@
 // A poem with its pattern worked out, and what that makes of each line.
 import ./detect { Stated }
 import ./notes
-import ./pattern { Fault, Pattern, is_kept, should_rhyme }
+import ./pattern { Fault, Pattern, is_kept_by, should_rhyme }
 import ./poems { Poem }
 import ./poets
 import ./sounds { Table }
@@ -60,7 +60,7 @@ pub fn Ghazal.of(poem: Poem, sound_table: Table) -> Ghazal {
   claim every at, line in result.lines {
     if line.role is not :free {
       (line.role is :rhymes(_))
-        == is_kept(result.pattern, words.split(poem.lines[at].text, sound_table))
+        == is_kept_by(result.pattern, words.split(poem.lines[at].text, sound_table))
     }
   }
 
@@ -126,7 +126,7 @@ pub fn Ghazal.of(poem: Poem, sound_table: Table) -> Ghazal {
   for position, written in poem.lines {
     invariant lines.size == position
     invariant lines.count(line => line.role is :rhymes(_))
-      == rhyming[..rhyming_among(position)].count(line => is_kept(found, line))
+      == rhyming[..rhyming_among(position)].count(line => is_kept_by(found, line))
     invariant lines.count(line => line.role is :rhymes(_))
         + lines.count(line => line.role is :flagged(_) | :accepted(_))
       == rhyming_among(position)
@@ -198,7 +198,7 @@ spec fn is_given(word: RhymingWord, text: Str, line: [Word], sound_table: Table)
 }
 
 fn role_of(line: [Word], found: Pattern, accept: Text?, sound_table: Table) -> Role {
-  claim result is not :free and (result is :rhymes(_)) == is_kept(found, line)
+  claim result is not :free and (result is :rhymes(_)) == is_kept_by(found, line)
   claim if result is :rhymes(word) { is_before_refrain(word, line, found) }
   claim if result is :flagged(_) { accept is none }
   claim if result is :accepted(word) {

@@ -149,9 +149,9 @@ fn gather(ghazals: [Ghazal]) -> Map<Text, Gathering> {
 
 // Uses have to be added in the index's order.
 fn Gathering.add(edit self, use: Place, ghazals: [Ghazal]) {
-  proved require are_in_order(@couplets) and are_before(@couplets, use.poem, use.line)
+  proved require are_in_index_order(@couplets) and are_before(@couplets, use.poem, use.line)
   claim @couplets == old @couplets or @couplets == old @couplets + [use]
-  claim are_in_order(@couplets) and has_couplet(@couplets, use.poem, use.line)
+  claim are_in_index_order(@couplets) and has_couplet(@couplets, use.poem, use.line)
 
   if @couplets.last() is some(last) {
     // Both opening lines may have the same word.

@@ -22,7 +22,7 @@ spec fn lists_ruled(places: [Place], ghazals: [Ghazal], ruling: Ruling) -> Bool 
   }
 }
 
-spec fn rhymes_on(ghazals: [Ghazal], place: Place, spelling: Text) -> Bool {
+spec fn has_rhyming_word(ghazals: [Ghazal], place: Place, spelling: Text) -> Bool {
   place.poem < ghazals.size
     and place.line < ghazals[place.poem].lines.size
     and ghazals[place.poem].lines[place.line].role is :rhymes(word) | :accepted(word)
@@ -31,16 +31,16 @@ spec fn rhymes_on(ghazals: [Ghazal], place: Place, spelling: Text) -> Bool {
 
 spec fn has_only_its_couplets(gatherings: Map<Text, Gathering>, ghazals: [Ghazal]) -> Bool {
   every spelling, gathering in gatherings {
-    every place in gathering.couplets { rhymes_on(ghazals, place, spelling) }
+    every place in gathering.couplets { has_rhyming_word(ghazals, place, spelling) }
   }
 }
 
 // A word's couplets are in the index's order, so none is there twice.
 spec fn has_each_once(gatherings: Map<Text, Gathering>) -> Bool {
-  every _, gathering in gatherings { are_in_order(gathering.couplets) }
+  every _, gathering in gatherings { are_in_index_order(gathering.couplets) }
 }
 
-spec fn are_in_order(couplets: [Place]) -> Bool {
+spec fn are_in_index_order(couplets: [Place]) -> Bool {
   every i, later in couplets {
     every j in 0..i {
       couplets[j].poem < later.poem
@@ -128,7 +128,7 @@ spec fn lists_words(words: [Heading], poems: [Place], ghazals: [Ghazal]) -> Bool
 }
 
 spec fn belongs_under(name: Text, place: Place, ghazals: [Ghazal]) -> Bool {
-  rhymes_on(ghazals, place, name) or (name == "" and has_no_word(ghazals, place.poem))
+  has_rhyming_word(ghazals, place, name) or (name == "" and has_no_word(ghazals, place.poem))
 }
 
 spec fn is_under(name: Text, words: [Heading], poem: Int) -> Bool {

@@ -26,7 +26,7 @@ pub spec fn has_refrain(line: [Word], refrain: [Text]) -> Bool {
 }
 
 // The line ends with the refrain, word for word, and the word before that ends with the rhyme.
-pub spec fn is_kept(pattern: Pattern, line: [Word]) -> Bool {
+pub spec fn is_kept_by(pattern: Pattern, line: [Word]) -> Bool {
   at = line.size - pattern.refrain.size - 1
   at >= 0
     and pattern.rhyme.size > 0
@@ -35,7 +35,7 @@ pub spec fn is_kept(pattern: Pattern, line: [Word]) -> Bool {
 }
 
 pub fn Pattern.judge(self, line: [Word]) -> Verdict {
-  claim (result is :keeps(_)) == is_kept(self, line)
+  claim (result is :keeps(_)) == is_kept_by(self, line)
   claim if result is :keeps(at) { at == line.size - @refrain.size - 1 }
 
   if not ends_with_refrain(line, @refrain) { return :breaks(:refrain_missing) }

@@ -1,18 +1,18 @@
 // Why the search misses no pattern, and isn't misled by a stray line.
 part of detect
 
-spec fn rhymes_on(candidate: Pattern, line: [Word], spelling: Text) -> Bool {
-  is_kept(candidate, line) and line[line.size - candidate.refrain.size - 1].spelling == spelling
+spec fn is_kept_with_word(candidate: Pattern, line: [Word], spelling: Text) -> Bool {
+  is_kept_by(candidate, line) and line[line.size - candidate.refrain.size - 1].spelling == spelling
 }
 
 // `seen` has each of the rhyming words once, and nothing else.
 spec fn holds_words(seen: [Text], candidate: Pattern, lines: [List<Word>]) -> Bool {
   seen.all_distinct(spelling => spelling)
     and every spelling in seen {
-      any line in lines { rhymes_on(candidate, line, spelling) }
+      any line in lines { is_kept_with_word(candidate, line, spelling) }
     }
     and every line in lines {
-      if is_kept(candidate, line) {
+      if is_kept_by(candidate, line) {
         seen.has(line[line.size - candidate.refrain.size - 1].spelling)
       }
     }
@@ -55,13 +55,13 @@ proof fn stray_adds_one_word(meant: Pattern, shorter: Pattern, lines: [List<Word
   claim if has_one_stray_at_most(meant, lines) { not has_three_words(shorter, lines) }
   claim every a in lines {
     every b in lines {
-      if words_differ(shorter, a, b) { not (is_kept(meant, a) and is_kept(meant, b)) }
+      if words_differ(shorter, a, b) { not (is_kept_by(meant, a) and is_kept_by(meant, b)) }
     }
   }
 
   // That word is part of the longer refrain, so only the stray can add a second.
   prove every line in lines {
-    if is_kept(meant, line) {
+    if is_kept_by(meant, line) {
       line[line.size - shorter.refrain.size - 1].spelling
         == meant.refrain[meant.refrain.size - shorter.refrain.size - 1]
     }
@@ -73,8 +73,8 @@ proof fn longer_rhyme_is_rarer(longer: Pattern, shorter: Pattern, lines: [List<W
     shorter.rhyme.size > 0,
     has_ending(longer.rhyme, shorter.rhyme)
   claim is_as_varied(shorter, longer, lines)
-  claim if lines.count(line => is_kept(longer, line))
-      == lines.count(line => is_kept(shorter, line)) {
+  claim if lines.count(line => is_kept_by(longer, line))
+      == lines.count(line => is_kept_by(shorter, line)) {
     is_as_varied(longer, shorter, lines)
   }
 }
