@@ -38,7 +38,6 @@ pub fn parse(file: Str, contents: Str, sound_table: Table?) -> List<Poem> {
   lines = source.lines(contents)
   var parser = Parser { file }
   for at, line in lines {
-    invariant parser.file == file
     invariant if parser.problems.is_empty() {
       all_written_out(parser.poems) == entries_in(lines[..at])
     }

@@ -40,6 +40,8 @@ proof fn is_longest(sequences: [List<Text>], ending: [Text], other: [Text]) {
     item = other[other.size - 1 - ending.size]
     sharing = sequences.filter(s => has_ending(s, ending))
     prove 2 * count_item(sharing, ending.size, item) <= sequences.size
+
+    // So the ending with that item isn't common, though every sequence that has `other` has it.
     narrowed(sequences, ending, item)
 
     count_within(sequences, s => has_ending(s, other), s => has_ending(s, [item] + ending))
