@@ -25,3 +25,11 @@ pub fn problems_with(arguments: List<Text>) -> List<Text> {
   _ = load_named(arguments) catch refusal { return refusal.problems }
   []
 }
+
+// Loads a table and a file of poems from a disk that has only those.
+pub fn load_written(poems: Str, rows: Str) -> Index {
+  var disk = FakeDisk.new()
+  disk.write_file("sounds.txt", rows)
+  disk.write_file("ghazals.txt", poems)
+  with Fs, Disk, FileInfo, FileControl = take disk { load_named(["sounds.txt", "ghazals.txt"]) }
+}

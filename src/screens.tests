@@ -4,6 +4,7 @@ import extra/tui { Frame }
 import ./app { App }
 import ./index { Index }
 import ./keys { down, end }
+import ./machine
 import ./samples
 import ./view
 
@@ -51,7 +52,7 @@ pub fn Screen.selected(self) -> Text { ui.highlighted_text(@frame).words().list(
 // Leaves out the borders and spaces, which joins the rows of a line that wraps.
 pub fn without_layout(screen: Str) -> Text { screen.replace("│", "").words().list().join("") }
 
-// The program's screens on a collection that has no files, so `r` does nothing.
+// The program's screens, except that `r` does nothing. browser.tests has the whole program.
 pub data Reader { index: Index, app: App = App.new() }
 
 pub Reader is Program {
@@ -60,13 +61,14 @@ pub Reader is Program {
   }
 }
 
+// Loads the poems as the program would at the start, so that it refuses the same ones.
 pub fn reading(poems: Str = samples.poems_file, size: (Int, Int) = (80, 24)) -> Screen<Reader> {
-  start(Reader { index: samples.index_of(poems) }, size)
+  start(Reader { index: machine.load_written(poems, samples.sounds_file) }, size)
 }
 
-// Takes a file that's written with a slash between its lines.
+// The same, for a file that's written with a slash between its lines.
 pub fn reading_slashed(file: Str, rows: Str = samples.sounds_file) -> Screen<Reader> {
-  start(Reader { index: samples.index_of(samples.with_breaks(file), rows) })
+  start(Reader { index: machine.load_written(samples.with_breaks(file), rows) })
 }
 
 // Each rhyme under the selected refrain, with how many poems it has, and its words.

@@ -97,6 +97,7 @@ test "no keys can leave the reader lost, on a screen of any size" (
   presses: List<Press>,
   size: (u8, u8),
 ) {
+  set_time_limit(120s)
   poems = "poet: A\nyār\npār\n{each("", samples.licensed_poem)}\n{samples.write(drafts)}"
   var screen = reading(poems, (Int(size.0) % 100, Int(size.1) % 40))
   for press in presses {
