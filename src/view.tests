@@ -2,6 +2,17 @@ import ./keys { back_tab, backspace, down, end, escape, left, page_down, right, 
 import ./samples
 import ./screens { Reader, Screen, kya_hai, reading, screen_after, selected_after }
 
+test "the example in README.md goes as it's shown" {
+  var screen = reading()
+  expect screen.press("/kya\r").contains("3 poems: kyā hai ")
+  expect screen.press("\r\r").contains("kyā hai › -ā › burā ")
+  expect screen.press("/vafa\r\r").contains("vafā: 2 couplets by 2 poets")
+  _ = screen.press(escape)
+  expect screen.press("f").contains("2 flagged lines") and screen.selected().contains("sārī rāt")
+  _ = screen.press("q")
+  expect screen.session.has_quit()
+}
+
 test "a refrain shows every poem that shares it" {
   screen = screen_after(kya_hai)
   expect screen.contains("3 poems: kyā hai") and selected_after(kya_hai) == "kyā hai 3"

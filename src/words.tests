@@ -9,6 +9,10 @@ test "an apostrophe or a dot belongs to a word only between two letters" {
   expect spellings("'Ġhālib' du’ā ko.ī hai...kyā.") == ["ġhālib", "du'ā", "ko.ī", "hai", "kyā"]
 }
 
+test "a word loses an apostrophe at its end, but keeps ʿ" {
+  expect spellings("sham' shamʿ") == ["sham", "shamʿ"]
+}
+
 test "a line may have no words" { expect spellings(each("", " … ", "'", "--")).is_empty() }
 
 test "a word knows where it was written" {
